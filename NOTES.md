@@ -1,0 +1,20 @@
+# Notes
+
+## Open questions
+SPEC.md leaves these open. Each says what the broker does for now.
+
+- **When was a measurement made?** The broker can't see the bench, so it goes by when the value was committed. One that was written down early and sent late counts as late.
+- **When has a group seen a result?** As soon as the broker is about to send it another group's result, whether or not anyone reads it. A group's own results reveal nothing.
+- **Which experiments reveal each other's answers?** Those that the teacher links. A link works both ways and through chains, and it also applies to what was seen before it was made.
+- **Which value of a corrected trial is independent?** The last one committed before the group saw a revealing result. A later correction changes the class summary alone.
+- **What is the spread?** The interquartile range, which suits a median, since one wild value hardly moves either in a class of any size.
+- **Whose instruments set the precision?** The teacher gives one step for each experiment, such as 0.05 mL. If the benches differ, give the coarsest.
+- **Does a group with more trials weigh more?** Yes. Each trial counts once in a summary.
+
+## Rules that must always hold
+1. My group gets no result and no summary of an experiment until it has committed its own measurement there.
+2. The independent summary has every measurement that was made before its authors saw a revealing result, and no other. That includes results seen through a linked experiment.
+3. Reconnecting, using a second laptop or restarting the broker never makes it forget what a group has seen.
+4. Once my measurement is confirmed, it's never lost, counted twice or overwritten. A correction keeps the original on record.
+5. The median and the spread are right, and show no more precision than the instruments have.
+6. Nobody can publish as my group, or invent a group to peek with.
