@@ -1,0 +1,41 @@
+// Parses a line into a request. README.md lists the commands.
+import ./names { Name, Unit }
+import ./quantity { Number, Step }
+import ./rejection { Rejection }
+
+// A connection's first line.
+pub type SignIn = teacher(token: Text)
+
+pub type Request = list_experiments | add_experiment(name: Name, step: Step, unit: Unit)
+
+pub fn parse_sign_in(line: [u8]) -> SignIn {
+  match parse_words(line)[..] {
+    ["TEACHER", token] => :teacher(token)
+    else => fail Rejection.sign_in
+  }
+}
+
+pub fn parse_request(line: [u8]) -> Request {
+  match parse_words(line)[..] {
+    ["EXPERIMENTS"] => :list_experiments
+    ["EXPERIMENT", name, step, unit] =>
+      :add_experiment(parse_name(name), parse_step(step), parse_unit(unit))
+    else => fail Rejection.unknown
+  }
+}
+
+// People type these lines, so the command may be in either case.
+fn parse_words(line: [u8]) -> List<Text> {
+  text = line.utf8() else fail Rejection.unknown
+  var words = text.words().map(word => Text(word))
+  if not words.is_empty() { words[0] = words[0].upper_ascii() }
+  words
+}
+
+fn parse_name(word: Str) -> Name { Name.of(word) else fail Rejection.bad_name }
+
+fn parse_unit(word: Str) -> Unit { Unit.of(word) else fail Rejection.bad_unit }
+
+fn parse_step(word: Str) -> Step {
+  Step.of(Number.read(word) else fail Rejection.bad_step) else fail Rejection.bad_step
+}

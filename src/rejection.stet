@@ -1,0 +1,12 @@
+// Why a request was rejected. The client gets "ERR", the case's name and its explanation.
+pub table Rejection | explanation: Str {
+  unknown           | "there's no such command, or it has the wrong number of words"
+  sign_in           | "sign in first"
+  bad_token         | "that token isn't valid"
+  try_later         | "too many wrong tokens have come from your address"
+  bad_name          | "a name is 1 to 32 lower-case letters, digits and hyphens"
+  bad_unit          | "a unit is one printable word of up to 32 bytes"
+  bad_step          | "a step is above 0 and at most 1e9, with up to 9 decimal places"
+  exists            | "that name is taken"
+  full              | "the class has no room for another"
+}
