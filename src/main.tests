@@ -1,4 +1,5 @@
 // These tests run the real main on a simulated network, disk and clock.
+import tasks
 import server/scenarios { checkpoint, power_loss, send_sigterm, start, write_bytes }
 
 with scenarios
@@ -26,12 +27,22 @@ fn refusal(connection: Str, line: Str) -> Text {
   if rest.has('\n') { reply } else { rest.cut(' ').0 }
 }
 
+// Enrolls a group, signs it in on a connection of the same name, and returns its token.
+fn enroll(group: Str) -> Text {
+  token = token_in(send("teacher", "GROUP {group}"))
+  expect send(group, "HELLO {group} {token}") == "OK"
+  token
+}
+
+fn token_in(reply: Str) -> Text { reply.strip_prefix("OK ") else panic("no token in {reply}") }
+
 // ## Connections
 
 test "a first line that doesn't sign in closes the connection, and later lines aren't run" {
   with_broker(() => {
     (line, expected) = each(
       ("EXPERIMENTS", "ERR sign_in sign in first\n"),
+      ("HELLO invented guess", "ERR bad_token that token isn't valid\n"),
       ("TEACHER guess", "ERR bad_token that token isn't valid\n"),
     )
     reply = write_bytes("stranger", "{line}\nEXPERIMENT density 1 g\n", 1s)
@@ -83,5 +94,49 @@ test "an experiment needs a new name, a step and a printable unit" {
     for step in ["0", "-1", "1e-10", "2e9", "fine"] {
       expect refusal("teacher", "EXPERIMENT mass {step} g") == "bad_step"
     }
+  })
+}
+
+// ## Groups
+
+test "a group's token signs in that group alone" {
+  with_broker(() => {
+    token = enroll("ann")
+    _ = enroll("bo")
+    expect refusal("first", "HELLO bo {token}") == "bad_token"
+    expect refusal("second", "TEACHER {token}") == "bad_token"
+    expect send("third", "HELLO ann {token}") == "OK"
+  })
+}
+
+test "a group can't run the teacher's commands" {
+  with_broker(() => {
+    _ = enroll("ann")
+    for line in ["GROUP puppet", "TOKEN ann", "EXPERIMENT mass 1 g"] {
+      expect refusal("ann", line) == "teacher_only"
+    }
+  })
+}
+
+test "a new token shuts out the old one, even on an open connection" {
+  with_broker(() => {
+    old_token = enroll("ann")
+    new_token = token_in(send("teacher", "TOKEN ann"))
+    expect refusal("ann", "EXPERIMENTS") == "bad_token"
+    expect refusal("thief", "HELLO ann {old_token}") == "bad_token"
+    expect send("owner", "HELLO ann {new_token}") == "OK"
+    expect refusal("teacher", "TOKEN nobody") == "no_group"
+  })
+}
+
+test "when a name is enrolled twice at once, only one token is given out" {
+  with_broker(() => {
+    expect send("assistant", "TEACHER {teacher_token}") == "OK"
+    replies = simulate(only: [], () => {
+      tasks.map(["teacher", "assistant"], connection => refusal(connection, "GROUP ann"))
+    }).sorted()
+
+    expect replies[1] == "exists"
+    expect send("ann", "HELLO ann {token_in(replies[0])}") == "OK"
   })
 }

@@ -4,13 +4,19 @@ import ./quantity { Number, Step }
 import ./rejection { Rejection }
 
 // A connection's first line.
-pub type SignIn = teacher(token: Text)
+pub type SignIn = teacher(token: Text) | group(name: Name, token: Text)
 
-pub type Request = list_experiments | add_experiment(name: Name, step: Step, unit: Unit)
+pub type Request = list_experiments | teacher(TeacherCommand)
+
+pub type TeacherCommand =
+  | add_experiment(name: Name, step: Step, unit: Unit)
+  | add_group(name: Name)
+  | replace_token(group: Name)
 
 pub fn parse_sign_in(line: [u8]) -> SignIn {
   match parse_words(line)[..] {
     ["TEACHER", token] => :teacher(token)
+    ["HELLO", name, token] => :group(parse_name(name), token)
     else => fail Rejection.sign_in
   }
 }
@@ -19,7 +25,9 @@ pub fn parse_request(line: [u8]) -> Request {
   match parse_words(line)[..] {
     ["EXPERIMENTS"] => :list_experiments
     ["EXPERIMENT", name, step, unit] =>
-      :add_experiment(parse_name(name), parse_step(step), parse_unit(unit))
+      :teacher(:add_experiment(parse_name(name), parse_step(step), parse_unit(unit)))
+    ["GROUP", name] => :teacher(:add_group(parse_name(name)))
+    ["TOKEN", group] => :teacher(:replace_token(parse_name(group)))
     else => fail Rejection.unknown
   }
 }

@@ -7,6 +7,8 @@ pub table Rejection | explanation: Str {
   bad_name          | "a name is 1 to 32 lower-case letters, digits and hyphens"
   bad_unit          | "a unit is one printable word of up to 32 bytes"
   bad_step          | "a step is above 0 and at most 1e9, with up to 9 decimal places"
+  teacher_only      | "only the teacher may do that"
+  no_group          | "there's no such group"
   exists            | "that name is taken"
   full              | "the class has no room for another"
 }

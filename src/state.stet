@@ -1,6 +1,7 @@
 // The stored data, and the rules that every change to it has to follow.
 import server/saved_state
 import server/store
+import ./groups { Groups }
 import ./names { Name, Unit }
 import ./quantity { Step }
 import ./rejection { Rejection }
@@ -9,7 +10,10 @@ const max_experiments = 100
 
 pub data Experiment { step: Step, unit: Unit }
 
-pub type State { pub readonly experiments: store.Table<Name, Experiment> = store.Table() }
+pub type State {
+  pub groups: Groups = Groups(),
+  pub readonly experiments: store.Table<Name, Experiment> = store.Table(),
+}
 
 pub State is store.Tables
 

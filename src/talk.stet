@@ -5,8 +5,9 @@ import net
 import server/auth_throttle
 import server/config
 import server/listener
-import server/rules
-import ./protocol { Request }
+import ./commands { Caller }
+import ./groups { Badge }
+import ./protocol
 import ./rejection { Rejection }
 import ./report
 import ./state { database }
@@ -35,14 +36,15 @@ pub fn handle_connection(edit connection: listener.Connection, teacher_token: co
 
 fn converse(edit connection: listener.Connection, teacher_token: config.Tokens) {
   connection.mark_idle()
-  sign_in(edit connection, teacher_token)
+  caller = sign_in(edit connection, teacher_token)
   connection.send("OK\n")
   connection.idle_timeout = forever  // Lab work takes a while. TCP keepalive drops a dead client.
   loop {
     connection.mark_idle()
     line = connection.read_line(max_line_size)
+    if not caller.is_signed_in(database.state()) { fail Rejection.bad_token }
     if line.trim().is_empty() { continue }
-    reply = respond(protocol.parse_request(line)) catch Rejection(reason) {
+    reply = commands.run(caller, protocol.parse_request(line)) catch Rejection(reason) {
       report.rejection(reason)
     }
 
@@ -50,24 +52,20 @@ fn converse(edit connection: listener.Connection, teacher_token: config.Tokens) 
   }
 }
 
-fn sign_in(edit connection: listener.Connection, teacher_token: config.Tokens) {
+fn sign_in(edit connection: listener.Connection, teacher_token: config.Tokens) -> Caller {
   match protocol.parse_sign_in(connection.read_line(max_line_size)) {
     :teacher(token) => match auth_throttle.verify_token_text(
       connection.socket, token, teacher_token,
     ) {
-      :valid(_) => {}
+      :valid(_) => :teacher
       :invalid => fail Rejection.bad_token
       :try_later => fail Rejection.try_later
     }
-  }
-}
-
-fn respond(request: Request) -> Text {
-  match request {
-    :list_experiments => "{report.experiments(database.state())}OK\n"
-    :add_experiment(name, step, unit) => {
-      database.change(rules.no_caller(), (state, _) => state.add_experiment(name, step, unit))
-      "OK\n"
+    :group(name, token) => {
+      // The broker made this token from random bytes, so guesses at it need no throttle.
+      badge = Badge(name, token)
+      if not database.state().groups.accepts(badge) { fail Rejection.bad_token }
+      :group(badge)
     }
   }
 }

@@ -1,0 +1,45 @@
+// Carries out the requests of a client that has signed in. Each function returns the reply.
+import server/rules
+import ./groups { Badge }
+import ./protocol { Request, TeacherCommand }
+import ./rejection { Rejection }
+import ./report
+import ./state { database, State }
+
+pub type Caller = teacher | group(Badge)
+
+pub fn Caller.is_signed_in(self, state: State) -> Bool {
+  match self {
+    :teacher => true
+    :group(badge) => state.groups.accepts(badge)
+  }
+}
+
+pub fn run(caller: Caller, request: Request) -> Text {
+  match request {
+    :list_experiments => "{report.experiments(database.state())}OK\n"
+    :teacher(command) => {
+      if caller is not :teacher { fail Rejection.teacher_only }
+      run_for_teacher(command)
+    }
+  }
+}
+
+fn run_for_teacher(command: TeacherCommand) -> Text {
+  match command {
+    :add_experiment(name, step, unit) => {
+      database.change(rules.no_caller(), (state, _) => state.add_experiment(name, step, unit))
+      "OK\n"
+    }
+    :add_group(name) => {
+      token = groups.new_token()
+      database.change(rules.no_caller(), (state, _) => state.groups.add(name, token))
+      "OK {token}\n"
+    }
+    :replace_token(name) => {
+      token = groups.new_token()
+      database.change(rules.no_caller(), (state, _) => state.groups.replace_token(name, token))
+      "OK {token}\n"
+    }
+  }
+}
