@@ -1,7 +1,7 @@
 // Carries out the requests of a client that has signed in. Each function returns the reply.
 import server/rules
 import ./groups { Badge }
-import ./protocol { Request, TeacherCommand }
+import ./protocol { GroupCommand, Request, TeacherCommand }
 import ./rejection { Rejection }
 import ./report
 import ./state { database, State }
@@ -18,11 +18,26 @@ pub fn Caller.is_signed_in(self, state: State) -> Bool {
 pub fn run(caller: Caller, request: Request) -> Text {
   match request {
     :list_experiments => "{report.experiments(database.state())}OK\n"
+    :group(command) => {
+      :group(badge) = caller else fail Rejection.groups_only
+      run_for_group(badge, command)
+    }
     :teacher(command) => {
       if caller is not :teacher { fail Rejection.teacher_only }
       run_for_teacher(command)
     }
   }
+}
+
+fn run_for_group(badge: Badge, command: GroupCommand) -> Text {
+  database.change(rules.no_caller(), (state, tx) => {
+    group = state.groups.identify(badge)
+    match command {
+      :publish(experiment, trial, value) => state.publish((experiment, group, trial), value, tx.now)
+    }
+  })
+
+  "OK\n"
 }
 
 fn run_for_teacher(command: TeacherCommand) -> Text {

@@ -40,3 +40,9 @@ pub fn Groups.replace_token(edit self, name: Name, token: Str) {
 pub fn Groups.accepts(self, badge: Badge) -> Bool {
   @rows.get(badge.name) is some(group) and group.token_hash == badge.token_hash
 }
+
+// Returns the name of the badge's group.
+pub fn Groups.identify(self, badge: Badge) -> Name {
+  if not @accepts(badge) { fail Rejection.bad_token }
+  badge.name
+}

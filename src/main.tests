@@ -36,6 +36,15 @@ fn enroll(group: Str) -> Text {
 
 fn token_in(reply: Str) -> Text { reply.strip_prefix("OK ") else panic("no token in {reply}") }
 
+// Starts a class with the experiment "mass", and the groups ann, bo and cy.
+fn with_class(scenario: fn()) {
+  with_broker(() => {
+    expect send("teacher", "EXPERIMENT mass 0.1 g") == "OK"
+    for group in ["ann", "bo", "cy"] { _ = enroll(group) }
+    scenario()
+  })
+}
+
 // ## Connections
 
 test "a first line that doesn't sign in closes the connection, and later lines aren't run" {
@@ -138,5 +147,48 @@ test "when a name is enrolled twice at once, only one token is given out" {
 
     expect replies[1] == "exists"
     expect send("ann", "HELLO ann {token_in(replies[0])}") == "OK"
+  })
+}
+
+// ## Publishing
+
+test "a trial can be sent again, but not with another value" {
+  with_class(() => {
+    expect send("ann", "PUBLISH mass 1 2.5") == "OK"
+    expect send("ann", "PUBLISH mass 1 2.50") == "OK"
+    expect refusal("ann", "PUBLISH mass 1 2.6") == "committed"
+    expect send("bo", "PUBLISH mass 1 2.6") == "OK"
+  })
+}
+
+test "a trial needs a group, an experiment, the next number and a value in range" {
+  with_class(() => {
+    expect refusal("teacher", "PUBLISH mass 1 2.5") == "groups_only"
+    expect refusal("ann", "PUBLISH volume 1 2.5") == "no_experiment"
+    expect refusal("ann", "PUBLISH mass 2 2.5") == "out_of_order"
+    for number in ["0", "51", "-1", "one"] {
+      expect refusal("ann", "PUBLISH mass {number} 2.5") == "bad_trial"
+    }
+
+    for value in ["2,5", "NaN", "1000000000.1", "-2e9", "1e-10", "1e999"] {
+      expect refusal("ann", "PUBLISH mass 1 {value}") == "bad_value"
+    }
+
+    expect send("ann", "PUBLISH mass 1 -1e9") == "OK"
+    expect send("ann", "PUBLISH mass 2 1.8e-5") == "OK"
+  })
+}
+
+test "when two laptops publish the same trial at once, only one value is kept" {
+  with_class(() => {
+    expect send("laptop", "HELLO di {enroll("di")}") == "OK"
+    (first, second) = simulate(
+      only: [],
+      () => tasks.all(
+        () => refusal("di", "PUBLISH mass 1 2.5"),
+        () => refusal("laptop", "PUBLISH mass 1 2.6"),
+      ),
+    )
+    expect (first, second) is ("OK", "committed") | ("committed", "OK")
   })
 }

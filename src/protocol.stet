@@ -1,12 +1,15 @@
 // Parses a line into a request. README.md lists the commands.
 import ./names { Name, Unit }
-import ./quantity { Number, Step }
+import ./quantity { Number, Step, Value }
 import ./rejection { Rejection }
+import ./trials { TrialNumber }
 
 // A connection's first line.
 pub type SignIn = teacher(token: Text) | group(name: Name, token: Text)
 
-pub type Request = list_experiments | teacher(TeacherCommand)
+pub type Request = list_experiments | group(GroupCommand) | teacher(TeacherCommand)
+
+pub type GroupCommand = publish(experiment: Name, trial: TrialNumber, value: Value)
 
 pub type TeacherCommand =
   | add_experiment(name: Name, step: Step, unit: Unit)
@@ -24,6 +27,8 @@ pub fn parse_sign_in(line: [u8]) -> SignIn {
 pub fn parse_request(line: [u8]) -> Request {
   match parse_words(line)[..] {
     ["EXPERIMENTS"] => :list_experiments
+    ["PUBLISH", experiment, trial, value] =>
+      :group(:publish(parse_name(experiment), parse_trial(trial), parse_value(value)))
     ["EXPERIMENT", name, step, unit] =>
       :teacher(:add_experiment(parse_name(name), parse_step(step), parse_unit(unit)))
     ["GROUP", name] => :teacher(:add_group(parse_name(name)))
@@ -46,4 +51,12 @@ fn parse_unit(word: Str) -> Unit { Unit.of(word) else fail Rejection.bad_unit }
 
 fn parse_step(word: Str) -> Step {
   Step.of(Number.read(word) else fail Rejection.bad_step) else fail Rejection.bad_step
+}
+
+fn parse_value(word: Str) -> Value {
+  Value.of(Number.read(word) else fail Rejection.bad_value) else fail Rejection.bad_value
+}
+
+fn parse_trial(word: Str) -> TrialNumber {
+  TrialNumber.of(word.parse_digits(10) else fail Rejection.bad_trial) else fail Rejection.bad_trial
 }

@@ -7,8 +7,14 @@ pub table Rejection | explanation: Str {
   bad_name          | "a name is 1 to 32 lower-case letters, digits and hyphens"
   bad_unit          | "a unit is one printable word of up to 32 bytes"
   bad_step          | "a step is above 0 and at most 1e9, with up to 9 decimal places"
+  bad_value         | "a value is from -1e9 to 1e9, with up to 9 decimal places"
+  bad_trial         | "a trial's number is from 1 to 50"
+  groups_only       | "only a group may do that"
   teacher_only      | "only the teacher may do that"
   no_group          | "there's no such group"
+  no_experiment     | "there's no such experiment"
+  out_of_order      | "number your trials 1, 2, 3 and so on"
+  committed         | "that trial was committed with another value"
   exists            | "that name is taken"
   full              | "the class has no room for another"
 }

@@ -3,16 +3,22 @@ import server/saved_state
 import server/store
 import ./groups { Groups }
 import ./names { Name, Unit }
-import ./quantity { Step }
+import ./quantity { Step, Value }
 import ./rejection { Rejection }
+import ./trials { Reading, Tick, Trial, TrialNumber }
 
 const max_experiments = 100
 
 pub data Experiment { step: Step, unit: Unit }
 
+// The experiment, the group and the trial's number.
+pub type TrialKey = (Name, Name, TrialNumber)
+
 pub type State {
   pub groups: Groups = Groups(),
   pub readonly experiments: store.Table<Name, Experiment> = store.Table(),
+  trials: store.Table<TrialKey, Trial> = store.Table(),
+  clock: Tick = 0,  // The latest event's tick.
 }
 
 pub State is store.Tables
@@ -20,7 +26,20 @@ pub State is store.Tables
 pub const database = saved_state.Database<State>.new()
 
 pub State is saved_state.Stored {
-  fn rules(_before: State, _after: State, edit _tx: saved_state.Tx) {}
+  // This runs after every change, and nothing is saved if a rule is broken.
+  fn rules(before: State, after: State, edit tx: saved_state.Tx) {
+    kept_clock = tx.keeps_rule("the clock never goes back", after.clock >= before.clock)
+    proved require kept_clock
+
+    trials_stay = after.trials.all_old_rows(before.trials, _ => false)
+    kept_trials = tx.keeps_rule("a trial is never changed or removed", trials_stay)
+    proved require kept_trials
+  }
+}
+
+fn State.next_tick(edit self) -> Tick {
+  @clock += 1
+  @clock
 }
 
 // ## Experiments
@@ -29,4 +48,31 @@ pub fn State.add_experiment(edit self, name: Name, step: Step, unit: Unit) {
   if @experiments.has(name) { fail Rejection.exists }
   if @experiments.size() >= max_experiments { fail Rejection.full }
   @experiments.insert(name, Experiment { step, unit })
+}
+
+pub fn State.experiment(self, name: Name) -> Experiment {
+  @experiments.get(name) else fail Rejection.no_experiment
+}
+
+// ## Trials
+
+// Publishing the same trial with the same value again changes nothing, so it's safe to retry.
+pub fn State.publish(edit self, key: TrialKey, value: Value, time: Moment) {
+  claim if succeeds {
+    @trials.row(key) is some(trial) and trial.original.value == value
+  }
+
+  claim @trials.differs_only_at(old @trials, key)
+
+  (experiment, group, number) = key
+  _ = @experiment(experiment)
+  if @trials.get(key) is some(trial) {
+    if trial.original.value != value { fail Rejection.committed }
+    return
+  }
+
+  if number > 1 and not @trials.has((experiment, group, number - 1)) { fail Rejection.out_of_order }
+
+  tick = @next_tick()
+  @trials.insert(key, Trial(Reading { value, tick, time }))
 }
