@@ -1,23 +1,23 @@
 // Carries out the requests of a client that has signed in. Each function returns the reply.
 import server/rules
-import ./groups { Badge }
+import ./feed { Feed }
+import ./groups { Badge, Caller }
 import ./protocol { GroupCommand, Request, TeacherCommand }
 import ./rejection { Rejection }
 import ./report
-import ./state { database, State }
+import ./state { database }
 
-pub type Caller = teacher | group(Badge)
-
-pub fn Caller.is_signed_in(self, state: State) -> Bool {
-  match self {
-    :teacher => true
-    :group(badge) => state.groups.accepts(badge)
-  }
-}
-
-pub fn run(caller: Caller, request: Request) -> Text {
+pub fn run(caller: Caller, edit feed: Feed, request: Request) -> Text {
   match request {
     :list_experiments => "{report.experiments(database.state())}OK\n"
+    :subscribe(name) => {
+      feed.subscribe(name)
+      "OK\n"
+    }
+    :unsubscribe(name) => {
+      feed.unsubscribe(name)
+      "OK\n"
+    }
     :group(command) => {
       :group(badge) = caller else fail Rejection.groups_only
       run_for_group(badge, command)
@@ -31,9 +31,10 @@ pub fn run(caller: Caller, request: Request) -> Text {
 
 fn run_for_group(badge: Badge, command: GroupCommand) -> Text {
   database.change(rules.no_caller(), (state, tx) => {
-    group = state.groups.identify(badge)
+    state.groups.check(:group(badge))
     match command {
-      :publish(experiment, trial, value) => state.publish((experiment, group, trial), value, tx.now)
+      :publish(experiment, trial, value) =>
+        state.publish((experiment, badge.name, trial), value, tx.now)
     }
   })
 

@@ -16,7 +16,9 @@ pub Groups is store.Tables
 
 // Who a client says that it is. The teacher can replace a token while its connections are open, so
 // check this at each use.
-pub type Badge { name: Name, token_hash: TokenHash }
+pub type Badge { pub readonly name: Name, token_hash: TokenHash }
+
+pub type Caller = teacher | group(Badge)
 
 pub fn Badge.new(name: Name, token: Str) -> Badge { Badge { name, token_hash: hash(token) } }
 
@@ -37,12 +39,13 @@ pub fn Groups.replace_token(edit self, name: Name, token: Str) {
   @rows.put(name, Group { token_hash: hash(token) })
 }
 
-pub fn Groups.accepts(self, badge: Badge) -> Bool {
-  @rows.get(badge.name) is some(group) and group.token_hash == badge.token_hash
+pub fn Groups.accepts(self, caller: Caller) -> Bool {
+  match caller {
+    :teacher => true
+    :group(badge) => @rows.get(badge.name) is some(group) and group.token_hash == badge.token_hash
+  }
 }
 
-// Returns the name of the badge's group.
-pub fn Groups.identify(self, badge: Badge) -> Name {
-  if not @accepts(badge) { fail Rejection.bad_token }
-  badge.name
+pub fn Groups.check(self, caller: Caller) {
+  if not @accepts(caller) { fail Rejection.bad_token }
 }

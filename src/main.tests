@@ -20,6 +20,11 @@ fn send(connection: Str, line: Str) -> Text {
   write_bytes(connection, "{line}\n", 10s).bytes().utf8_lossy().trim_end()
 }
 
+// Returns the lines that have been pushed to a connection.
+fn receive(connection: Str) -> Text {
+  write_bytes(connection, "", 1s).bytes().utf8_lossy().trim_end()
+}
+
 // Returns the name of the rejection that a line gets, or else the whole reply.
 fn refusal(connection: Str, line: Str) -> Text {
   reply = send(connection, line)
@@ -131,7 +136,8 @@ test "a new token shuts out the old one, even on an open connection" {
   with_broker(() => {
     old_token = enroll("ann")
     new_token = token_in(send("teacher", "TOKEN ann"))
-    expect refusal("ann", "EXPERIMENTS") == "bad_token"
+    goodbye = write_bytes("ann", "", 1s)
+    expect goodbye.bytes() == "ERR bad_token that token isn't valid\n" and goodbye.is_closed()
     expect refusal("thief", "HELLO ann {old_token}") == "bad_token"
     expect send("owner", "HELLO ann {new_token}") == "OK"
     expect refusal("teacher", "TOKEN nobody") == "no_group"
@@ -190,5 +196,49 @@ test "when two laptops publish the same trial at once, only one value is kept" {
       ),
     )
     expect (first, second) is ("OK", "committed") | ("committed", "OK")
+  })
+}
+
+// ## Subscribing
+
+test "a subscriber hears nothing until it publishes, and then hears everything" {
+  with_class(() => {
+    expect send("ann", "SUBSCRIBE mass") == "OK"
+    expect send("cy", "PUBLISH mass 1 2.46") == "OK"
+    expect receive("ann") == ""
+
+    expect send("ann", "PUBLISH mass 1 2.7") == """
+      OK
+      RESULT mass cy 1 2.5 g
+      RESULT mass ann 1 2.7 g
+      """
+
+    expect send("bo", "PUBLISH mass 1 3") == "OK"
+    expect receive("ann") == "RESULT mass bo 1 3.0 g"
+    expect receive("cy") == ""
+  })
+}
+
+test "neither a rejected trial nor one in another experiment opens the results" {
+  with_class(() => {
+    expect send("teacher", "EXPERIMENT mass-2 0.1 g") == "OK"
+    expect send("bo", "PUBLISH mass 1 2.5") == "OK"
+    expect send("ann", "SUBSCRIBE mass") == "OK"
+    expect refusal("ann", "PUBLISH mass 2 2.5") == "out_of_order"
+    expect send("ann", "PUBLISH mass-2 1 2.5") == "OK"
+    expect receive("ann") == ""
+  })
+}
+
+test "the teacher sees results without publishing, until unsubscribing" {
+  with_class(() => {
+    expect refusal("teacher", "SUBSCRIBE volume") == "no_experiment"
+    expect send("teacher", "SUBSCRIBE mass") == "OK"
+    expect send("ann", "PUBLISH mass 1 2.5") == "OK"
+    expect receive("teacher").lines()[0] == "RESULT mass ann 1 2.5 g"
+
+    expect send("teacher", "UNSUBSCRIBE mass") == "OK"
+    expect send("bo", "PUBLISH mass 1 2.5") == "OK"
+    expect receive("teacher") == ""
   })
 }

@@ -7,7 +7,12 @@ import ./trials { TrialNumber }
 // A connection's first line.
 pub type SignIn = teacher(token: Text) | group(name: Name, token: Text)
 
-pub type Request = list_experiments | group(GroupCommand) | teacher(TeacherCommand)
+pub type Request =
+  | list_experiments
+  | subscribe(experiment: Name)
+  | unsubscribe(experiment: Name)
+  | group(GroupCommand)
+  | teacher(TeacherCommand)
 
 pub type GroupCommand = publish(experiment: Name, trial: TrialNumber, value: Value)
 
@@ -27,6 +32,8 @@ pub fn parse_sign_in(line: [u8]) -> SignIn {
 pub fn parse_request(line: [u8]) -> Request {
   match parse_words(line)[..] {
     ["EXPERIMENTS"] => :list_experiments
+    ["SUBSCRIBE", experiment] => :subscribe(parse_name(experiment))
+    ["UNSUBSCRIBE", experiment] => :unsubscribe(parse_name(experiment))
     ["PUBLISH", experiment, trial, value] =>
       :group(:publish(parse_name(experiment), parse_trial(trial), parse_value(value)))
     ["EXPERIMENT", name, step, unit] =>

@@ -8,3 +8,20 @@ pub type Value = Number where -1_000_000_000 <= it <= 1_000_000_000
 pub type Step = Number where 0 < it <= 1_000_000_000
 
 pub fn exact_text(number: Number) -> Text { number.text().without_trailing_zeros() }
+
+// Returns the nearest multiple of `step`. A tie goes to the even multiple, as chemists round.
+pub fn round(value: Value, step: Step) -> Number {
+  steps = value.units.mul_div(1, step.units, :half_even) else panic("a step is positive")
+  Number.units(steps * step.units)
+}
+
+// Writes a multiple of `step` with as many places as the step has, since 2.50 says more than 2.5.
+pub fn text_at(number: Number, step: Step) -> Text {
+  (whole, fraction) = number.text().cut('.')
+  places = (exact_text(step).cut('.').1 else "").size
+  if places == 0 {
+    whole
+  } else {
+    "{whole}.{(fraction else panic("a Number has places"))[..places]}"
+  }
+}

@@ -1,7 +1,10 @@
 // The lines that the broker sends. Each function returns whole lines, with their line endings.
+import ./board { Board }
+import ./names { Name }
 import ./quantity
 import ./rejection { Rejection }
-import ./state { State }
+import ./state { Experiment, State }
+import ./trials { Tick }
 
 pub fn rejection(reason: Rejection) -> Text { "ERR {reason.name} {reason.explanation}\n" }
 
@@ -12,4 +15,18 @@ pub fn experiments(state: State) -> Text {
   }
 
   lines
+}
+
+// The results that came after `since`, in the order that they were committed.
+pub fn news(name: Name, experiment: Experiment, board: Board, since: Tick) -> Text {
+  var lines = List<(Tick, Text)>()
+  for row in board.rows {
+    reading = row.trial.original
+    if reading.tick <= since { continue }
+    value = quantity.text_at(quantity.round(reading.value, experiment.step), experiment.step)
+    lines.push((reading.tick, "RESULT {name} {row.group} {row.number} {value} {experiment.unit}\n"))
+  }
+
+  lines.sort_by(line => line.0)
+  lines.map(line => line.1).join("")
 }

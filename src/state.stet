@@ -1,7 +1,8 @@
 // The stored data, and the rules that every change to it has to follow.
 import server/saved_state
 import server/store
-import ./groups { Groups }
+import ./board { Board, Row }
+import ./groups { Caller, Groups }
 import ./names { Name, Unit }
 import ./quantity { Step, Value }
 import ./rejection { Rejection }
@@ -9,7 +10,11 @@ import ./trials { Reading, Tick, Trial, TrialNumber }
 
 const max_experiments = 100
 
-pub data Experiment { step: Step, unit: Unit }
+pub data Experiment {
+  step: Step,
+  unit: Unit,
+  changed_at: Tick = 0,  // When it last had something new for its subscribers.
+}
 
 // The experiment, the group and the trial's number.
 pub type TrialKey = (Name, Name, TrialNumber)
@@ -75,4 +80,39 @@ pub fn State.publish(edit self, key: TrialKey, value: Value, time: Moment) {
 
   tick = @next_tick()
   @trials.insert(key, Trial(Reading { value, tick, time }))
+  _ = @experiments.update(experiment, row => { row.changed_at = tick })
+}
+
+// ## Seeing results
+
+spec fn State.has_committed(self, group: Name, experiment: Name) -> Bool {
+  @trials.row((experiment, group, 1)) is not none
+}
+
+fn State.is_open_to(self, caller: Caller, experiment: Name) -> Bool {
+  @groups.accepts(caller) and match caller {
+    :teacher => true
+    :group(badge) => @trials.has((experiment, badge.name, 1))
+  }
+}
+
+pub fn State.has_news(self, caller: Caller, name: Name, since: Tick) -> Bool {
+  @is_open_to(caller, name)
+    and @experiments.get(name) is some(experiment)
+    and experiment.changed_at > since
+}
+
+// This is the only way for another module to read a result.
+pub fn State.board(self, caller: Caller, experiment: Name) -> Board? {
+  // **Share before you see.** A group gets the results exactly when it has committed its own.
+  claim if caller is :group(badge) {
+    (result is not none) == (@groups.accepts(caller) and @has_committed(badge.name, experiment))
+  }
+
+  if not @is_open_to(caller, experiment) { return none }
+  rows = @trials.all()
+    .under(experiment)
+    .to_list()
+    .map((((_, group, number), trial)) => Row { group, number, trial })
+  Board { rows }
 }

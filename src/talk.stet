@@ -5,8 +5,9 @@ import net
 import server/auth_throttle
 import server/config
 import server/listener
-import ./commands { Caller }
-import ./groups { Badge }
+import ./commands
+import ./feed { Feed }
+import ./groups { Badge, Caller }
 import ./protocol
 import ./rejection { Rejection }
 import ./report
@@ -39,12 +40,17 @@ fn converse(edit connection: listener.Connection, teacher_token: config.Tokens) 
   caller = sign_in(edit connection, teacher_token)
   connection.send("OK\n")
   connection.idle_timeout = forever  // Lab work takes a while. TCP keepalive drops a dead client.
+  var feed = Feed(caller)
   loop {
+    feed.send_news(edit connection)
+    news = database.watch(state => feed.has_news(state) or not state.groups.accepts(caller))
     connection.mark_idle()
-    line = connection.read_line(max_line_size)
-    if not caller.is_signed_in(database.state()) { fail Rejection.bad_token }
+    input = connection.read_line_or(max_line_size, news.key, () => news.is_due())
+    database.state().groups.check(caller)
+
+    line = input else continue
     if line.trim().is_empty() { continue }
-    reply = commands.run(caller, protocol.parse_request(line)) catch Rejection(reason) {
+    reply = commands.run(caller, edit feed, protocol.parse_request(line)) catch Rejection(reason) {
       report.rejection(reason)
     }
 
@@ -63,9 +69,9 @@ fn sign_in(edit connection: listener.Connection, teacher_token: config.Tokens) -
     }
     :group(name, token) => {
       // The broker made this token from random bytes, so guesses at it need no throttle.
-      badge = Badge(name, token)
-      if not database.state().groups.accepts(badge) { fail Rejection.bad_token }
-      :group(badge)
+      caller = Caller.group(Badge(name, token))
+      database.state().groups.check(caller)
+      caller
     }
   }
 }
