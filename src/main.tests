@@ -211,10 +211,15 @@ test "a subscriber hears nothing until it publishes, and then hears everything" 
       OK
       RESULT mass cy 1 2.5 g
       RESULT mass ann 1 2.7 g
+      SUMMARY mass class n=2 median=2.6 spread=0.2 g
       """
 
     expect send("bo", "PUBLISH mass 1 3") == "OK"
-    expect receive("ann") == "RESULT mass bo 1 3.0 g"
+    expect receive("ann") == """
+      RESULT mass bo 1 3.0 g
+      SUMMARY mass class n=3 median=2.7 spread=0.5 g
+      """
+
     expect receive("cy") == ""
   })
 }

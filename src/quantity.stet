@@ -9,9 +9,22 @@ pub type Step = Number where 0 < it <= 1_000_000_000
 
 pub fn exact_text(number: Number) -> Text { number.text().without_trailing_zeros() }
 
-// Returns the nearest multiple of `step`. A tie goes to the even multiple, as chemists round.
+// Whether `rounded` is a multiple of `step`, and none is nearer to half of `twice_units`.
+pub spec fn is_nearest(rounded: Number, twice_units: Int, step: Step) -> Bool {
+  rounded.units % step.units == 0 and -step.units <= 2 * rounded.units - twice_units <= step.units
+}
+
 pub fn round(value: Value, step: Step) -> Number {
-  steps = value.units.mul_div(1, step.units, :half_even) else panic("a step is positive")
+  claim is_nearest(result, 2 * value.units, step)
+
+  round_half_of(value * 2, step)
+}
+
+// Rounds `twice / 2` to a multiple of `step`. A tie goes to the even multiple, as chemists round.
+pub fn round_half_of(twice: Number, step: Step) -> Number {
+  claim is_nearest(result, twice.units, step)
+
+  steps = twice.units.mul_div(1, 2 * step.units, :half_even) else panic("a step is positive")
   Number.units(steps * step.units)
 }
 

@@ -1,9 +1,10 @@
 // The lines that the broker sends. Each function returns whole lines, with their line endings.
 import ./board { Board }
 import ./names { Name }
-import ./quantity
+import ./quantity { Number, Value }
 import ./rejection { Rejection }
 import ./state { Experiment, State }
+import ./summary
 import ./trials { Tick }
 
 pub fn rejection(reason: Rejection) -> Text { "ERR {reason.name} {reason.explanation}\n" }
@@ -17,7 +18,7 @@ pub fn experiments(state: State) -> Text {
   lines
 }
 
-// The results that came after `since`, in the order that they were committed.
+// The results that came after `since`, in the order that they were committed, and the summary.
 pub fn news(name: Name, experiment: Experiment, board: Board, since: Tick) -> Text {
   var lines = List<(Tick, Text)>()
   for row in board.rows {
@@ -28,5 +29,16 @@ pub fn news(name: Name, experiment: Experiment, board: Board, since: Tick) -> Te
   }
 
   lines.sort_by(line => line.0)
-  lines.map(line => line.1).join("")
+  lines.map(line => line.1).join("") + summary_line(name, experiment, "class", board.class_values())
+}
+
+fn summary_line(name: Name, experiment: Experiment, kind: Str, values: [Value]) -> Text {
+  totals = summary.summarize(values, experiment.step)
+  median = statistic(totals.median, experiment)
+  spread = statistic(totals.spread, experiment)
+  "SUMMARY {name} {kind} n={totals.count} median={median} spread={spread} {experiment.unit}\n"
+}
+
+fn statistic(number: Number?, experiment: Experiment) -> Text {
+  quantity.text_at(number else return "none", experiment.step)
 }
