@@ -1,6 +1,7 @@
 // One connection's subscriptions. A feed has no queue. It remembers how far it has got in each
 // experiment, and reads the rest from the store, so a slow client holds up nobody else.
 import server/listener
+import server/rules
 import ./groups { Caller }
 import ./names { Name }
 import ./report
@@ -31,11 +32,20 @@ pub fn Feed.send_news(edit self, edit connection: listener.Connection) {
 }
 
 fn Feed.take_news(edit self, name: Name) -> Text {
-  state = database.state()
   since = @sent_through[name]
-  if not state.has_news(@caller, name, since) { return "" }
-  board = state.board(@caller, name) else return ""
-  experiment = state.experiment(name)
-  @sent_through[name] = experiment.changed_at
-  report.news(name, experiment, board, since)
+  loop {
+    // This is the state that's on disk, so no crash can lose a sighting after its results are sent.
+    state = database.state()
+    if not state.has_news(@caller, name, since) { return "" }
+    match state.view(@caller, name) {
+      :closed => return ""
+      :unrecorded =>
+        database.change(rules.no_caller(), (draft, _) => draft.record_sighting(@caller, name))
+      :open(board) => {
+        experiment = state.experiment(name)
+        @sent_through[name] = experiment.changed_at
+        return report.news(name, experiment, board, since)
+      }
+    }
+  }
 }

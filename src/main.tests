@@ -1,6 +1,6 @@
 // These tests run the real main on a simulated network, disk and clock.
 import tasks
-import server/scenarios { checkpoint, power_loss, send_sigterm, start, write_bytes }
+import server/scenarios { checkpoint, power_loss, send_sigterm, set_disk_fault, start, write_bytes }
 
 with scenarios
 
@@ -209,15 +209,17 @@ test "a subscriber hears nothing until it publishes, and then hears everything" 
 
     expect send("ann", "PUBLISH mass 1 2.7") == """
       OK
-      RESULT mass cy 1 2.5 g
-      RESULT mass ann 1 2.7 g
+      RESULT mass cy 1 2.5 g independent
+      RESULT mass ann 1 2.7 g independent
       SUMMARY mass class n=2 median=2.6 spread=0.2 g
+      SUMMARY mass independent n=2 median=2.6 spread=0.2 g
       """
 
     expect send("bo", "PUBLISH mass 1 3") == "OK"
     expect receive("ann") == """
-      RESULT mass bo 1 3.0 g
+      RESULT mass bo 1 3.0 g independent
       SUMMARY mass class n=3 median=2.7 spread=0.5 g
+      SUMMARY mass independent n=3 median=2.7 spread=0.5 g
       """
 
     expect receive("cy") == ""
@@ -240,10 +242,103 @@ test "the teacher sees results without publishing, until unsubscribing" {
     expect refusal("teacher", "SUBSCRIBE volume") == "no_experiment"
     expect send("teacher", "SUBSCRIBE mass") == "OK"
     expect send("ann", "PUBLISH mass 1 2.5") == "OK"
-    expect receive("teacher").lines()[0] == "RESULT mass ann 1 2.5 g"
+    expect receive("teacher").lines()[0] == "RESULT mass ann 1 2.5 g independent"
 
     expect send("teacher", "UNSUBSCRIBE mass") == "OK"
     expect send("bo", "PUBLISH mass 1 2.5") == "OK"
     expect receive("teacher") == ""
+  })
+}
+
+// ## Independence
+
+// Returns all that there is to see of an experiment, on a connection of the teacher's own.
+fn teacher_view(experiment: Str) -> List<Text> {
+  expect send("viewer", "TEACHER {teacher_token}") == "OK"
+  view = send("viewer", "SUBSCRIBE {experiment}")
+  scenarios.close("viewer")
+  view.lines().map(line => Text(line))
+}
+
+test "a trial that follows the sight of another group's result isn't independent" {
+  with_class(() => {
+    expect send("bo", "PUBLISH mass 1 2.0") == "OK"
+    expect send("ann", "PUBLISH mass 1 3.0") == "OK"
+    expect send("ann", "PUBLISH mass 2 3.2") == "OK"
+    expect send("ann", "SUBSCRIBE mass").contains("RESULT mass bo")
+    expect send("ann", "PUBLISH mass 3 2.1") == """
+      OK
+      RESULT mass ann 3 2.1 g after=mass
+      SUMMARY mass class n=4 median=2.6 spread=1.0 g
+      SUMMARY mass independent n=3 median=3.0 spread=1.2 g
+      """
+  })
+}
+
+test "a group's own results reveal nothing, but the first that's pushed from another does" {
+  with_class(() => {
+    expect send("ann", "SUBSCRIBE mass") == "OK"
+    expect send("ann", "PUBLISH mass 1 3.0").contains("RESULT mass ann 1 3.0 g independent")
+    expect send("ann", "PUBLISH mass 2 3.0").contains("RESULT mass ann 2 3.0 g independent")
+    expect send("bo", "PUBLISH mass 1 2.0") == "OK"
+    expect send("ann", "PUBLISH mass 3 2.0").contains("RESULT mass ann 3 2.0 g after=mass")
+  })
+}
+
+test "a group that has left isn't counted as seeing what comes later" {
+  with_class(() => {
+    token = enroll("di")
+    expect send("di", "PUBLISH mass 1 3.0") == "OK"
+    expect send("di", "SUBSCRIBE mass").starts_with("OK\nRESULT mass di")
+    scenarios.close("di")
+    expect send("bo", "PUBLISH mass 1 2.0") == "OK"
+    expect send("di", "HELLO di {token}\nPUBLISH mass 2 3.1") == "OK\nOK"
+    expect teacher_view("mass").has("RESULT mass di 2 3.1 g independent")
+  })
+}
+
+test "a sighting that can't be saved sends no result" {
+  with_class(() => {
+    for group in ["ann", "bo"] { expect send(group, "PUBLISH mass 1 2.0") == "OK" }
+    set_disk_fault(:full)
+    expect send("ann", "SUBSCRIBE mass")
+      == "OK\nERR down the broker can't save, so reconnect and send that again"
+  })
+}
+
+// This runs many times, with a crash, a power loss or a bad disk at each step in turn.
+test "whatever fails, a confirmed trial is kept, and what was seen is remembered" {
+  with_class(() => {
+    token = enroll("di")
+    expect send("bo", "PUBLISH mass 1 2.0") == "OK"
+    expect send("di", "SUBSCRIBE mass") == "OK"
+    heard = simulate(() => "{send("di", "PUBLISH mass 1 3.0")}\n{receive("di")}")
+
+    power_loss()
+    start([])
+    if heard.starts_with("OK") {
+      expect teacher_view("mass").has("RESULT mass di 1 3.0 g independent")
+    }
+
+    expect send("laptop", "HELLO di {token}") == "OK"
+    expect send("laptop", "PUBLISH mass 1 3.0") == "OK"
+    expect send("laptop", "PUBLISH mass 2 2.0") == "OK"
+    view = teacher_view("mass")
+    expect view.has("SUMMARY mass class n=3 median=2.0 spread=1.0 g")
+    if heard.contains("RESULT") { expect view.has("RESULT mass di 2 2.0 g after=mass") }
+  })
+}
+
+test "when two subscribers publish at once, each is independent and hears of the other once" {
+  with_class(() => {
+    for group in ["ann", "bo"] { expect send(group, "SUBSCRIBE mass") == "OK" }
+    heard = simulate(only: [], () => {
+      tasks.map(["ann", "bo"], group => "{send(group, "PUBLISH mass 1 2.0")}\n{receive(group)}")
+    })
+
+    for text in heard {
+      expect text.lines().filter(line => line.starts_with("RESULT")).sorted()
+        == ["RESULT mass ann 1 2.0 g independent", "RESULT mass bo 1 2.0 g independent"]
+    }
   })
 }

@@ -18,18 +18,27 @@ pub fn experiments(state: State) -> Text {
   lines
 }
 
-// The results that came after `since`, in the order that they were committed, and the summary.
+// The results that came after `since`, in the order that they were committed, and the summaries.
 pub fn news(name: Name, experiment: Experiment, board: Board, since: Tick) -> Text {
   var lines = List<(Tick, Text)>()
   for row in board.rows {
     reading = row.trial.original
     if reading.tick <= since { continue }
     value = quantity.text_at(quantity.round(reading.value, experiment.step), experiment.step)
-    lines.push((reading.tick, "RESULT {name} {row.group} {row.number} {value} {experiment.unit}\n"))
+    trial = "{name} {row.group} {row.number}"
+    standing = standing_of(board, row.group, reading.tick)
+    lines.push((reading.tick, "RESULT {trial} {value} {experiment.unit} {standing}\n"))
   }
 
   lines.sort_by(line => line.0)
-  lines.map(line => line.1).join("") + summary_line(name, experiment, "class", board.class_values())
+  lines.map(line => line.1).join("")
+    + summary_line(name, experiment, "class", board.class_values())
+    + summary_line(name, experiment, "independent", board.independent_values())
+}
+
+fn standing_of(board: Board, group: Name, tick: Tick) -> Text {
+  source = board.revealed_by(group, tick) else return "independent"
+  "after={source}"
 }
 
 fn summary_line(name: Name, experiment: Experiment, kind: Str, values: [Value]) -> Text {

@@ -1,7 +1,7 @@
 // The stored data, and the rules that every change to it has to follow.
 import server/saved_state
 import server/store
-import ./board { Board, Row }
+import ./board { Board, Exposure, Row }
 import ./groups { Caller, Groups }
 import ./names { Name, Unit }
 import ./quantity { Step, Value }
@@ -23,6 +23,8 @@ pub type State {
   pub groups: Groups = Groups(),
   pub readonly experiments: store.Table<Name, Experiment> = store.Table(),
   trials: store.Table<TrialKey, Trial> = store.Table(),
+  // When each group first saw another's result in each experiment, by experiment and then group.
+  sightings: store.Table<(Name, Name), Tick> = store.Table(),
   clock: Tick = 0,  // The latest event's tick.
 }
 
@@ -39,6 +41,14 @@ pub State is saved_state.Stored {
     trials_stay = after.trials.all_old_rows(before.trials, _ => false)
     kept_trials = tx.keeps_rule("a trial is never changed or removed", trials_stay)
     proved require kept_trials
+
+    sightings_stay = after.sightings.all_changes(before.sightings, (_, was, now) => {
+      was is none and now is some(tick) and before.clock < tick <= after.clock
+    })
+
+    kept_sightings =
+      tx.keeps_rule("a sighting is never forgotten, moved or misdated", sightings_stay)
+    proved require kept_sightings
   }
 }
 
@@ -102,17 +112,57 @@ pub fn State.has_news(self, caller: Caller, name: Name, since: Tick) -> Bool {
     and experiment.changed_at > since
 }
 
+// What a caller may be sent. `unrecorded` means that the results are open to its group, but only
+// once `record_sighting` has been saved.
+pub type View = closed | unrecorded | open(Board)
+
 // This is the only way for another module to read a result.
-pub fn State.board(self, caller: Caller, experiment: Name) -> Board? {
-  // **Share before you see.** A group gets the results exactly when it has committed its own.
+pub fn State.view(self, caller: Caller, experiment: Name) -> View {
+  // **Share before you see.** The results are closed to a group exactly until it commits its own.
   claim if caller is :group(badge) {
-    (result is not none) == (@groups.accepts(caller) and @has_committed(badge.name, experiment))
+    (result is not :closed) == (@groups.accepts(caller) and @has_committed(badge.name, experiment))
   }
 
-  if not @is_open_to(caller, experiment) { return none }
-  rows = @trials.all()
+  // **Nobody sees unnoticed.** A group gets another's result only once that's on record.
+  claim if caller is :group(badge) and result is :open(board) {
+    @sightings.row((experiment, badge.name)) is not none
+      or board.rows.all(row => row.group == badge.name)
+  }
+
+  if not @is_open_to(caller, experiment) { return :closed }
+  if caller is :group(badge) and @is_first_sighting(badge.name, experiment) { return :unrecorded }
+  :open(Board { rows: @rows(experiment), exposures: @exposures(experiment) })
+}
+
+// Records that the caller's group is about to see another's result, if it's for the first time.
+pub fn State.record_sighting(edit self, caller: Caller, experiment: Name) {
+  :group(badge) = caller else return
+  if not @is_open_to(caller, experiment) or not @is_first_sighting(badge.name, experiment) {
+    return
+  }
+
+  tick = @next_tick()
+  @sightings.insert((experiment, badge.name), tick)
+}
+
+// A group's own results tell it nothing, so they aren't a sighting.
+fn State.is_first_sighting(self, group: Name, experiment: Name) -> Bool {
+  not @sightings.has((experiment, group))
+    and @trials.all().under(experiment).keys().any(key => key.1 != group)
+}
+
+fn State.rows(self, experiment: Name) -> List<Row> {
+  @trials.all()
     .under(experiment)
     .to_list()
     .map((((_, group, number), trial)) => Row { group, number, trial })
-  Board { rows }
+}
+
+fn State.exposures(self, experiment: Name) -> Map<Name, Exposure> {
+  var earliest = Map<Name, Exposure>()
+  for ((source, group), tick) in @sightings.all().under(experiment).to_list() {
+    earliest[group] = Exposure { source, tick }
+  }
+
+  earliest
 }
