@@ -47,6 +47,14 @@ fn run_for_teacher(command: TeacherCommand) -> Text {
       database.change(rules.no_caller(), (state, _) => state.add_experiment(name, step, unit))
       "OK\n"
     }
+    :link(first, second) => {
+      database.change(rules.no_caller(), (state, _) => state.link(first, second))
+      "OK\n"
+    }
+    :unlink(name) => {
+      database.change(rules.no_caller(), (state, _) => state.unlink(name))
+      "OK\n"
+    }
     :add_group(name) => {
       token = groups.new_token()
       database.change(rules.no_caller(), (state, _) => state.groups.add(name, token))

@@ -44,7 +44,14 @@ fn Feed.take_news(edit self, name: Name) -> Text {
       :open(board) => {
         experiment = state.experiment(name)
         @sent_through[name] = experiment.changed_at
-        return report.news(name, experiment, board, since)
+
+        // After a change of links, every result is sent again with its present standing.
+        return report.news(
+          name,
+          experiment,
+          board,
+          if experiment.relinked_at > since { 0 } else { since },
+        )
       }
     }
   }

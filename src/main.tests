@@ -126,7 +126,7 @@ test "a group's token signs in that group alone" {
 test "a group can't run the teacher's commands" {
   with_broker(() => {
     _ = enroll("ann")
-    for line in ["GROUP puppet", "TOKEN ann", "EXPERIMENT mass 1 g"] {
+    for line in ["GROUP puppet", "TOKEN ann", "EXPERIMENT mass 1 g", "LINK a b", "UNLINK a"] {
       expect refusal("ann", line) == "teacher_only"
     }
   })
@@ -340,5 +340,67 @@ test "when two subscribers publish at once, each is independent and hears of the
       expect text.lines().filter(line => line.starts_with("RESULT")).sorted()
         == ["RESULT mass ann 1 2.0 g independent", "RESULT mass bo 1 2.0 g independent"]
     }
+  })
+}
+
+// ## Links
+
+// Starts a class in which ann has seen bo's mass, and which has two more experiments.
+fn with_mass_seen(scenario: fn()) {
+  with_class(() => {
+    expect send("teacher", "EXPERIMENT moles 0.01 mol") == "OK"
+    expect send("teacher", "EXPERIMENT yield 1 %") == "OK"
+    for group in ["ann", "bo"] { expect send(group, "PUBLISH mass 1 2.0") == "OK" }
+    expect send("ann", "SUBSCRIBE mass").contains("RESULT mass bo")
+    expect send("ann", "UNSUBSCRIBE mass") == "OK"
+    scenario()
+  })
+}
+
+test "a result reveals the answers of linked experiments, either way and through a chain" {
+  with_mass_seen(() => {
+    expect send("teacher", each("LINK mass moles", "LINK moles mass")) == "OK"
+    expect send("teacher", each("LINK moles yield", "LINK yield moles")) == "OK"
+    expect send("ann", "SUBSCRIBE yield") == "OK"
+    expect send("ann", "PUBLISH yield 1 80") == """
+      OK
+      RESULT yield ann 1 80 % after=mass
+      SUMMARY yield class n=1 median=80 spread=none %
+      SUMMARY yield independent n=0 median=none spread=none %
+      """
+
+    expect send("bo", "PUBLISH yield 1 70") == "OK"
+    expect teacher_view("yield").has("SUMMARY yield independent n=1 median=70 spread=none %")
+  })
+}
+
+test "a late link changes the standing of earlier trials, and unlinking changes it back" {
+  with_mass_seen(() => {
+    expect send("ann", "SUBSCRIBE moles") == "OK"
+    expect send("ann", "PUBLISH moles 1 0.5").contains("RESULT moles ann 1 0.50 mol independent")
+    expect send("cy", "SUBSCRIBE moles") == "OK"
+
+    expect send("teacher", "LINK mass moles") == "OK"
+    expect receive("ann").starts_with("RESULT moles ann 1 0.50 mol after=mass")
+    expect send("teacher", each("UNLINK mass", "UNLINK moles")) == "OK"
+    expect receive("ann").starts_with("RESULT moles ann 1 0.50 mol independent")
+    expect receive("cy") == ""
+  })
+}
+
+test "the list of experiments shows their links" {
+  with_mass_seen(() => {
+    expect refusal("teacher", "LINK mass volume") == "no_experiment"
+    expect refusal("teacher", "UNLINK volume") == "no_experiment"
+    for line in ["LINK mass moles", "LINK moles yield", "LINK mass mass", "UNLINK moles"] {
+      expect send("teacher", line) == "OK"
+    }
+
+    expect send("cy", "EXPERIMENTS") == """
+      EXPERIMENT mass 0.1 g linked=yield
+      EXPERIMENT moles 0.01 mol
+      EXPERIMENT yield 1 % linked=mass
+      OK
+      """
   })
 }

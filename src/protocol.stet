@@ -18,6 +18,8 @@ pub type GroupCommand = publish(experiment: Name, trial: TrialNumber, value: Val
 
 pub type TeacherCommand =
   | add_experiment(name: Name, step: Step, unit: Unit)
+  | link(first: Name, second: Name)
+  | unlink(experiment: Name)
   | add_group(name: Name)
   | replace_token(group: Name)
 
@@ -38,6 +40,8 @@ pub fn parse_request(line: [u8]) -> Request {
       :group(:publish(parse_name(experiment), parse_trial(trial), parse_value(value)))
     ["EXPERIMENT", name, step, unit] =>
       :teacher(:add_experiment(parse_name(name), parse_step(step), parse_unit(unit)))
+    ["LINK", first, second] => :teacher(:link(parse_name(first), parse_name(second)))
+    ["UNLINK", experiment] => :teacher(:unlink(parse_name(experiment)))
     ["GROUP", name] => :teacher(:add_group(parse_name(name)))
     ["TOKEN", group] => :teacher(:replace_token(parse_name(group)))
     else => fail Rejection.unknown

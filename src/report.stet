@@ -12,7 +12,9 @@ pub fn rejection(reason: Rejection) -> Text { "ERR {reason.name} {reason.explana
 pub fn experiments(state: State) -> Text {
   var lines = ""
   for name, experiment in state.experiments.all().to_map() {
-    lines.add("EXPERIMENT {name} {quantity.exact_text(experiment.step)} {experiment.unit}\n")
+    linked = state.family_of(name).filter(other => other != name)
+    links = if linked.is_empty() { "" } else { " linked={linked.join(",")}" }
+    lines.add("EXPERIMENT {name} {quantity.exact_text(experiment.step)} {experiment.unit}{links}\n")
   }
 
   lines

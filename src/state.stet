@@ -10,10 +10,16 @@ import ./trials { Reading, Tick, Trial, TrialNumber }
 
 const max_experiments = 100
 
+// The experiments of one family reveal each other's answers. It's numbered by the tick at which it
+// began, so no two share a number.
+type Family = Int
+
 pub data Experiment {
   step: Step,
   unit: Unit,
-  changed_at: Tick = 0,  // When it last had something new for its subscribers.
+  family: Family,
+  changed_at: Tick = 0,   // When it last had something new for its subscribers.
+  relinked_at: Tick = 0,  // When its family last changed, which can change any result's standing.
 }
 
 // The experiment, the group and the trial's number.
@@ -62,11 +68,54 @@ fn State.next_tick(edit self) -> Tick {
 pub fn State.add_experiment(edit self, name: Name, step: Step, unit: Unit) {
   if @experiments.has(name) { fail Rejection.exists }
   if @experiments.size() >= max_experiments { fail Rejection.full }
-  @experiments.insert(name, Experiment { step, unit })
+  family = @next_tick()
+  @experiments.insert(name, Experiment { step, unit, family })
 }
 
 pub fn State.experiment(self, name: Name) -> Experiment {
   @experiments.get(name) else fail Rejection.no_experiment
+}
+
+// ## Links
+
+// Whether a result of one gives away the other's answer. Each experiment reveals its own.
+spec fn State.reveals(self, first: Name, second: Name) -> Bool {
+  @experiments.row(first) is some(a)
+    and @experiments.row(second) is some(b)
+    and a.family == b.family
+}
+
+// The experiments that reveal this one's answer, itself included.
+pub fn State.family_of(self, name: Name) -> List<Name> {
+  claim every other: Name { result.has(other) == @reveals(other, name) }
+
+  experiment = @experiments.get(name) else return []
+  @experiments.all().to_list().filter(row => row.1.family == experiment.family).map(row => row.0)
+}
+
+// Joins two experiments' families into one.
+pub fn State.link(edit self, first: Name, second: Name) {
+  family = @experiment(first).family
+  if @experiment(second).family == family { return }
+  tick = @next_tick()
+  for name in @family_of(first) + @family_of(second) { @move_to_family(name, family, tick) }
+}
+
+// Takes one experiment out of its family. The others stay linked to each other.
+pub fn State.unlink(edit self, leaver: Name) {
+  family = @experiment(leaver).family
+  tick = @next_tick()
+  for name in @family_of(leaver) {
+    @move_to_family(name, if name == leaver { tick } else { family }, tick)
+  }
+}
+
+fn State.move_to_family(edit self, name: Name, family: Family, tick: Tick) {
+  _ = @experiments.update(name, experiment => {
+    experiment.family = family
+    experiment.changed_at = tick
+    experiment.relinked_at = tick
+  })
 }
 
 // ## Trials
@@ -158,10 +207,14 @@ fn State.rows(self, experiment: Name) -> List<Row> {
     .map((((_, group, number), trial)) => Row { group, number, trial })
 }
 
+// These are worked out afresh each time, so a link also applies to what was seen before it.
 fn State.exposures(self, experiment: Name) -> Map<Name, Exposure> {
   var earliest = Map<Name, Exposure>()
-  for ((source, group), tick) in @sightings.all().under(experiment).to_list() {
-    earliest[group] = Exposure { source, tick }
+  for source in @family_of(experiment) {
+    for ((_, group), tick) in @sightings.all().under(source).to_list() {
+      if earliest.get(group) is some(known) and known.tick <= tick { continue }
+      earliest[group] = Exposure { source, tick }
+    }
   }
 
   earliest
