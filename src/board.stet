@@ -1,7 +1,7 @@
 // An experiment's results at one moment, and which of them are independent.
-import ./names { Name }
+import ./names { Name, Reason }
 import ./quantity { Value }
-import ./trials { Tick, Trial, TrialNumber }
+import ./trials { Reading, Tick, Trial, TrialNumber }
 
 pub data Row { group: Name, number: TrialNumber, trial: Trial }
 
@@ -11,21 +11,45 @@ pub data Exposure { source: Name, tick: Tick }
 // A group that has seen no revealing result isn't in `exposures`.
 pub data Board { rows: List<Row>, exposures: Map<Name, Exposure> }
 
+// One value that a group committed.
+pub data Entry { group: Name, number: TrialNumber, reading: Reading, kind: EntryKind }
+pub type EntryKind = original | correction(original: Value, reason: Reason)
+
+// The entries are in the order that they were committed.
+pub fn Board.entries_after(self, since: Tick) -> List<Entry> {
+  var entries = List<Entry>()
+  for row in @rows {
+    Row { group, number, trial } = row
+    if trial.original.tick > since {
+      entries.push(Entry { group, number, reading: trial.original, kind: :original })
+    }
+
+    for correction in trial.corrections {
+      if correction.reading.tick <= since { continue }
+      kind = EntryKind.correction(trial.original.value, correction.reason)
+      entries.push(Entry { group, number, reading: correction.reading, kind })
+    }
+  }
+
+  entries.sort_by_int(entry => entry.reading.tick)
+  entries
+}
+
 // Returns the experiment that had revealed the answer to a group by then, if any had.
 pub fn Board.revealed_by(self, group: Name, tick: Tick) -> Name? {
   exposure = try @exposures.get(group)
   if exposure.tick <= tick { exposure.source } else { none }
 }
 
-// The values for the class summary.
-pub fn Board.class_values(self) -> List<Value> { @rows.map(row => row.trial.original.value) }
+// The values for the class summary, which follows every correction.
+pub fn Board.class_values(self) -> List<Value> { @rows.map(row => row.trial.latest_value()) }
 
-// The values for the independent summary.
+// The values for the independent summary, which no later correction can nudge.
 pub fn Board.independent_values(self) -> List<Value> {
   @rows.filter_map(row => @independent_value(row))
 }
 
 fn Board.independent_value(self, row: Row) -> Value? {
-  reading = row.trial.original
-  if @revealed_by(row.group, reading.tick) is none { reading.value } else { none }
+  exposure = @exposures.get(row.group) else return row.trial.latest_value()
+  row.trial.value_before(exposure.tick)
 }

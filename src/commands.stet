@@ -35,6 +35,8 @@ fn run_for_group(badge: Badge, command: GroupCommand) -> Text {
     match command {
       :publish(experiment, trial, value) =>
         state.publish((experiment, badge.name, trial), value, tx.now)
+      :correct(experiment, trial, value, reason) =>
+        state.correct((experiment, badge.name, trial), value, reason, tx.now)
     }
   })
 
@@ -54,6 +56,12 @@ fn run_for_teacher(command: TeacherCommand) -> Text {
     :unlink(name) => {
       database.change(rules.no_caller(), (state, _) => state.unlink(name))
       "OK\n"
+    }
+    :show_record(name) => {
+      state = database.state()
+      experiment = state.experiment(name)
+      :open(board) = state.view(:teacher, name) else panic("all results are open to the teacher")
+      "{report.record(experiment, board)}OK\n"
     }
     :add_group(name) => {
       token = groups.new_token()

@@ -126,7 +126,14 @@ test "a group's token signs in that group alone" {
 test "a group can't run the teacher's commands" {
   with_broker(() => {
     _ = enroll("ann")
-    for line in ["GROUP puppet", "TOKEN ann", "EXPERIMENT mass 1 g", "LINK a b", "UNLINK a"] {
+    for line in [
+      "GROUP puppet",
+      "TOKEN ann",
+      "EXPERIMENT mass 1 g",
+      "LINK a b",
+      "UNLINK a",
+      "RECORD a",
+    ] {
       expect refusal("ann", line) == "teacher_only"
     }
   })
@@ -402,5 +409,57 @@ test "the list of experiments shows their links" {
       EXPERIMENT yield 1 % linked=mass
       OK
       """
+  })
+}
+
+// ## Corrections
+
+test "a correction counts in the independent summary only if it came before the sighting" {
+  with_class(() => {
+    expect send("bo", "PUBLISH mass 1 2.0") == "OK"
+    expect send("ann", "PUBLISH mass 1 30") == "OK"
+    expect send("ann", "CORRECT mass 1 3.0 dropped the decimal point") == "OK"
+    expect send("ann", "SUBSCRIBE mass") == """
+      OK
+      RESULT mass bo 1 2.0 g independent
+      RESULT mass ann 1 30.0 g independent
+      CORRECTION mass ann 1 3.0 g independent original=30.0
+      SUMMARY mass class n=2 median=2.5 spread=1.0 g
+      SUMMARY mass independent n=2 median=2.5 spread=1.0 g
+      """
+
+    expect send("ann", "CORRECT mass 1 2.2 misread the balance") == """
+      OK
+      CORRECTION mass ann 1 2.2 g after=mass original=30.0
+      SUMMARY mass class n=2 median=2.1 spread=0.2 g
+      SUMMARY mass independent n=2 median=2.5 spread=1.0 g
+      """
+  })
+}
+
+test "the record has each exact value and reason once, even if a request is sent twice" {
+  with_class(() => {
+    for _ in 0..2 {
+      expect send("ann", "PUBLISH mass 1 2.0417") == "OK"
+      expect send("ann", "CORRECT mass 1 2.4 forgot to tare") == "OK"
+    }
+
+    [first, second, "OK"] = send("teacher", "RECORD mass").lines()[..] else panic("not two entries")
+    expect first.starts_with("ENTRY 20") and first.ends_with("Z ann 1 2.0417 g independent")
+    expect second.ends_with("Z ann 1 2.4 g independent reason=forgot to tare")
+  })
+}
+
+test "a correction needs a trial of the group's own and a reason, and there's a limit" {
+  with_class(() => {
+    expect send("ann", "PUBLISH mass 1 0") == "OK"
+    expect refusal("bo", "CORRECT mass 1 2 typo") == "no_trial"
+    expect refusal("ann", "CORRECT volume 1 2 typo") == "no_experiment"
+    for reason in ["", "x".repeat(201), "a\u{7}b"] {
+      expect refusal("ann", "CORRECT mass 1 2 {reason}") == "bad_reason"
+    }
+
+    for value in 1..=9 { expect send("ann", "CORRECT mass 1 {value} typo") == "OK" }
+    expect refusal("ann", "CORRECT mass 1 10 typo") == "too_many"
   })
 }

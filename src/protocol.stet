@@ -1,5 +1,5 @@
 // Parses a line into a request. README.md lists the commands.
-import ./names { Name, Unit }
+import ./names { Name, Reason, Unit }
 import ./quantity { Number, Step, Value }
 import ./rejection { Rejection }
 import ./trials { TrialNumber }
@@ -14,12 +14,15 @@ pub type Request =
   | group(GroupCommand)
   | teacher(TeacherCommand)
 
-pub type GroupCommand = publish(experiment: Name, trial: TrialNumber, value: Value)
+pub type GroupCommand =
+  | publish(experiment: Name, trial: TrialNumber, value: Value)
+  | correct(experiment: Name, trial: TrialNumber, value: Value, reason: Reason)
 
 pub type TeacherCommand =
   | add_experiment(name: Name, step: Step, unit: Unit)
   | link(first: Name, second: Name)
   | unlink(experiment: Name)
+  | show_record(experiment: Name)
   | add_group(name: Name)
   | replace_token(group: Name)
 
@@ -32,16 +35,26 @@ pub fn parse_sign_in(line: [u8]) -> SignIn {
 }
 
 pub fn parse_request(line: [u8]) -> Request {
-  match parse_words(line)[..] {
+  words = parse_words(line)
+  match words[..] {
     ["EXPERIMENTS"] => :list_experiments
     ["SUBSCRIBE", experiment] => :subscribe(parse_name(experiment))
     ["UNSUBSCRIBE", experiment] => :unsubscribe(parse_name(experiment))
     ["PUBLISH", experiment, trial, value] =>
       :group(:publish(parse_name(experiment), parse_trial(trial), parse_value(value)))
+    ["CORRECT", experiment, trial, value, ..] => :group(
+      :correct(
+        parse_name(experiment),
+        parse_trial(trial),
+        parse_value(value),
+        parse_reason(words[4..]),
+      )
+    )
     ["EXPERIMENT", name, step, unit] =>
       :teacher(:add_experiment(parse_name(name), parse_step(step), parse_unit(unit)))
     ["LINK", first, second] => :teacher(:link(parse_name(first), parse_name(second)))
     ["UNLINK", experiment] => :teacher(:unlink(parse_name(experiment)))
+    ["RECORD", experiment] => :teacher(:show_record(parse_name(experiment)))
     ["GROUP", name] => :teacher(:add_group(parse_name(name)))
     ["TOKEN", group] => :teacher(:replace_token(parse_name(group)))
     else => fail Rejection.unknown
@@ -59,6 +72,10 @@ fn parse_words(line: [u8]) -> List<Text> {
 fn parse_name(word: Str) -> Name { Name.of(word) else fail Rejection.bad_name }
 
 fn parse_unit(word: Str) -> Unit { Unit.of(word) else fail Rejection.bad_unit }
+
+fn parse_reason(words: [Text]) -> Reason {
+  Reason.of(words.join(" ")) else fail Rejection.bad_reason
+}
 
 fn parse_step(word: Str) -> Step {
   Step.of(Number.read(word) else fail Rejection.bad_step) else fail Rejection.bad_step

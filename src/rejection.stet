@@ -8,13 +8,16 @@ pub table Rejection | explanation: Str {
   bad_unit          | "a unit is one printable word of up to 32 bytes"
   bad_step          | "a step is above 0 and at most 1e9, with up to 9 decimal places"
   bad_value         | "a value is from -1e9 to 1e9, with up to 9 decimal places"
+  bad_reason        | "a correction needs a printable reason of up to 200 bytes"
   bad_trial         | "a trial's number is from 1 to 50"
   groups_only       | "only a group may do that"
   teacher_only      | "only the teacher may do that"
   no_group          | "there's no such group"
   no_experiment     | "there's no such experiment"
+  no_trial          | "your group hasn't published that trial"
   out_of_order      | "number your trials 1, 2, 3 and so on"
-  committed         | "that trial was committed with another value"
+  committed         | "that trial was committed with another value, so use CORRECT"
+  too_many          | "a trial can be corrected 9 times"
   exists            | "that name is taken"
   full              | "the class has no room for another"
 }

@@ -1,5 +1,5 @@
 // The lines that the broker sends. Each function returns whole lines, with their line endings.
-import ./board { Board }
+import ./board { Board, Entry }
 import ./names { Name }
 import ./quantity { Number, Value }
 import ./rejection { Rejection }
@@ -20,26 +20,44 @@ pub fn experiments(state: State) -> Text {
   lines
 }
 
-// The results that came after `since`, in the order that they were committed, and the summaries.
+// The results and corrections that came after `since`, and then the summaries. Reasons are left
+// out, since free text could give away another experiment's answer.
 pub fn news(name: Name, experiment: Experiment, board: Board, since: Tick) -> Text {
-  var lines = List<(Tick, Text)>()
-  for row in board.rows {
-    reading = row.trial.original
-    if reading.tick <= since { continue }
-    value = quantity.text_at(quantity.round(reading.value, experiment.step), experiment.step)
-    trial = "{name} {row.group} {row.number}"
-    standing = standing_of(board, row.group, reading.tick)
-    lines.push((reading.tick, "RESULT {trial} {value} {experiment.unit} {standing}\n"))
+  var lines = ""
+  for entry in board.entries_after(since) {
+    value = "{rounded(entry.reading.value, experiment)} {experiment.unit}"
+    fields = "{name} {entry.group} {entry.number} {value} {standing(board, entry)}"
+    lines.add(match entry.kind {
+      :original => "RESULT {fields}\n"
+      :correction(original, _) => "CORRECTION {fields} original={rounded(original, experiment)}\n"
+    })
   }
 
-  lines.sort_by(line => line.0)
-  lines.map(line => line.1).join("")
+  lines
     + summary_line(name, experiment, "class", board.class_values())
     + summary_line(name, experiment, "independent", board.independent_values())
 }
 
-fn standing_of(board: Board, group: Name, tick: Tick) -> Text {
-  source = board.revealed_by(group, tick) else return "independent"
+// For the teacher: every value just as it was committed, with its time and any reason.
+pub fn record(experiment: Experiment, board: Board) -> Text {
+  var lines = ""
+  for entry in board.entries_after(0) {
+    value = "{quantity.exact_text(entry.reading.value)} {experiment.unit}"
+    lines.add(
+      "ENTRY {entry.reading.time} {entry.group} {entry.number} {value} {standing(board, entry)}"
+    )
+    lines.add(if entry.kind is :correction(_, reason) { " reason={reason}\n" } else { "\n" })
+  }
+
+  lines
+}
+
+fn rounded(value: Value, experiment: Experiment) -> Text {
+  quantity.text_at(quantity.round(value, experiment.step), experiment.step)
+}
+
+fn standing(board: Board, entry: Entry) -> Text {
+  source = board.revealed_by(entry.group, entry.reading.tick) else return "independent"
   "after={source}"
 }
 

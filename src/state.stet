@@ -3,10 +3,10 @@ import server/saved_state
 import server/store
 import ./board { Board, Exposure, Row }
 import ./groups { Caller, Groups }
-import ./names { Name, Unit }
+import ./names { Name, Reason, Unit }
 import ./quantity { Step, Value }
 import ./rejection { Rejection }
-import ./trials { Reading, Tick, Trial, TrialNumber }
+import ./trials { Correction, Reading, Tick, Trial, TrialNumber }
 
 const max_experiments = 100
 
@@ -44,8 +44,11 @@ pub State is saved_state.Stored {
     kept_clock = tx.keeps_rule("the clock never goes back", after.clock >= before.clock)
     proved require kept_clock
 
-    trials_stay = after.trials.all_old_rows(before.trials, _ => false)
-    kept_trials = tx.keeps_rule("a trial is never changed or removed", trials_stay)
+    trials_stay = after.trials.all_changes(before.trials, (_, was, now) => {
+      now is some(trial) and only_adds(was, trial, before.clock, after.clock)
+    })
+
+    kept_trials = tx.keeps_rule("a value is never changed, removed or misdated", trials_stay)
     proved require kept_trials
 
     sightings_stay = after.sightings.all_changes(before.sightings, (_, was, now) => {
@@ -56,6 +59,15 @@ pub State is saved_state.Stored {
       tx.keeps_rule("a sighting is never forgotten, moved or misdated", sightings_stay)
     proved require kept_sightings
   }
+}
+
+// Whether a trial still has all that it had, and anything new has a tick in `start + 1..=end`.
+fn only_adds(was: Trial?, now: Trial, start: Tick, end: Tick) -> Bool {
+  earlier = was else return now.corrections.is_empty() and start < now.original.tick <= end
+  kept = earlier.corrections.size
+  now.original == earlier.original
+    and now.corrections.first_items(kept) == earlier.corrections
+    and now.corrections[kept..].all(correction => start < correction.reading.tick <= end)
 }
 
 fn State.next_tick(edit self) -> Tick {
@@ -137,9 +149,31 @@ pub fn State.publish(edit self, key: TrialKey, value: Value, time: Moment) {
 
   if number > 1 and not @trials.has((experiment, group, number - 1)) { fail Rejection.out_of_order }
 
+  reading = @new_reading(experiment, value, time)
+  @trials.insert(key, Trial(reading))
+}
+
+// A correction to the value that the trial already has changes nothing, so it's safe to retry.
+pub fn State.correct(edit self, key: TrialKey, value: Value, reason: Reason, time: Moment) {
+  claim if succeeds {
+    @trials.row(key) is some(trial) and trial.latest_value() == value
+  }
+
+  claim @trials.differs_only_at(old @trials, key)
+
+  (experiment, _, _) = key
+  _ = @experiment(experiment)
+  var trial = @trials.get(key) else fail Rejection.no_trial
+  if trial.latest_value() == value { return }
+  trial.correct(Correction { reading: @new_reading(experiment, value, time), reason })
+  @trials.put(key, trial)
+}
+
+// Gives a value its tick, and marks the experiment as having news.
+fn State.new_reading(edit self, experiment: Name, value: Value, time: Moment) -> Reading {
   tick = @next_tick()
-  @trials.insert(key, Trial(Reading { value, tick, time }))
   _ = @experiments.update(experiment, row => { row.changed_at = tick })
+  Reading { value, tick, time }
 }
 
 // ## Seeing results

@@ -1,8 +1,11 @@
-// One trial of an experiment by one group.
+// One trial of an experiment by one group, with every value that it has had.
 import server/store
+import ./names { Reason }
 import ./quantity { Value }
+import ./rejection { Rejection }
 
-const max_trials = 50  // For each group in each experiment.
+const max_trials = 50      // For each group in each experiment.
+const max_corrections = 9  // For each trial.
 
 // A group numbers its own trials, so that a request that's sent twice doesn't count twice.
 pub type TrialNumber = Int where 1 <= it <= max_trials
@@ -13,7 +16,27 @@ pub type Tick = Int
 // A value as it was committed. `time` is only for people to read.
 pub data Reading { value: Value, tick: Tick, time: Moment }
 
-pub type Trial { pub readonly original: Reading }
+pub data Correction { reading: Reading, reason: Reason }
+
+pub type Trial { pub readonly original: Reading, pub readonly corrections: List<Correction> = [] }
 pub Trial is store.Row
 
 pub fn Trial.new(original: Reading) -> Trial { Trial { original } }
+
+pub fn Trial.correct(edit self, correction: Correction) {
+  claim @original == old @original
+  claim succeeds == (old @corrections.size < max_corrections)
+  claim @corrections == if succeeds { old @corrections + [correction] } else { old @corrections }
+
+  if @corrections.size >= max_corrections { fail Rejection.too_many }
+  @corrections.push(correction)
+}
+
+pub fn Trial.latest_value(self) -> Value { @corrections.last()?.reading.value else @original.value }
+
+// The value as it stood just before `tick`, or none if the trial hadn't been published by then.
+pub fn Trial.value_before(self, tick: Tick) -> Value? {
+  if @original.tick >= tick { return none }
+  in_time = @corrections.last_where(correction => correction.reading.tick < tick)
+  in_time?.reading.value else @original.value
+}
