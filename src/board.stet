@@ -46,10 +46,22 @@ pub fn Board.class_values(self) -> List<Value> { @rows.map(row => row.trial.late
 
 // The values for the independent summary, which no later correction can nudge.
 pub fn Board.independent_values(self) -> List<Value> {
+  // **The independent summary.** It has one value for each trial that was published before its
+  // group saw a revealing result, and that's the last one from before then.
+  claim result == @rows.filter_map(row => @last_blind_value(row))
+
   @rows.filter_map(row => @independent_value(row))
 }
 
+spec fn Board.last_blind_value(self, row: Row) -> Value? {
+  if @revealed_by(row.group, row.trial.original.tick) is not none { return none }
+  blind = row.trial.corrections.last_where(it => @revealed_by(row.group, it.reading.tick) is none)
+  blind?.reading.value else row.trial.original.value
+}
+
 fn Board.independent_value(self, row: Row) -> Value? {
+  claim result == @last_blind_value(row)
+
   exposure = @exposures.get(row.group) else return row.trial.latest_value()
   row.trial.value_before(exposure.tick)
 }

@@ -107,10 +107,31 @@ pub fn State.family_of(self, name: Name) -> List<Name> {
 
 // Joins two experiments' families into one.
 pub fn State.link(edit self, first: Name, second: Name) {
+  claim if succeeds {
+    every a: Name, b: Name {
+      @reveals(a, b)
+        == ((old self).reveals(a, b)
+          or ((old self).reveals(a, first) and (old self).reveals(b, second))
+          or ((old self).reveals(a, second) and (old self).reveals(b, first)))
+    }
+  }
+
   family = @experiment(first).family
   if @experiment(second).family == family { return }
   tick = @next_tick()
-  for name in @family_of(first) + @family_of(second) { @move_to_family(name, family, tick) }
+  members = @family_of(first) + @family_of(second)
+  for done, name in members {
+    invariant every other: Name {
+      @experiments.row(other)?.family
+        == if members[..done].has(other) {
+          some(family)
+        } else {
+          (old @experiments).row(other)?.family
+        }
+    }
+
+    @move_to_family(name, family, tick)
+  }
 }
 
 // Takes one experiment out of its family. The others stay linked to each other.
@@ -182,6 +203,25 @@ spec fn State.has_committed(self, group: Name, experiment: Name) -> Bool {
   @trials.row((experiment, group, 1)) is not none
 }
 
+spec fn State.had_seen_answer(self, group: Name, experiment: Name, tick: Tick) -> Bool {
+  any source: Name {
+    @reveals(source, experiment) and @sightings.row((source, group)) is some(seen) and seen <= tick
+  }
+}
+
+spec fn State.has_just_these_trials(self, experiment: Name, rows: [Row]) -> Bool {
+  (every i in 0..rows.size, j in 0..i {
+    rows[i].group != rows[j].group or rows[i].number != rows[j].number
+  })
+    and (every row in rows {
+      @trials.row((experiment, row.group, row.number)) == row.trial
+    })
+    and every group: Name, number: TrialNumber {
+      @trials.row((experiment, group, number)) is none
+        or rows.any(row => row.group == group and row.number == number)
+    }
+}
+
 fn State.is_open_to(self, caller: Caller, experiment: Name) -> Bool {
   @groups.accepts(caller) and match caller {
     :teacher => true
@@ -212,6 +252,15 @@ pub fn State.view(self, caller: Caller, experiment: Name) -> View {
       or board.rows.all(row => row.group == badge.name)
   }
 
+  // **The board is true.** It has each of the experiment's trials once, and it knows just when each
+  // group had seen a revealing result.
+  claim if result is :open(board) { @has_just_these_trials(experiment, board.rows) }
+  claim if result is :open(board) {
+    every group: Name, tick: Tick {
+      (board.revealed_by(group, tick) is not none) == @had_seen_answer(group, experiment, tick)
+    }
+  }
+
   if not @is_open_to(caller, experiment) { return :closed }
   if caller is :group(badge) and @is_first_sighting(badge.name, experiment) { return :unrecorded }
   :open(Board { rows: @rows(experiment), exposures: @exposures(experiment) })
@@ -219,6 +268,19 @@ pub fn State.view(self, caller: Caller, experiment: Name) -> View {
 
 // Records that the caller's group is about to see another's result, if it's for the first time.
 pub fn State.record_sighting(edit self, caller: Caller, experiment: Name) {
+  // A group isn't marked as having seen anything unless there's another's result open to it.
+  claim every name: Name, group: Name {
+    if @sightings.row((name, group)) != (old @sightings).row((name, group)) {
+      caller is :group(badge)
+        and group == badge.name
+        and name == experiment
+        and @has_committed(group, experiment)
+        and any key: TrialKey {
+          key.0 == experiment and key.1 != group and @trials.row(key) is not none
+        }
+    }
+  }
+
   :group(badge) = caller else return
   if not @is_open_to(caller, experiment) or not @is_first_sighting(badge.name, experiment) {
     return
@@ -235,17 +297,52 @@ fn State.is_first_sighting(self, group: Name, experiment: Name) -> Bool {
 }
 
 fn State.rows(self, experiment: Name) -> List<Row> {
-  @trials.all()
-    .under(experiment)
-    .to_list()
-    .map((((_, group, number), trial)) => Row { group, number, trial })
+  claim @has_just_these_trials(experiment, result)
+
+  stored = @trials.all().under(experiment).to_list()
+  rows = stored.map((((_, group, number), trial)) => Row { group, number, trial })
+  prove every i in 0..stored.size { stored[i].0 == (experiment, rows[i].group, rows[i].number) }
+  prove every i in 0..stored.size, j in 0..i { stored[i].0 != stored[j].0 }
+  prove every key: TrialKey {
+    if key.0 == experiment and @trials.row(key) is not none { stored.any(it => it.0 == key) }
+  }
+
+  rows
 }
 
 // These are worked out afresh each time, so a link also applies to what was seen before it.
 fn State.exposures(self, experiment: Name) -> Map<Name, Exposure> {
+  claim every group, exposure in result {
+    @reveals(exposure.source, experiment)
+      and @sightings.row((exposure.source, group)) == exposure.tick
+  }
+
+  claim every source: Name, group: Name {
+    if @reveals(source, experiment) and @sightings.row((source, group)) is some(seen) {
+      result.get(group) is some(exposure) and exposure.tick <= seen
+    }
+  }
+
   var earliest = Map<Name, Exposure>()
-  for source in @family_of(experiment) {
-    for ((_, group), tick) in @sightings.all().under(source).to_list() {
+  family = @family_of(experiment)
+  for done, source in family {
+    invariant every earlier in family[..done], group: Name {
+      if @sightings.row((earlier, group)) is some(seen) {
+        earliest.get(group) is some(known) and known.tick <= seen
+      }
+    }
+
+    sightings = @sightings.all().under(source).to_list()
+    spec before = earliest
+    for at, ((_, group), tick) in sightings {
+      invariant every name, was in before {
+        earliest.get(name) is some(now) and now.tick <= was.tick
+      }
+
+      invariant every (key, seen) in sightings[..at] {
+        earliest.get(key.1) is some(now) and now.tick <= seen
+      }
+
       if earliest.get(group) is some(known) and known.tick <= tick { continue }
       earliest[group] = Exposure { source, tick }
     }
