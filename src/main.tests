@@ -1,10 +1,13 @@
 // These tests run the real main on a simulated network, disk and clock.
+import random
 import tasks
 import server/scenarios { checkpoint, power_loss, send_sigterm, set_disk_fault, start, write_bytes }
+import ./model { Model, TrialId }
 
 with scenarios
 
 const teacher_token = "the-teacher's-long-token"
+const class_groups: List<Text> = ["ann", "bo", "cy"]
 
 // Starts the broker, and signs in on the connection named "teacher".
 fn with_broker(scenario: fn()) {
@@ -45,7 +48,7 @@ fn token_in(reply: Str) -> Text { reply.strip_prefix("OK ") else panic("no token
 fn with_class(scenario: fn()) {
   with_broker(() => {
     expect send("teacher", "EXPERIMENT mass 0.1 g") == "OK"
-    for group in ["ann", "bo", "cy"] { _ = enroll(group) }
+    for group in class_groups { _ = enroll(group) }
     scenario()
   })
 }
@@ -313,6 +316,21 @@ test "a sighting that can't be saved sends no result" {
   })
 }
 
+test "while one laptop's sighting is being saved, the group's other laptop is sent nothing" {
+  with_class(() => {
+    expect send("laptop", "HELLO di {enroll("di")}") == "OK"
+    expect send("bo", "PUBLISH mass 1 2.0") == "OK"
+    expect send("di", "PUBLISH mass 1 3.0") == "OK"
+    set_disk_fault(:slow(30s))
+    for connection in ["di", "laptop"] { expect send(connection, "SUBSCRIBE mass") == "OK" }
+    expect receive("di") == "" and receive("laptop") == ""
+
+    set_disk_fault(:ok)
+    scenarios.wait(2m)
+    for connection in ["di", "laptop"] { expect receive(connection).starts_with("RESULT mass bo") }
+  })
+}
+
 // This runs many times, with a crash, a power loss or a bad disk at each step in turn.
 test "whatever fails, a confirmed trial is kept, and what was seen is remembered" {
   with_class(() => {
@@ -461,5 +479,61 @@ test "a correction needs a trial of the group's own and a reason, and there's a 
 
     for value in 1..=9 { expect send("ann", "CORRECT mass 1 {value} typo") == "OK" }
     expect refusal("ann", "CORRECT mass 1 10 typo") == "too_many"
+  })
+}
+
+// ## A whole lesson
+
+// Has a random group, or the teacher, do one thing. The model hears all that the groups are sent.
+fn take_random_step(edit class: Model, edit rng: random.Rng, experiments: [Text]) {
+  group = class_groups[rng.below(class_groups.size)]
+  experiment = experiments[rng.below(experiments.size)]
+  other = experiments[rng.below(experiments.size)]
+  published = class.trial_count(experiment, group)
+  value = rng.below(200) - 100
+  match rng.below(12) {
+    0 => {
+      expect send("teacher", "LINK {experiment} {other}") == "OK"
+      class.link(experiment, other)
+    }
+    1 => {
+      expect send("teacher", "UNLINK {experiment}") == "OK"
+      class.unlink(experiment)
+    }
+    2 => class.hear(group, send(group, "UNSUBSCRIBE {experiment}"))
+    3 | 4 => class.hear(group, send(group, "SUBSCRIBE {experiment}"))
+    5..=7 if published > 0 => {
+      trial = TrialId { experiment, group, number: 1 + rng.below(published) }
+      reply = send(group, "CORRECT {experiment} {trial.number} {value} typo")
+      expect reply.starts_with("OK") == class.commit(trial, value)
+      class.hear(group, reply)
+    }
+    else => {
+      trial = TrialId { experiment, group, number: published + 1 }
+      reply = send(group, "PUBLISH {experiment} {trial.number} {value}")
+      expect reply.starts_with("OK") == class.commit(trial, value)
+      class.hear(group, reply)
+    }
+  }
+
+  for listener in class_groups { class.hear(listener, receive(listener)) }
+}
+
+test "in a random lesson, the summaries agree with what each group was really sent" {
+  set_time_limit(120s)
+  with_class(() => {
+    var class = Model(), rng = random.new(each(0..30))
+    experiments: List<Text> = ["a", "b", "c"]
+    for experiment in experiments {
+      expect send("teacher", "EXPERIMENT {experiment} 0.5 g") == "OK"
+    }
+
+    for _ in 0..5 {
+      for _ in 0..10 { take_random_step(edit class, edit rng, experiments) }
+      for experiment in experiments {
+        if not class_groups.any(group => class.trial_count(experiment, group) > 0) { continue }
+        expect teacher_view(experiment).last_items(2) == class.summaries(experiment)
+      }
+    }
   })
 }
