@@ -9,6 +9,7 @@ import tasks
 import server/config
 import server/listener
 import server/saved_state
+import ./seats { Room, Seats }
 import ./state { database }
 import ./talk
 
@@ -34,7 +35,7 @@ fn main() {
   options = cli.read<Options>("broker")
   teacher_token = config.token_from_env("TEACHER_TOKEN", "teacher")
   data: Path = options.data?.path() else "data"
-  with saved_state.Store = database.open_in(data, saved_state.Options {}) {
+  with saved_state.Store = database.open_in(data, saved_state.Options {}), Seats = Room() {
     database.upkeep().run(() => run_listener(options.listen, teacher_token))
   }
 }

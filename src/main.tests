@@ -166,6 +166,19 @@ test "when a name is enrolled twice at once, only one token is given out" {
   })
 }
 
+test "a group's connections are limited, and closing one makes room" {
+  with_broker(() => {
+    token = enroll("ann")
+    replies = tasks.map_index(16, i => refusal("laptop-{i}", "HELLO ann {token}"))
+    expect replies.sorted() == List.filled(15, Text("OK")) + [Text("crowded")]
+    _ = enroll("bo")
+
+    scenarios.close("ann")
+    expect receive("bo") == ""
+    expect send("phone", "HELLO ann {token}") == "OK"
+  })
+}
+
 // ## Publishing
 
 test "a trial can be sent again, but not with another value" {

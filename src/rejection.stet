@@ -4,6 +4,7 @@ pub table Rejection | explanation: Str {
   sign_in           | "sign in first"
   bad_token         | "that token isn't valid"
   try_later         | "too many wrong tokens have come from your address"
+  crowded           | "a group can have 16 connections at once"
   bad_name          | "a name is 1 to 32 lower-case letters, digits and hyphens"
   bad_unit          | "a unit is one printable word of up to 32 bytes"
   bad_step          | "a step is above 0 and at most 1e9, with up to 9 decimal places"

@@ -11,6 +11,7 @@ import ./groups { Badge, Caller }
 import ./protocol
 import ./rejection { Rejection }
 import ./report
+import ./seats
 import ./state { database }
 
 const max_line_size = 1_024
@@ -38,6 +39,7 @@ pub fn handle_connection(edit connection: listener.Connection, teacher_token: co
 fn converse(edit connection: listener.Connection, teacher_token: config.Tokens) {
   connection.mark_idle()
   caller = sign_in(edit connection, teacher_token)
+  _seat = if caller is :group(badge) { some(seats.claim_for(badge.name)) } else { none }
   connection.send("OK\n")
   connection.idle_timeout = forever  // Lab work takes a while. TCP keepalive drops a dead client.
   var feed = Feed(caller)
