@@ -2,11 +2,15 @@
 // experiment, and reads the rest from the store, so a slow client holds up nobody else.
 import server/listener
 import server/rules
+import server/slots
+import server/store
 import ./groups { Caller }
 import ./names { Name }
 import ./report
 import ./state { database, State }
 import ./trials { Tick }
+
+const max_write_size = 64 << 10
 
 pub type Feed { caller: Caller, sent_through: Map<Name, Tick> = Map() }
 
@@ -28,31 +32,45 @@ pub fn Feed.has_news(self, state: State) -> Bool {
 }
 
 pub fn Feed.send_news(edit self, edit connection: listener.Connection) {
-  for name in @sent_through.keys() { connection.send(@take_news(name)) }
+  for name in @sent_through.keys() {
+    lines = @take_news(name) else continue
+    for piece in lines.bytes.chunks(max_write_size) { connection.send(piece) }
+  }
 }
 
-fn Feed.take_news(edit self, name: Name) -> Text {
+fn Feed.take_news(edit self, name: Name) -> Frozen<Text>? {
   since = @sent_through[name]
   loop {
     // This is the state that's on disk, so no crash can lose a sighting after its results are sent.
     state = database.state()
-    if not state.has_news(@caller, name, since) { return "" }
-    match state.view(@caller, name) {
-      :closed => return ""
-      :unrecorded =>
-        database.change(rules.no_caller(), (draft, _) => draft.record_sighting(@caller, name))
-      :open(board) => {
-        experiment = state.experiment(name)
-        @sent_through[name] = experiment.changed_at
+    if not state.has_news(@caller, name, since) { return none }
 
-        // After a change of links, every result is sent again with its present standing.
-        return report.news(
-          name,
-          experiment,
-          board,
-          if experiment.relinked_at > since { 0 } else { since },
-        )
-      }
+    if build_news(state, @caller, name, since) is some(lines) {
+      @sent_through[name] = state.experiment(name).changed_at
+      return lines
     }
+
+    database.change(rules.no_caller(), (draft, _) => draft.record_sighting(@caller, name))
+  }
+}
+
+// The fullest board takes over 20 MB to work through, and one result wakes every subscriber. So
+// they take turns, each in a task whose memory is freed afterward.
+fn build_news(state: Frozen<State>, caller: Caller, name: Name, since: Tick) -> Frozen<Text>? {
+  slots.run_when_free("news", () => 1, forever, () => {
+    store.read_state(state, saved => news(saved, caller, name, since))
+  }) else fail listener.EndReason.aborted
+}
+
+// Returns none if a sighting has to be recorded first.
+fn news(state: State, caller: Caller, name: Name, since: Tick) -> Frozen<Text>? {
+  experiment = state.experiment(name)
+
+  // After a change of links, every result is sent again with its present standing.
+  start = if experiment.relinked_at > since { 0 } else { since }
+  match state.view(caller, name) {
+    :closed => panic("there's only news for a caller that the results are open to")
+    :unrecorded => none
+    :open(board) => Frozen.of(report.news(name, experiment, board, start))
   }
 }
