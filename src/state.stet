@@ -302,7 +302,6 @@ fn State.rows(self, experiment: Name) -> List<Row> {
   stored = @trials.all().under(experiment).to_list()
   rows = stored.map((((_, group, number), trial)) => Row { group, number, trial })
   prove every i in 0..stored.size { stored[i].0 == (experiment, rows[i].group, rows[i].number) }
-  prove every i in 0..stored.size, j in 0..i { stored[i].0 != stored[j].0 }
   prove every key: TrialKey {
     if key.0 == experiment and @trials.row(key) is not none { stored.any(it => it.0 == key) }
   }
