@@ -18,3 +18,15 @@ SPEC.md leaves these open. Each says what the broker does for now.
 4. Once my measurement is confirmed, it's never lost, counted twice or overwritten. A correction keeps the original on record.
 5. The median and the spread are right, and show no more precision than the instruments have.
 6. Nobody can publish as my group, or invent a group to peek with.
+
+## Other rules that a user would notice
+- Values are stored as they were given. A summary is worked out from those and rounded once, with a tie going to the even step, so it may differ by a step from one worked out from the rounded results.
+- With an odd number of values, the middle one is in neither half for the quartiles. A median of no values, or a spread of fewer than two, is `none`.
+- Only the teacher sees a correction's reason, since free text could give away another experiment's answer.
+- A correction to the value that a trial already has is accepted, and records nothing.
+- After a `LINK` or an `UNLINK` that affects an experiment, its subscribers get every result again, with its present standing. So does a client that subscribes again.
+- Subscriptions end with their connection. What a group has seen belongs to the group.
+- A bad first line, a line that's too long, a replaced token or a failed save (`ERR down`) closes the connection. Any other mistake leaves it open.
+- A client has a minute to sign in, and may then be silent for as long as it likes.
+- Commands may be in either case, but names are lower-case. Blank lines are ignored after signing in.
+- Groups and experiments can't be renamed or removed, and an experiment's step and unit can't be changed.
