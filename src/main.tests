@@ -2,7 +2,7 @@
 import random
 import tasks
 import server/scenarios { checkpoint, power_loss, send_sigterm, set_disk_fault, start, write_bytes }
-import ./model { Model, TrialId }
+import ./model { Experiment, Model, TrialId }
 
 with scenarios
 
@@ -497,56 +497,121 @@ test "a correction needs a trial of the group's own and a reason, and there's a 
 
 // ## A whole lesson
 
-// Has a random group, or the teacher, do one thing. The model hears all that the groups are sent.
-fn take_random_step(edit class: Model, edit rng: random.Rng, experiments: [Text]) {
-  group = class_groups[rng.below(class_groups.size)]
-  experiment = experiments[rng.below(experiments.size)]
-  other = experiments[rng.below(experiments.size)]
-  published = class.trial_count(experiment, group)
-  value = rng.below(200) - 100
-  match rng.below(12) {
-    0 => {
-      expect send("teacher", "LINK {experiment} {other}") == "OK"
-      class.link(experiment, other)
-    }
-    1 => {
-      expect send("teacher", "UNLINK {experiment}") == "OK"
-      class.unlink(experiment)
-    }
-    2 => class.hear(group, send(group, "UNSUBSCRIBE {experiment}"))
-    3 | 4 => class.hear(group, send(group, "SUBSCRIBE {experiment}"))
-    5..=7 if published > 0 => {
-      trial = TrialId { experiment, group, number: 1 + rng.below(published) }
-      reply = send(group, "CORRECT {experiment} {trial.number} {value} typo")
-      expect reply.starts_with("OK") == class.commit(trial, value)
-      class.hear(group, reply)
-    }
-    else => {
-      trial = TrialId { experiment, group, number: published + 1 }
-      reply = send(group, "PUBLISH {experiment} {trial.number} {value}")
-      expect reply.starts_with("OK") == class.commit(trial, value)
-      class.hear(group, reply)
-    }
-  }
+const lesson_experiments: List<Experiment> = [
+  Experiment { name: "a", step: 50, places: 2, unit: "mL" },
+  Experiment { name: "b", step: 500, places: 1, unit: "g" },
+  Experiment { name: "c", step: 2_000, places: 0, unit: "°C" },
+]
 
-  for listener in class_groups { class.hear(listener, receive(listener)) }
+// A connection's name, and the group that it signs in as. The teacher's has none.
+data Client { connection: Text, group: Text? }
+
+const lesson_clients: List<Client> = [
+  Client { connection: "teacher", group: none },
+  Client { connection: "ann", group: "ann" },
+  Client { connection: "bo", group: "bo" },
+  Client { connection: "cy", group: "cy" },
+]
+
+// The real broker and the model, which take each step together.
+type Lesson { class: Model, rng: random.Rng }
+
+fn with_lesson(seed: Int, scenario: fn(edit Lesson)) {
+  with_class(() => {
+    for it in lesson_experiments {
+      expect send("teacher", "EXPERIMENT {it.name} {model.decimal(it.step)} {it.unit}") == "OK"
+    }
+
+    var lesson = Lesson { class: Model(lesson_experiments), rng: random.new(seed) }
+    scenario(edit lesson)
+  })
 }
 
-test "in a random lesson, the summaries agree with what each group was really sent" {
-  set_time_limit(120s)
-  with_class(() => {
-    var class = Model(), rng = random.new(each(0..30))
-    experiments: List<Text> = ["a", "b", "c"]
-    for experiment in experiments {
-      expect send("teacher", "EXPERIMENT {experiment} 0.5 g") == "OK"
-    }
+fn Lesson.pick<T: Copy>(edit self, choices: [T]) -> T { choices[@rng.below(choices.size)] }
 
+// Sends a line, and expects `outcome`, which is "OK" or the name of a rejection. Then it expects
+// every client to be pushed just the lines that the model owes it.
+fn Lesson.request(edit self, sender: Str, line: Str, outcome: Str) {
+  (reply, rest) = send(sender, line).cut('\n')
+  expect reply.trim_prefix("ERR ").cut(' ').0 == outcome
+
+  for client in lesson_clients {
+    text = if client.connection == sender { Text(rest else "") } else { receive(client.connection) }
+
+    // Batches of different experiments may come in any order.
+    pushed = text.lines().map(it => Text(it)).sorted_by(it => Text(it.words().list()[1]))
+    expect pushed == @class.take_news(client.connection, client.group)
+    if client.group is some(group) { @class.hear(group, pushed) }
+  }
+}
+
+fn Lesson.take_random_step(edit self) {
+  client = @pick(lesson_clients)
+  experiment = @pick(lesson_experiments).name
+  match @rng.below(12) {
+    0 => {
+      other = @pick(lesson_experiments).name
+      @class.link(experiment, other)
+      @request("teacher", "LINK {experiment} {other}", "OK")
+    }
+    1 => {
+      @class.unlink(experiment)
+      @request("teacher", "UNLINK {experiment}", "OK")
+    }
+    2 => {
+      @class.unsubscribe(client.connection, experiment)
+      @request(client.connection, "UNSUBSCRIBE {experiment}", "OK")
+    }
+    3 | 4 => {
+      @class.subscribe(client.connection, experiment)
+      @request(client.connection, "SUBSCRIBE {experiment}", "OK")
+    }
+    else => @commit_random_value(@pick(lesson_clients[1..]), experiment)
+  }
+}
+
+fn Lesson.commit_random_value(edit self, client: Client, experiment: Str) {
+  group = client.group else panic("only a group commits")
+  published = @class.trial_count(experiment, group)
+  is_correction = published > 0 and @rng.below(7) < 3
+  number = if is_correction { 1 + @rng.below(published) } else { published + 1 }
+  trial = TrialId { experiment, group, number }
+
+  // Every step needs rounding at this grain, and ties are common.
+  value = 25 * (@rng.below(400) - 200) + @pick([0, 0, 1, -12])
+  fields = "{experiment} {number} {model.decimal(value)}"
+  if is_correction {
+    outcome = @class.correct(trial, value, "a typo")
+    @request(client.connection, "CORRECT {fields} a typo", outcome)
+  } else {
+    outcome = @class.publish(trial, value)
+    @request(client.connection, "PUBLISH {fields}", outcome)
+  }
+}
+
+// Compares all that the teacher can find out about each experiment.
+fn Lesson.audit(edit self) {
+  for Experiment { name, .. } in lesson_experiments {
+    expect record_of(name) == @class.record(name)
+    @class.subscribe("viewer", name)
+    expect teacher_view(name) == [Text("OK")] + @class.take_news("viewer", none)
+    @class.unsubscribe("viewer", name)
+  }
+}
+
+// Returns the entries of an experiment's record, from just after their times.
+fn record_of(experiment: Str) -> List<Text> {
+  reply = send("teacher", "RECORD {experiment}")
+  entries = reply.strip_suffix("OK") else panic("no record in {reply}")
+  entries.lines().map(line => Text(line.cut_text("Z ").1 else panic("no time in {line}")))
+}
+
+test "in a random lesson, every line that anyone is sent agrees with a plain model" {
+  set_time_limit(120s)
+  with_lesson(each(0..30), (edit lesson) => {
     for _ in 0..5 {
-      for _ in 0..10 { take_random_step(edit class, edit rng, experiments) }
-      for experiment in experiments {
-        if not class_groups.any(group => class.trial_count(experiment, group) > 0) { continue }
-        expect teacher_view(experiment).last_items(2) == class.summaries(experiment)
-      }
+      for _ in 0..10 { lesson.take_random_step() }
+      lesson.audit()
     }
   })
 }

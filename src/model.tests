@@ -1,18 +1,33 @@
-// A slow, plain model of a class, written from SPEC.md and NOTES.md. It calls none of the broker's
-// code, and learns what a group has seen only from the lines that reach it. Values are whole.
+// A slow, plain model of a class, written from SPEC.md, NOTES.md and README.md. It says which lines
+// each connection is owed. It calls none of the broker's code, and learns what a group has seen
+// only from the lines that reach it. Values and steps are in thousandths.
+
+pub data Experiment { name: Text, step: Int, places: Int, unit: Text }
 
 pub data TrialId { experiment: Text, group: Text, number: Int }
 
-// `seen` is every experiment in which the group had received another's result by then.
-data Committed { trial: TrialId, value: Int, seen: List<Text> }
+// `seen` is every experiment in which the group had received another's result by then, in order.
+data Committed { trial: TrialId, value: Int, reason: Text?, seen: List<Text> }
+
+// `unsent` is where its next results start in `committed`.
+data Subscription { connection: Text, experiment: Text, unsent: Int = 0, is_due: Bool }
 
 pub type Model {
+  experiments: List<Experiment>,
   committed: List<Committed> = [],
   seen: Map<Text, List<Text>> = Map(),
   linked: List<(Text, Text)> = [],  // Every pair of different experiments, both ways round.
+  changed: List<Text> = [],         // The experiments that have had a value or a change of links.
+  subscriptions: List<Subscription> = [],
 }
 
-pub fn Model.new() -> Model { Model {} }
+pub fn Model.new(experiments: [Experiment]) -> Model { Model { experiments: copy experiments } }
+
+fn Model.experiment(self, name: Str) -> Experiment {
+  @experiments.first_where(it => it.name == name) else panic("there's no experiment {name}")
+}
+
+// ## Trials
 
 fn Model.trials(self, experiment: Str) -> List<TrialId> {
   var trials = List<TrialId>()
@@ -23,35 +38,50 @@ fn Model.trials(self, experiment: Str) -> List<TrialId> {
   trials
 }
 
+fn Model.history(self, trial: TrialId) -> List<Committed> {
+  @committed.filter(it => it.trial == trial)
+}
+
 pub fn Model.trial_count(self, experiment: Str, group: Str) -> Int {
   @trials(experiment).count(trial => trial.group == group)
 }
 
-// Returns false if the broker should refuse this, as a tenth correction.
-pub fn Model.commit(edit self, trial: TrialId, value: Int) -> Bool {
-  earlier = @committed.filter(it => it.trial == trial)
-  if earlier.last()?.value == value { return true }
-  if earlier.size == 10 { return false }
-  @committed.push(Committed { trial, value, seen: @seen.get(trial.group) else [] })
-  true
+// This and `correct` return "OK", or the name of the rejection.
+pub fn Model.publish(edit self, trial: TrialId, value: Int) -> Text {
+  if @history(trial).first() is some(original) {
+    return if original.value == value { "OK" } else { "committed" }
+  }
+
+  if trial.number != @trial_count(trial.experiment, trial.group) + 1 { return "out_of_order" }
+  @commit(trial, value, none)
+  "OK"
 }
 
-pub fn Model.hear(edit self, group: Str, lines: Str) {
-  for line in lines.lines() {
-    [kind, experiment, author, ..] = line.words().list()[..] else continue
-    if kind == "ERR" { continue }
-    expect @trial_count(experiment, group) > 0
-    if kind != "SUMMARY" and author != group { @seen.get_or_insert(group, []).push(experiment) }
-  }
+pub fn Model.correct(edit self, trial: TrialId, value: Int, reason: Str) -> Text {
+  history = @history(trial)
+  latest = history.last() else return "no_trial"
+  if latest.value == value { return "OK" }
+  if history.size == 10 { return "too_many" }
+  @commit(trial, value, Text(reason))
+  "OK"
 }
+
+fn Model.commit(edit self, trial: TrialId, value: Int, reason: Text?) {
+  @committed.push(Committed { trial, value, reason, seen: @seen.get(trial.group) else [] })
+  @announce(trial.experiment, from_start: false)
+}
+
+// ## Links
 
 fn Model.revealing(self, experiment: Str) -> List<Text> {
   [Text(experiment)] + @linked.filter(pair => pair.0 == experiment).map(pair => pair.1)
 }
 
 pub fn Model.link(edit self, first: Str, second: Str) {
+  if @revealing(first).has(second) { return }
   all = @revealing(first) + @revealing(second)
   for a in all {
+    @announce(a, from_start: true)
     for b in all {
       if a != b { @linked.push_unique((a, b)) }
     }
@@ -59,39 +89,124 @@ pub fn Model.link(edit self, first: Str, second: Str) {
 }
 
 pub fn Model.unlink(edit self, experiment: Str) {
+  for affected in @revealing(experiment) { @announce(affected, from_start: true) }
   @linked.retain(pair => pair.0 != experiment and pair.1 != experiment)
 }
 
-// The two summary lines, for an experiment in grams with a step of 0.5, which needs no rounding.
-pub fn Model.summaries(self, experiment: Str) -> List<Text> {
-  revealing = @revealing(experiment)
+// ## Subscriptions
+
+pub fn Model.subscribe(edit self, connection: Str, experiment: Str) {
+  @unsubscribe(connection, experiment)
+  @subscriptions.push(Subscription { connection, experiment, is_due: @changed.has(experiment) })
+}
+
+pub fn Model.unsubscribe(edit self, connection: Str, experiment: Str) {
+  @subscriptions.retain(it => it.connection != connection or it.experiment != experiment)
+}
+
+fn Model.announce(edit self, experiment: Str, from_start: Bool) {
+  @changed.push_unique(experiment)
+  for edit subscription in @subscriptions {
+    if subscription.experiment != experiment { continue }
+    subscription.is_due = true
+    if from_start { subscription.unsent = 0 }
+  }
+}
+
+// Returns the lines that a connection is owed, by experiment. The teacher's has no group.
+pub fn Model.take_news(edit self, connection: Str, group: Str?) -> List<Text> {
+  var lines = List<Text>()
+  for experiment in copy @experiments {
+    if group is some(name) and @trial_count(experiment.name, name) == 0 { continue }
+    at = @subscriptions.find_where(it => {
+      it.connection == connection and it.experiment == experiment.name and it.is_due
+    }) else continue
+
+    for it in @committed[@subscriptions[at].unsent..] {
+      if it.trial.experiment == experiment.name { lines.push(@result_line(it)) }
+    }
+
+    lines += @summaries(experiment.name)
+    @subscriptions[at].unsent = @committed.size
+    @subscriptions[at].is_due = false
+  }
+
+  lines
+}
+
+// Takes note of the pushed lines that really reached a group.
+pub fn Model.hear(edit self, group: Str, lines: [Text]) {
+  for line in lines {
+    [kind, experiment, author, ..] = line.words().list()[..] else panic("{line} isn't news")
+    expect @trial_count(experiment, group) > 0
+    if kind != "SUMMARY" and author != group { @seen.get_or_insert(group, []).push(experiment) }
+  }
+}
+
+// ## Lines
+
+fn Model.standing(self, it: Committed) -> Text {
+  revealing = @revealing(it.trial.experiment)
+  source = it.seen.first_where(seen => revealing.has(seen)) else return "independent"
+  "after={source}"
+}
+
+fn Model.result_line(self, it: Committed) -> Text {
+  experiment = @experiment(it.trial.experiment)
+  value = "{experiment.shown(2 * it.value)} {experiment.unit}"
+  fields = "{experiment.name} {it.trial.group} {it.trial.number} {value} {@standing(it)}"
+  if it.reason is none { return "RESULT {fields}" }
+  "CORRECTION {fields} original={experiment.shown(2 * @history(it.trial)[0].value)}"
+}
+
+// The lines of the teacher's record, from just after their times.
+pub fn Model.record(self, experiment: Str) -> List<Text> {
+  @committed.filter(it => it.trial.experiment == experiment).map(it => {
+    value = "{decimal(it.value)} {@experiment(experiment).unit}"
+    reason = if it.reason is some(text) { " reason={text}" } else { "" }
+    "{it.trial.group} {it.trial.number} {value} {@standing(it)}{reason}"
+  })
+}
+
+fn Model.summaries(self, name: Str) -> List<Text> {
   var class = List<Int>(), independent = List<Int>()
-  for trial in @trials(experiment) {
-    history = @committed.filter(it => it.trial == trial)
+  for trial in @trials(name) {
+    history = @history(trial)
     class.push(history[history.size - 1].value)
-    blind = history.filter(it => not it.seen.any(source => revealing.has(source)))
+    blind = history.filter(it => @standing(it) == "independent")
     if blind.last() is some(it) { independent.push(it.value) }
   }
 
+  experiment = @experiment(name)
   [
-    "SUMMARY {experiment} class {statistics(class.sorted())} g",
-    "SUMMARY {experiment} independent {statistics(independent.sorted())} g",
+    "SUMMARY {name} class {experiment.statistics(class.sorted())}",
+    "SUMMARY {name} independent {experiment.statistics(independent.sorted())}",
   ]
 }
 
-fn statistics(sorted: [Int]) -> Text {
+fn Experiment.statistics(self, sorted: [Int]) -> Text {
   half = sorted.size / 2
-  middle = if sorted.size >= 1 { median(sorted).to_fixed(1) } else { "none" }
+  median = if sorted.size >= 1 { @shown(twice_median(sorted)) } else { "none" }
   spread = if sorted.size >= 2 {
-    (median(sorted.last_items(half)) - median(sorted.first_items(half))).to_fixed(1)
+    @shown(twice_median(sorted.last_items(half)) - twice_median(sorted.first_items(half)))
   } else {
     "none"
   }
 
-  "n={sorted.size} median={middle} spread={spread}"
+  "n={sorted.size} median={median} spread={spread} {@unit}"
 }
 
-fn median(sorted: [Int]) -> F64 {
-  if sorted.size > 2 { return median(sorted[1..sorted.size - 1]) }
-  F64(sorted.sum()) / F64(sorted.size)
+fn twice_median(sorted: [Int]) -> Int {
+  if sorted.size > 2 { return twice_median(sorted[1..sorted.size - 1]) }
+  2 * sorted.sum() / sorted.size
 }
+
+// Writes half of `twice` as the nearest count of steps, or as the even one if two are as near.
+fn Experiment.shown(self, twice: Int) -> Text {
+  guess = twice / (2 * @step)
+  counts = [guess - 1, guess, guess + 1]
+  nearest = counts.sorted_by(count => ((2 * count * @step - twice).abs(), count.floor_mod(2)))[0]
+  (F64(nearest * @step) / 1000.0).to_fixed(@places)
+}
+
+pub fn decimal(thousandths: Int) -> Text { "{F64(thousandths) / 1000.0}" }
