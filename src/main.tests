@@ -509,25 +509,63 @@ data Client { connection: Text, group: Text? }
 const lesson_clients: List<Client> = [
   Client { connection: "teacher", group: none },
   Client { connection: "ann", group: "ann" },
+  Client { connection: "ann-laptop", group: "ann" },
   Client { connection: "bo", group: "bo" },
+  Client { connection: "bo-laptop", group: "bo" },
   Client { connection: "cy", group: "cy" },
 ]
 
 // The real broker and the model, which take each step together.
-type Lesson { class: Model, rng: random.Rng }
+type Lesson { class: Model, rng: random.Rng, tokens: Map<Text, Text> }
 
 fn with_lesson(seed: Int, scenario: fn(edit Lesson)) {
-  with_class(() => {
+  with_broker(() => {
     for it in lesson_experiments {
       expect send("teacher", "EXPERIMENT {it.name} {model.decimal(it.step)} {it.unit}") == "OK"
     }
 
-    var lesson = Lesson { class: Model(lesson_experiments), rng: random.new(seed) }
+    tokens = Map.of(class_groups, group => (group, token_in(send("teacher", "GROUP {group}"))))
+    var lesson = Lesson { class: Model(lesson_experiments), rng: random.new(seed), tokens }
+    for client in lesson_clients[1..] { lesson.sign_in(client) }
     scenario(edit lesson)
   })
 }
 
 fn Lesson.pick<T: Copy>(edit self, choices: [T]) -> T { choices[@rng.below(choices.size)] }
+
+fn Lesson.reconnect(edit self, client: Client) {
+  scenarios.close(client.connection)
+  @class.disconnect(client.connection)
+  @sign_in(client)
+}
+
+fn Lesson.sign_in(self, client: Client) {
+  greeting = match client.group {
+    some(group) => "HELLO {group} {@tokens[group]}"
+    none => "TEACHER {teacher_token}"
+  }
+
+  expect send(client.connection, greeting) == "OK"
+}
+
+fn Lesson.restart(edit self) {
+  match @rng.below(3) {
+    0 => send_sigterm()
+    1 => scenarios.kill()
+    else => power_loss()
+  }
+
+  start([])
+  for client in lesson_clients { @reconnect(client) }
+}
+
+fn Lesson.replace_token(edit self, group: Text) {
+  @tokens[group] = token_in(send("teacher", "TOKEN {group}"))
+  for client in lesson_clients.filter(it => it.group == group) {
+    expect refusal(client.connection, "") == "bad_token"
+    @reconnect(client)
+  }
+}
 
 // Sends a line, and expects `outcome`, which is "OK" or the name of a rejection. Then it expects
 // every client to be pushed just the lines that the model owes it.
@@ -548,24 +586,27 @@ fn Lesson.request(edit self, sender: Str, line: Str, outcome: Str) {
 fn Lesson.take_random_step(edit self) {
   client = @pick(lesson_clients)
   experiment = @pick(lesson_experiments).name
-  match @rng.below(12) {
-    0 => {
+  match @rng.below(32) {
+    0 | 1 => {
       other = @pick(lesson_experiments).name
       @class.link(experiment, other)
       @request("teacher", "LINK {experiment} {other}", "OK")
     }
-    1 => {
+    2 | 3 => {
       @class.unlink(experiment)
       @request("teacher", "UNLINK {experiment}", "OK")
     }
-    2 => {
+    4 | 5 => {
       @class.unsubscribe(client.connection, experiment)
       @request(client.connection, "UNSUBSCRIBE {experiment}", "OK")
     }
-    3 | 4 => {
+    6..=12 => {
       @class.subscribe(client.connection, experiment)
       @request(client.connection, "SUBSCRIBE {experiment}", "OK")
     }
+    13 => @reconnect(client)
+    14 => @restart()
+    15 => @replace_token(@pick(class_groups))
     else => @commit_random_value(@pick(lesson_clients[1..]), experiment)
   }
 }
@@ -574,11 +615,18 @@ fn Lesson.commit_random_value(edit self, client: Client, experiment: Str) {
   group = client.group else panic("only a group commits")
   published = @class.trial_count(experiment, group)
   is_correction = published > 0 and @rng.below(7) < 3
-  number = if is_correction { 1 + @rng.below(published) } else { published + 1 }
-  trial = TrialId { experiment, group, number }
+  number = if @rng.below(5) == 0 {
+    1 + @rng.below(published + 2)  // This may be a repeat, or one that has to be refused.
+  } else if is_correction {
+    1 + @rng.below(published)
+  } else {
+    published + 1
+  }
 
   // Every step needs rounding at this grain, and ties are common.
-  value = 25 * (@rng.below(400) - 200) + @pick([0, 0, 1, -12])
+  measured = 25 * (@rng.below(400) - 200) + @pick([0, 0, 1, -12])
+  trial = TrialId { experiment, group, number }
+  value = @pick([measured, measured] + @class.values(trial))
   fields = "{experiment} {number} {model.decimal(value)}"
   if is_correction {
     outcome = @class.correct(trial, value, "a typo")
@@ -595,7 +643,7 @@ fn Lesson.audit(edit self) {
     expect record_of(name) == @class.record(name)
     @class.subscribe("viewer", name)
     expect teacher_view(name) == [Text("OK")] + @class.take_news("viewer", none)
-    @class.unsubscribe("viewer", name)
+    @class.disconnect("viewer")
   }
 }
 
@@ -610,8 +658,17 @@ test "in a random lesson, every line that anyone is sent agrees with a plain mod
   set_time_limit(120s)
   with_lesson(each(0..30), (edit lesson) => {
     for _ in 0..5 {
-      for _ in 0..10 { lesson.take_random_step() }
+      for _ in 0..16 { lesson.take_random_step() }
       lesson.audit()
     }
+  })
+}
+
+// `stet test --for` gives this one new seeds.
+test "so does a shorter lesson from any seed" (seed: Int) {
+  set_time_limit(120s)
+  with_lesson(seed, (edit lesson) => {
+    for _ in 0..30 { lesson.take_random_step() }
+    lesson.audit()
   })
 }

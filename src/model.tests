@@ -42,6 +42,8 @@ fn Model.history(self, trial: TrialId) -> List<Committed> {
   @committed.filter(it => it.trial == trial)
 }
 
+pub fn Model.values(self, trial: TrialId) -> List<Int> { @history(trial).map(it => it.value) }
+
 pub fn Model.trial_count(self, experiment: Str, group: Str) -> Int {
   @trials(experiment).count(trial => trial.group == group)
 }
@@ -102,6 +104,11 @@ pub fn Model.subscribe(edit self, connection: Str, experiment: Str) {
 
 pub fn Model.unsubscribe(edit self, connection: Str, experiment: Str) {
   @subscriptions.retain(it => it.connection != connection or it.experiment != experiment)
+}
+
+// This is all that a reconnection, a restart or a new token may change.
+pub fn Model.disconnect(edit self, connection: Str) {
+  @subscriptions.retain(it => it.connection != connection)
 }
 
 fn Model.announce(edit self, experiment: Str, from_start: Bool) {
