@@ -3,6 +3,7 @@ import random
 import tasks
 import server/scenarios { checkpoint, power_loss, send_sigterm, set_disk_fault, start, write_bytes }
 import ./model { Experiment, Model, TrialId }
+import ./quantity { Value }
 
 with scenarios
 
@@ -671,4 +672,80 @@ test "so does a shorter lesson from any seed" (seed: Int) {
     for _ in 0..30 { lesson.take_random_step() }
     lesson.audit()
   })
+}
+
+// ## Before a group commits
+
+// Every kind of request that commits nothing, with the trial numbers and values that others use.
+fn probes() -> Text {
+  var lines = List<Text>()
+  for name in lesson_experiments.map(it => it.name) + [Text("missing")] {
+    for command in ["UNSUBSCRIBE", "SUBSCRIBE", "RECORD", "UNLINK"] {
+      lines.push("{command} {name}")
+    }
+
+    for value in ["0", "-5", "1e9"] {
+      for number in [0, 2, 3] { lines.push("PUBLISH {name} {number} {value}") }
+      for number in [1, 2] { lines.push("CORRECT {name} {number} {value} a guess") }
+    }
+
+    lines.extend(["PUBLISH {name} 1 2e9", "EXPERIMENT {name} 1 g", "LINK a {name}"])
+  }
+
+  lines.extend(["GROUP ann", "TOKEN ann", "HELLO ann guess", "TEACHER guess", "RESULTS"])
+  lines.join("\n")
+}
+
+test "all that a group is sent before it commits is the same, whatever the others have done" {
+  set_time_limit(120s)
+  with_lesson(each(0..8), (edit lesson) => {
+    outsider = Client { connection: "di", group: "di" }
+    lesson.tokens["di"] = enroll("di")
+    in_empty_class = send("di", probes())
+    expect in_empty_class.lines().size == probes().lines().size
+
+    for _ in 0..40 {
+      lesson.take_random_step()
+      pushed = write_bytes("di", "", 1s)
+      expect pushed.bytes().is_empty()
+      if pushed.is_closed() { lesson.reconnect(outsider) }  // The broker was restarted.
+      expect send("di", probes()) == in_empty_class
+      expect send("di", "EXPERIMENTS") == lesson.class.listing()
+    }
+  })
+}
+
+// Returns all that cy is sent. It commits in moles, but not in mass, which is linked to it.
+fn heard_by_cy(ann_mass: Value, bo_mass: Value, reason: Str) -> List<Text> {
+  var heard = List<Text>()
+  with_class(() => {
+    for line in ["EXPERIMENT moles 0.01 mol", "LINK mass moles"] {
+      expect send("teacher", line) == "OK"
+    }
+
+    heard.push(send("cy", "SUBSCRIBE mass\nSUBSCRIBE moles\nPUBLISH moles 1 0.5"))
+    for (group, line) in [
+      ("ann", "PUBLISH mass 1 {ann_mass}"),
+      ("bo", "PUBLISH mass 1 {bo_mass}"),
+      ("bo", "PUBLISH moles 1 0.4"),
+      ("ann", "SUBSCRIBE mass"),
+      ("ann", "CORRECT mass 1 {bo_mass} {reason}"),
+      ("ann", "PUBLISH moles 1 0.6"),
+      ("bo", "CORRECT moles 1 0.45 {reason}"),
+    ] {
+      expect send(group, line).starts_with("OK")
+      heard.push(send("cy", "EXPERIMENTS\nCORRECT mass 1 2 a guess\nSUBSCRIBE moles"))
+    }
+  })
+
+  heard
+}
+
+test "nothing in a linked experiment depends on the values that a group may not see" (
+  ann_mass: Value,
+  bo_mass: Value,
+) {
+  heard = heard_by_cy(ann_mass, bo_mass, "the mass was {bo_mass}")
+  expect heard == heard_by_cy(2, 3, "a typo")
+  expect heard.any(text => text.contains("CORRECTION moles bo 1 0.45 mol"))
 }

@@ -166,6 +166,17 @@ fn Model.result_line(self, it: Committed) -> Text {
   "CORRECTION {fields} original={experiment.shown(2 * @history(it.trial)[0].value)}"
 }
 
+// The reply to EXPERIMENTS, which depends only on what the teacher has done.
+pub fn Model.listing(self) -> Text {
+  lines = @experiments.map(it => {
+    others = @revealing(it.name)[1..].sorted()
+    links = if others.is_empty() { "" } else { " linked={others.join(",")}" }
+    "EXPERIMENT {it.name} {decimal(it.step)} {it.unit}{links}\n"
+  })
+
+  "{lines.join("")}OK"
+}
+
 // The lines of the teacher's record, from just after their times.
 pub fn Model.record(self, experiment: Str) -> List<Text> {
   @committed.filter(it => it.trial.experiment == experiment).map(it => {
