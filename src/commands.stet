@@ -31,12 +31,10 @@ pub fn run(caller: Caller, edit feed: Feed, request: Request) -> Text {
 
 fn run_for_group(badge: Badge, command: GroupCommand) -> Text {
   database.change(rules.no_caller(), (state, tx) => {
-    state.groups.check(:group(badge))
     match command {
-      :publish(experiment, trial, value) =>
-        state.publish((experiment, badge.name, trial), value, tx.now)
+      :publish(experiment, trial, value) => state.publish(badge, experiment, trial, value, tx.now)
       :correct(experiment, trial, value, reason) =>
-        state.correct((experiment, badge.name, trial), value, reason, tx.now)
+        state.correct(badge, experiment, trial, value, reason, tx.now)
     }
   })
 

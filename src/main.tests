@@ -45,6 +45,13 @@ fn enroll(group: Str) -> Text {
 
 fn token_in(reply: Str) -> Text { reply.strip_prefix("OK ") else panic("no token in {reply}") }
 
+// Returns the entries of an experiment's record, from just after their times.
+fn record_of(experiment: Str) -> List<Text> {
+  reply = send("teacher", "RECORD {experiment}")
+  entries = reply.strip_suffix("OK") else panic("no record in {reply}")
+  entries.lines().map(line => Text(line.cut_text("Z ").1 else panic("no time in {line}")))
+}
+
 // Starts a class with the experiment "mass", and the groups ann, bo and cy.
 fn with_class(scenario: fn()) {
   with_broker(() => {
@@ -155,6 +162,23 @@ test "a new token shuts out the old one, even on an open connection" {
   })
 }
 
+test "a token that's being replaced can't commit a value behind the replacement" {
+  with_class(() => {
+    expect send("ann", "PUBLISH mass 1 2.5") == "OK"
+
+    // Until the new token is on disk, the connection's own check still passes.
+    set_disk_fault(:slow(30s))
+    expect send("teacher", "TOKEN ann") == ""
+    expect send("ann", each("PUBLISH mass 2 9", "CORRECT mass 1 9 sabotage")) == ""
+
+    set_disk_fault(:ok)
+    scenarios.wait(2m)
+    expect receive("teacher").starts_with("OK ")
+    expect receive("ann").starts_with("ERR bad_token")
+    expect record_of("mass") == ["ann 1 2.5 g independent"]
+  })
+}
+
 test "when a name is enrolled twice at once, only one token is given out" {
   with_broker(() => {
     expect send("assistant", "TEACHER {teacher_token}") == "OK"
@@ -220,6 +244,20 @@ test "when two laptops publish the same trial at once, only one value is kept" {
       ),
     )
     expect (first, second) is ("OK", "committed") | ("committed", "OK")
+  })
+}
+
+test "a repeat isn't confirmed, and opens nothing, while the first is still being saved" {
+  with_class(() => {
+    expect send("laptop", "HELLO di {enroll("di")}\nSUBSCRIBE mass") == "OK\nOK"
+    expect send("bo", "PUBLISH mass 1 2.0") == "OK"
+    set_disk_fault(:slow(30s))
+    for connection in ["di", "laptop"] { expect send(connection, "PUBLISH mass 1 2.5") == "" }
+
+    set_disk_fault(:ok)
+    scenarios.wait(2m)
+    for connection in ["di", "laptop"] { expect receive(connection).starts_with("OK") }
+    expect record_of("mass") == ["bo 1 2 g independent", "di 1 2.5 g independent"]
   })
 }
 
@@ -646,13 +684,6 @@ fn Lesson.audit(edit self) {
     expect teacher_view(name) == [Text("OK")] + @class.take_news("viewer", none)
     @class.disconnect("viewer")
   }
-}
-
-// Returns the entries of an experiment's record, from just after their times.
-fn record_of(experiment: Str) -> List<Text> {
-  reply = send("teacher", "RECORD {experiment}")
-  entries = reply.strip_suffix("OK") else panic("no record in {reply}")
-  entries.lines().map(line => Text(line.cut_text("Z ").1 else panic("no time in {line}")))
 }
 
 test "in a random lesson, every line that anyone is sent agrees with a plain model" {

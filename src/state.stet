@@ -2,7 +2,7 @@
 import server/saved_state
 import server/store
 import ./board { Board, Exposure, Row }
-import ./groups { Caller, Groups }
+import ./groups { Badge, Caller, Groups }
 import ./names { Name, Reason, Unit }
 import ./quantity { Step, Value }
 import ./rejection { Rejection }
@@ -153,37 +153,83 @@ fn State.move_to_family(edit self, name: Name, family: Family, tick: Tick) {
 
 // ## Trials
 
-// Publishing the same trial with the same value again changes nothing, so it's safe to retry.
-pub fn State.publish(edit self, key: TrialKey, value: Value, time: Moment) {
+spec fn State.may_commit(self, badge: Badge, experiment: Name) -> Bool {
+  @groups.accepts(:group(badge)) and @experiments.row(experiment) is not none
+}
+
+// Publishing the same trial with the same value again changes nothing, so it's safe to retry. The
+// badge is checked here, inside the change, since its token may have been replaced a moment ago.
+pub fn State.publish(
+  edit self,
+  badge: Badge,
+  experiment: Name,
+  number: TrialNumber,
+  value: Value,
+  time: Moment,
+) {
+  // **A valid trial is accepted, and no other.** It's the group's next one, or a repeat.
+  claim succeeds
+    == ((old self).may_commit(badge, experiment)
+      and match (old @trials).row((experiment, badge.name, number)) {
+        some(trial) => trial.original.value == value
+        none => number == 1 or (old @trials).row((experiment, badge.name, number - 1)) is not none
+      })
+
   claim if succeeds {
-    @trials.row(key) is some(trial) and trial.original.value == value
+    @trials.row((experiment, badge.name, number)) is some(trial) and trial.original.value == value
   }
 
-  claim @trials.differs_only_at(old @trials, key)
+  // It touches only that trial of the group's own, and a refusal or a repeat changes nothing.
+  claim @trials.differs_only_at(old @trials, (experiment, badge.name, number))
+  claim if fails or (old @trials).row((experiment, badge.name, number)) is not none {
+    identical(self, old self)
+  }
 
-  (experiment, group, number) = key
+  @groups.check(:group(badge))
   _ = @experiment(experiment)
+  key: TrialKey = (experiment, badge.name, number)
   if @trials.get(key) is some(trial) {
     if trial.original.value != value { fail Rejection.committed }
     return
   }
 
-  if number > 1 and not @trials.has((experiment, group, number - 1)) { fail Rejection.out_of_order }
+  if number > 1 and not @trials.has((experiment, badge.name, number - 1)) {
+    fail Rejection.out_of_order
+  }
 
   reading = @new_reading(experiment, value, time)
   @trials.insert(key, Trial(reading))
 }
 
 // A correction to the value that the trial already has changes nothing, so it's safe to retry.
-pub fn State.correct(edit self, key: TrialKey, value: Value, reason: Reason, time: Moment) {
+pub fn State.correct(
+  edit self,
+  badge: Badge,
+  experiment: Name,
+  number: TrialNumber,
+  value: Value,
+  reason: Reason,
+  time: Moment,
+) {
+  // **A valid correction is accepted, and no other.** A trial of the group's own can have nine.
+  claim succeeds
+    == ((old self).may_commit(badge, experiment)
+      and (old @trials).row((experiment, badge.name, number)) is some(trial)
+      and (trial.corrections.size < 9 or trial.latest_value() == value))
+
   claim if succeeds {
-    @trials.row(key) is some(trial) and trial.latest_value() == value
+    @trials.row((experiment, badge.name, number)) is some(trial) and trial.latest_value() == value
   }
 
-  claim @trials.differs_only_at(old @trials, key)
+  // It touches only that trial, and a refusal or a repeat changes no trial.
+  claim @trials.differs_only_at(old @trials, (experiment, badge.name, number))
+  claim if fails or (old @trials).row((experiment, badge.name, number))?.latest_value() == value {
+    identical(@trials, old @trials)
+  }
 
-  (experiment, _, _) = key
+  @groups.check(:group(badge))
   _ = @experiment(experiment)
+  key: TrialKey = (experiment, badge.name, number)
   var trial = @trials.get(key) else fail Rejection.no_trial
   if trial.latest_value() == value { return }
   trial.correct(Correction { reading: @new_reading(experiment, value, time), reason })
