@@ -58,11 +58,43 @@ pub State is saved_state.Stored {
     kept_sightings =
       tx.keeps_rule("a sighting is never forgotten, moved or misdated", sightings_stay)
     proved require kept_sightings
+
+    shared_first = after.sightings.all_changes(before.sightings, (key, _, _) => {
+      after.trials.has((key.0, key.1, 1))
+    })
+
+    kept_sharing = tx.keeps_rule("only a group that has committed has a sighting", shared_first)
+    proved require kept_sharing
+
+    experiments_stay = after.experiments.all_changes(before.experiments, (_, was, now) => {
+      was is none or (now?.step == was?.step and now?.unit == was?.unit)
+    })
+
+    kept_experiments = tx.keeps_rule(
+      "an experiment is never removed, or given another step or unit",
+      experiments_stay,
+    )
+    proved require kept_experiments
   }
 }
 
 // Whether a trial still has all that it had, and anything new has a tick in `start + 1..=end`.
 fn only_adds(was: Trial?, now: Trial, start: Tick, end: Tick) -> Bool {
+  // **Nothing on record is overwritten.** The commands are proved to obey this function, so it's
+  // held to the rule here, or it could be loosened and no proof would notice.
+  claim if result and was is some(before) {
+    now.original == before.original
+      and now.corrections.size >= before.corrections.size
+      and every i in 0..before.corrections.size { now.corrections[i] == before.corrections[i] }
+  }
+
+  claim if result and was is none { start < now.original.tick <= end }
+  claim if result {
+    every i in (was?.corrections.size else 0)..now.corrections.size {
+      start < now.corrections[i].reading.tick <= end
+    }
+  }
+
   earlier = was else return now.corrections.is_empty() and start < now.original.tick <= end
   kept = earlier.corrections.size
   now.original == earlier.original
@@ -76,6 +108,13 @@ fn State.next_tick(edit self) -> Tick {
 }
 
 // ## Experiments
+
+spec fn State.has_same_instruments(self, before: State) -> Bool {
+  every name: Name {
+    @experiments.row(name)?.step == before.experiments.row(name)?.step
+      and @experiments.row(name)?.unit == before.experiments.row(name)?.unit
+  }
+}
 
 pub fn State.add_experiment(edit self, name: Name, step: Step, unit: Unit) {
   if @experiments.has(name) { fail Rejection.exists }
@@ -121,6 +160,7 @@ pub fn State.link(edit self, first: Name, second: Name) {
   tick = @next_tick()
   members = @family_of(first) + @family_of(second)
   for done, name in members {
+    invariant @has_same_instruments(old self)
     invariant every other: Name {
       @experiments.row(other)?.family
         == if members[..done].has(other) {
@@ -139,6 +179,8 @@ pub fn State.unlink(edit self, leaver: Name) {
   family = @experiment(leaver).family
   tick = @next_tick()
   for name in @family_of(leaver) {
+    invariant @has_same_instruments(old self)
+
     @move_to_family(name, if name == leaver { tick } else { family }, tick)
   }
 }

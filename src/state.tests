@@ -32,6 +32,96 @@ test "values can be added, but not replaced, removed or backdated" {
   expect not is_allowed(state => state.trials.put(("mass", "ann", 2), trial_at(3, 2.5)))
 }
 
+// Returns the State's corrected trial with another original, and every correction that it had.
+fn with_original(state: State, change: fn(edit Reading)) -> Trial {
+  trial = state.trials.get(first_trial) else panic("it was published")
+  var original = copy trial.original
+  change(edit original)
+  var forged = Trial(original)
+  for correction in trial.corrections { forged.correct(correction) }
+  forged
+}
+
+test "no part of an original can be overwritten, even if its corrections are kept" {
+  expect is_allowed(state => state.trials.put(first_trial, with_original(state, _ => {})))
+  expect not is_allowed(state => {
+    tick = state.next_tick()
+    forged = with_original(state, (edit original) => match each(0..3) {
+      0 => original.value = 2.5
+      1 => original.tick = tick
+      else => original.time = Moment.epoch() + 1s
+    })
+
+    state.trials.put(first_trial, forged)
+  })
+}
+
+fn correction_at(tick: Tick, value: Value, reason: Reason) -> Correction {
+  Correction { reading: Reading { value, tick, time: Moment.epoch() }, reason }
+}
+
+// Returns whether a change at tick 5 may leave the corrected trial with these corrections.
+fn may_leave(corrections: [Correction]) -> Bool {
+  is_allowed(state => {
+    expect state.next_tick() == 5
+    var trial = trial_at(2, 25)
+    for correction in corrections { trial.correct(correction) }
+    state.trials.put(first_trial, trial)
+  })
+}
+
+test "a correction can't be rewritten or misdated" {
+  saved = correction_at(3, 2.5, "typo")
+  expect may_leave([saved, correction_at(5, 2.6, "again")])
+  expect not may_leave([saved, correction_at(each(4, 6), 2.6, "again")])
+  expect not may_leave([correction_at(5, 2.6, "again"), saved])
+  expect not may_leave([correction_at(3, 2.6, "typo")])
+  expect not may_leave([correction_at(3, 2.5, "another story")])
+}
+
+test "a new trial can't be dated in the future, or come with corrections" {
+  expect not is_allowed(state => state.trials.put(("mass", "ann", 2), trial_at(5, 2.5)))
+  expect not is_allowed(state => {
+    var trial = trial_at(state.next_tick(), 2.5)
+    trial.correct(correction_at(1, 2.6, "early"))
+    state.trials.put(("mass", "ann", 2), trial)
+  })
+}
+
+// Returns whether bo may get a sighting that's `offset` ticks from the end of a change.
+fn may_sight(has_committed: Bool, offset: Int) -> Bool {
+  is_allowed(state => {
+    if has_committed {
+      state.trials.put(("mass", "bo", 1), trial_at(state.next_tick(), 2.5))
+    }
+
+    tick = state.next_tick()
+    state.sightings.put(("mass", "bo"), tick + offset)
+  })
+}
+
+test "a new sighting needs a committed trial, and a tick from its own change" {
+  expect may_sight(has_committed: true, offset: 0)
+  expect not may_sight(has_committed: false, offset: 0)
+  expect not may_sight(has_committed: true, offset: each(-2, 1))
+}
+
+test "an experiment can be linked, but not removed or given another step or unit" {
+  expect is_allowed(state => {
+    state.add_experiment("moles", 0.01, "mol")
+    state.link("moles", "mass")
+  })
+
+  expect not is_allowed(state => state.experiments.remove("mass"))
+  expect not is_allowed(state => {
+    _ = state.experiments.update("mass", it => { it.step = 0.01 })
+  })
+
+  expect not is_allowed(state => {
+    _ = state.experiments.update("mass", it => { it.unit = "kg" })
+  })
+}
+
 test "a sighting can't be forgotten, moved or backdated" {
   expect not is_allowed(state => state.sightings.remove(("mass", "ann")))
   expect not is_allowed(state => state.sightings.put(("mass", "bo"), 1))
