@@ -199,6 +199,13 @@ spec fn State.may_commit(self, badge: Badge, experiment: Name) -> Bool {
   @groups.accepts(:group(badge)) and @experiments.row(experiment) is not none
 }
 
+// Whether a reading is the one event since `before`, and subscribers will find that it's news.
+spec fn State.has_announced(self, before: State, experiment: Name, reading: Reading) -> Bool {
+  reading.tick == @clock
+    and @clock > before.clock
+    and @experiments.row(experiment)?.changed_at == @clock
+}
+
 // Publishing the same trial with the same value again changes nothing, so it's safe to retry. The
 // badge is checked here, inside the change, since its token may have been replaced a moment ago.
 pub fn State.publish(
@@ -219,6 +226,12 @@ pub fn State.publish(
 
   claim if succeeds {
     @trials.row((experiment, badge.name, number)) is some(trial) and trial.original.value == value
+  }
+
+  claim if succeeds and (old @trials).row((experiment, badge.name, number)) is none {
+    @trials.row((experiment, badge.name, number)) is some(trial)
+      and trial.corrections.is_empty()
+      and @has_announced(old self, experiment, trial.original)
   }
 
   // It touches only that trial of the group's own, and a refusal or a repeat changes nothing.
@@ -261,6 +274,17 @@ pub fn State.correct(
 
   claim if succeeds {
     @trials.row((experiment, badge.name, number)) is some(trial) and trial.latest_value() == value
+  }
+
+  claim if succeeds
+      and (old @trials).row((experiment, badge.name, number)) is some(was)
+      and was.latest_value() != value {
+    @trials.row((experiment, badge.name, number)) is some(trial)
+      and trial.original == was.original
+      and trial.corrections.last() is some(added)
+      and trial.corrections == was.corrections + [added]
+      and added.reason == reason
+      and @has_announced(old self, experiment, added.reading)
   }
 
   // It touches only that trial, and a refusal or a repeat changes no trial.
@@ -318,6 +342,15 @@ fn State.is_open_to(self, caller: Caller, experiment: Name) -> Bool {
 }
 
 pub fn State.has_news(self, caller: Caller, name: Name, since: Tick) -> Bool {
+  // A group isn't even woken until it has committed, and then it misses no change.
+  claim if caller is :group(badge) {
+    result
+      == (@groups.accepts(caller)
+        and @has_committed(badge.name, name)
+        and @experiments.row(name) is some(row)
+        and since < row.changed_at)
+  }
+
   @is_open_to(caller, name)
     and @experiments.get(name) is some(experiment)
     and experiment.changed_at > since
@@ -333,6 +366,8 @@ pub fn State.view(self, caller: Caller, experiment: Name) -> View {
   claim if caller is :group(badge) {
     (result is not :closed) == (@groups.accepts(caller) and @has_committed(badge.name, experiment))
   }
+
+  claim if caller is :teacher { result is :open(_) }
 
   // **Nobody sees unnoticed.** A group gets another's result only once that's on record.
   claim if caller is :group(badge) and result is :open(board) {
@@ -368,6 +403,15 @@ pub fn State.record_sighting(edit self, caller: Caller, experiment: Name) {
         }
     }
   }
+
+  // **The results do open.** Only a closed view stays shut once this has run.
+  claim if (old self).view(caller, experiment) is :closed {
+    identical(self, old self)
+  } else {
+    @view(caller, experiment) is :open(_)
+  }
+
+  claim identical(self, State { ..old self, sightings: @sightings, clock: @clock })
 
   :group(badge) = caller else return
   if not @is_open_to(caller, experiment) or not @is_first_sighting(badge.name, experiment) {

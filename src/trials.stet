@@ -32,7 +32,16 @@ pub fn Trial.correct(edit self, correction: Correction) {
   @corrections.push(correction)
 }
 
-pub fn Trial.latest_value(self) -> Value { @corrections.last()?.reading.value else @original.value }
+pub fn Trial.latest_value(self) -> Value {
+  claim result
+    == if @corrections.size == 0 {
+      @original.value
+    } else {
+      @corrections[@corrections.size - 1].reading.value
+    }
+
+  @corrections.last()?.reading.value else @original.value
+}
 
 // The value as it stood just before `tick`, or none if the trial hadn't been published by then.
 pub fn Trial.value_before(self, tick: Tick) -> Value? {
