@@ -75,8 +75,30 @@ pub State is saved_state.Stored {
       experiments_stay,
     )
     proved require kept_experiments
+
+    // This one is only proved, since testing it would read every row.
+    if not tx.skips_proof {
+      proved require if before.is_valid() { after.is_valid() }
+    }
   }
 }
+
+// Nothing on record is ahead of the clock. So the next tick is later than every value and sighting,
+// and isn't any family's number.
+spec fn State.is_valid(self) -> Bool {
+  @clock >= 0
+    and (every name: Name {
+      if @experiments.row(name) is some(it) { it.family <= @clock and it.changed_at <= @clock }
+    })
+    and (every key: TrialKey {
+      if @trials.row(key) is some(trial) { trial.is_all_by(@clock) }
+    })
+    and every key: (Name, Name) {
+      if @sightings.row(key) is some(seen) { seen <= @clock }
+    }
+}
+
+pub proof fn a_new_class_is_valid() { claim State {}.is_valid() }
 
 // Whether a trial still has all that it had, and anything new has a tick in `start + 1..=end`.
 fn only_adds(was: Trial?, now: Trial, start: Tick, end: Tick) -> Bool {
@@ -117,6 +139,17 @@ spec fn State.has_same_instruments(self, before: State) -> Bool {
 }
 
 pub fn State.add_experiment(edit self, name: Name, step: Step, unit: Unit) {
+  claim succeeds == ((old @experiments).row(name) is none and (old @experiments).size() < 100)
+  claim @experiments.differs_only_at(old @experiments, name)
+  claim if succeeds {
+    @experiments.row(name) is some(it) and it.step == step and it.unit == unit
+  }
+
+  // A new experiment is linked to no other.
+  claim if succeeds and (old self).is_valid() {
+    every other: Name { @reveals(other, name) == (other == name) }
+  }
+
   if @experiments.has(name) { fail Rejection.exists }
   if @experiments.size() >= max_experiments { fail Rejection.full }
   family = @next_tick()
@@ -146,6 +179,8 @@ pub fn State.family_of(self, name: Name) -> List<Name> {
 
 // Joins two experiments' families into one.
 pub fn State.link(edit self, first: Name, second: Name) {
+  claim succeeds
+    == ((old @experiments).row(first) is not none and (old @experiments).row(second) is not none)
   claim if succeeds {
     every a: Name, b: Name {
       @reveals(a, b)
@@ -161,6 +196,7 @@ pub fn State.link(edit self, first: Name, second: Name) {
   members = @family_of(first) + @family_of(second)
   for done, name in members {
     invariant @has_same_instruments(old self)
+    invariant if (old self).is_valid() { @is_valid() }
     invariant every other: Name {
       @experiments.row(other)?.family
         == if members[..done].has(other) {
@@ -176,10 +212,27 @@ pub fn State.link(edit self, first: Name, second: Name) {
 
 // Takes one experiment out of its family. The others stay linked to each other.
 pub fn State.unlink(edit self, leaver: Name) {
+  claim succeeds == ((old @experiments).row(leaver) is not none)
+  claim if succeeds and (old self).is_valid() {
+    every a: Name, b: Name {
+      @reveals(a, b) == ((old self).reveals(a, b) and (a == leaver) == (b == leaver))
+    }
+  }
+
   family = @experiment(leaver).family
   tick = @next_tick()
-  for name in @family_of(leaver) {
+  members = @family_of(leaver)
+  for done, name in members {
     invariant @has_same_instruments(old self)
+    invariant if (old self).is_valid() { @is_valid() }
+    invariant every other: Name {
+      @experiments.row(other)?.family
+        == if other == leaver and members[..done].has(other) {
+          some(tick)
+        } else {
+          (old @experiments).row(other)?.family
+        }
+    }
 
     @move_to_family(name, if name == leaver { tick } else { family }, tick)
   }

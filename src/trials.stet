@@ -23,6 +23,11 @@ pub Trial is store.Row
 
 pub fn Trial.new(original: Reading) -> Trial { Trial { original } }
 
+// Whether each of its values had been committed by `tick`.
+pub spec fn Trial.is_all_by(self, tick: Tick) -> Bool {
+  @original.tick <= tick and every correction in @corrections { correction.reading.tick <= tick }
+}
+
 pub fn Trial.correct(edit self, correction: Correction) {
   claim @original == old @original
   claim succeeds == (old @corrections.size < max_corrections)
