@@ -11,28 +11,64 @@ pub data Exposure { source: Name, tick: Tick }
 // A group that has seen no revealing result isn't in `exposures`.
 pub data Board { rows: List<Row>, exposures: Map<Name, Exposure> }
 
-// One value that a group committed.
-pub data Entry { group: Name, number: TrialNumber, reading: Reading, kind: EntryKind }
+// One value that a group committed. `after` is the experiment that had given its answer away, or
+// none if it's independent.
+pub data Entry { group: Name, number: TrialNumber, reading: Reading, kind: EntryKind, after: Name? }
 pub type EntryKind = original | correction(original: Value, reason: Reason)
 
 // The entries are in the order that they were committed.
 pub fn Board.entries_after(self, since: Tick) -> List<Entry> {
+  // **No nudge is hidden.** An entry is independent only if its group hadn't seen the answer.
+  claim every entry in result { entry.after == @revealed_by(entry.group, entry.reading.tick) }
+
+  // Every entry was really committed, and no value is left out.
+  claim every entry in result {
+    entry.reading.tick > since and @rows.any(row => row.holds(entry))
+  }
+
+  claim every row in @rows {
+    if row.trial.original.tick > since { lists(result, row, row.trial.original) }
+  }
+
+  claim every row in @rows, correction in row.trial.corrections {
+    if correction.reading.tick > since { lists(result, row, correction.reading) }
+  }
+
+  claim every i in 1..result.size { result[i - 1].reading.tick <= result[i].reading.tick }
+
   var entries = List<Entry>()
   for row in @rows {
-    Row { group, number, trial } = row
-    if trial.original.tick > since {
-      entries.push(Entry { group, number, reading: trial.original, kind: :original })
-    }
+    trial = row.trial
+    if trial.original.tick > since { entries.push(@entry(row, trial.original, :original)) }
 
     for correction in trial.corrections {
       if correction.reading.tick <= since { continue }
       kind = EntryKind.correction(trial.original.value, correction.reason)
-      entries.push(Entry { group, number, reading: correction.reading, kind })
+      entries.push(@entry(row, correction.reading, kind))
     }
   }
 
   entries.sort_by_int(entry => entry.reading.tick)
   entries
+}
+
+fn Board.entry(self, row: Row, reading: Reading, kind: EntryKind) -> Entry {
+  after = @revealed_by(row.group, reading.tick)
+  Entry { group: row.group, number: row.number, reading, kind, after }
+}
+
+spec fn Row.holds(self, entry: Entry) -> Bool {
+  entry.group == @group and entry.number == @number and match entry.kind {
+    :original => entry.reading == @trial.original
+    :correction(original, reason) => original == @trial.original.value
+      and @trial.corrections.any(it => it.reading == entry.reading and it.reason == reason)
+  }
+}
+
+spec fn lists(entries: [Entry], row: Row, reading: Reading) -> Bool {
+  any entry in entries {
+    entry.group == row.group and entry.number == row.number and entry.reading == reading
+  }
 }
 
 // Returns the experiment that had revealed the answer to a group by then, if any had.

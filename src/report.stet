@@ -26,7 +26,7 @@ pub fn news(name: Name, experiment: Experiment, board: Board, since: Tick) -> Te
   var lines = ""
   for entry in board.entries_after(since) {
     value = "{rounded(entry.reading.value, experiment)} {experiment.unit}"
-    fields = "{name} {entry.group} {entry.number} {value} {standing(board, entry)}"
+    fields = "{name} {entry.group} {entry.number} {value} {standing(entry)}"
     lines.add(match entry.kind {
       :original => "RESULT {fields}\n"
       :correction(original, _) => "CORRECTION {fields} original={rounded(original, experiment)}\n"
@@ -43,9 +43,7 @@ pub fn record(experiment: Experiment, board: Board) -> Text {
   var lines = ""
   for entry in board.entries_after(0) {
     value = "{quantity.exact_text(entry.reading.value)} {experiment.unit}"
-    lines.add(
-      "ENTRY {entry.reading.time} {entry.group} {entry.number} {value} {standing(board, entry)}"
-    )
+    lines.add("ENTRY {entry.reading.time} {entry.group} {entry.number} {value} {standing(entry)}")
     lines.add(if entry.kind is :correction(_, reason) { " reason={reason}\n" } else { "\n" })
   }
 
@@ -56,8 +54,10 @@ fn rounded(value: Value, experiment: Experiment) -> Text {
   quantity.text_at(quantity.round(value, experiment.step), experiment.step)
 }
 
-fn standing(board: Board, entry: Entry) -> Text {
-  source = board.revealed_by(entry.group, entry.reading.tick) else return "independent"
+fn standing(entry: Entry) -> Text {
+  claim (result == "independent") == (entry.after is none)
+
+  source = entry.after else return "independent"
   "after={source}"
 }
 
