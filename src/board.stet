@@ -1,6 +1,7 @@
 // An experiment's results at one moment, and which of them are independent.
 import ./names { Name, Reason }
-import ./quantity { Value }
+import ./quantity { Step, Value }
+import ./summary { Summary }
 import ./trials { Reading, Tick, Trial, TrialNumber }
 
 pub data Row { group: Name, number: TrialNumber, trial: Trial }
@@ -77,16 +78,26 @@ pub fn Board.revealed_by(self, group: Name, tick: Tick) -> Name? {
   if exposure.tick <= tick { exposure.source } else { none }
 }
 
-// The values for the class summary, which follows every correction.
-pub fn Board.class_values(self) -> List<Value> { @rows.map(row => row.trial.latest_value()) }
+// This follows every correction.
+pub fn Board.class_summary(self, step: Step) -> Summary {
+  // It's of each trial's latest value, just as that was committed.
+  claim result == summary.summarize(@rows.map(row => row.last_value()), step)
 
-// The values for the independent summary, which no later correction can nudge.
-pub fn Board.independent_values(self) -> List<Value> {
-  // **The independent summary.** It has one value for each trial that was published before its
-  // group saw a revealing result, and that's the last one from before then.
-  claim result == @rows.filter_map(row => @last_blind_value(row))
+  summary.summarize(@rows.map(row => row.trial.latest_value()), step)
+}
 
-  @rows.filter_map(row => @independent_value(row))
+// No later correction can nudge this one.
+pub fn Board.independent_summary(self, step: Step) -> Summary {
+  // **The independent summary.** It's of one value from each trial that was published before its
+  // group saw a revealing result. That's the last one from before then, just as it was committed.
+  claim result == summary.summarize(@rows.filter_map(row => @last_blind_value(row)), step)
+
+  summary.summarize(@rows.filter_map(row => @independent_value(row)), step)
+}
+
+spec fn Row.last_value(self) -> Value {
+  values = [@trial.original.value] + @trial.corrections.map(it => it.reading.value)
+  values[values.size - 1]
 }
 
 spec fn Board.last_blind_value(self, row: Row) -> Value? {

@@ -9,9 +9,13 @@ pub type Step = Number where 0 < it <= 1_000_000_000
 
 pub fn exact_text(number: Number) -> Text { number.text().without_trailing_zeros() }
 
-// Whether `rounded` is a multiple of `step`, and none is nearer to half of `twice_units`.
+// Whether `rounded` is a multiple of `step`, and none is nearer to half of `twice_units`. If
+// another is just as near, `rounded` has to be the even multiple.
 pub spec fn is_nearest(rounded: Number, twice_units: Int, step: Step) -> Bool {
-  rounded.units % step.units == 0 and -step.units <= 2 * rounded.units - twice_units <= step.units
+  gap = 2 * rounded.units - twice_units
+  rounded.units % step.units == 0
+    and -step.units <= gap <= step.units
+    and (-step.units < gap < step.units or (rounded.units / step.units) % 2 == 0)
 }
 
 pub fn round(value: Value, step: Step) -> Number {

@@ -4,7 +4,7 @@ import ./names { Name }
 import ./quantity { Number, Value }
 import ./rejection { Rejection }
 import ./state { Experiment, State }
-import ./summary
+import ./summary { Summary }
 import ./trials { Tick }
 
 pub fn rejection(reason: Rejection) -> Text { "ERR {reason.name} {reason.explanation}\n" }
@@ -34,8 +34,8 @@ pub fn news(name: Name, experiment: Experiment, board: Board, since: Tick) -> Te
   }
 
   lines
-    + summary_line(name, experiment, "class", board.class_values())
-    + summary_line(name, experiment, "independent", board.independent_values())
+    + summary_line(name, experiment, "class", board.class_summary(experiment.step))
+    + summary_line(name, experiment, "independent", board.independent_summary(experiment.step))
 }
 
 // For the teacher: every value just as it was committed, with its time and any reason.
@@ -61,8 +61,7 @@ fn standing(entry: Entry) -> Text {
   "after={source}"
 }
 
-fn summary_line(name: Name, experiment: Experiment, kind: Str, values: [Value]) -> Text {
-  totals = summary.summarize(values, experiment.step)
+fn summary_line(name: Name, experiment: Experiment, kind: Str, totals: Summary) -> Text {
   median = statistic(totals.median, experiment)
   spread = statistic(totals.spread, experiment)
   "SUMMARY {name} {kind} n={totals.count} median={median} spread={spread} {experiment.unit}\n"
