@@ -5,11 +5,11 @@ import ./groups { Badge, Caller }
 import ./protocol { GroupCommand, Request, TeacherCommand }
 import ./rejection { Rejection }
 import ./report
-import ./state { database }
+import ./state { database, State }
 
 pub fn run(caller: Caller, edit feed: Feed, request: Request) -> Text {
   match request {
-    :list_experiments => "{report.experiments(database.state())}OK\n"
+    :list_experiments => "{report.experiments(database.state().listings())}OK\n"
     :subscribe(name) => {
       feed.subscribe(name)
       "OK\n"
@@ -30,15 +30,17 @@ pub fn run(caller: Caller, edit feed: Feed, request: Request) -> Text {
 }
 
 fn run_for_group(badge: Badge, command: GroupCommand) -> Text {
-  database.change(rules.no_caller(), (state, tx) => {
-    match command {
-      :publish(experiment, trial, value) => state.publish(badge, experiment, trial, value, tx.now)
-      :correct(experiment, trial, value, reason) =>
-        state.correct(badge, experiment, trial, value, reason, tx.now)
-    }
-  })
-
+  database.change(rules.no_caller(), (state, tx) => apply(edit state, badge, command, tx.now))
   "OK\n"
+}
+
+// The proofs in promises.stet call this, so they cover any command that's added to it.
+pub fn apply(edit state: State, badge: Badge, command: GroupCommand, time: Moment) {
+  match command {
+    :publish(experiment, trial, value) => state.publish(badge, experiment, trial, value, time)
+    :correct(experiment, trial, value, reason) =>
+      state.correct(badge, experiment, trial, value, reason, time)
+  }
 }
 
 fn run_for_teacher(command: TeacherCommand) -> Text {

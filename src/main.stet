@@ -9,6 +9,7 @@ import tasks
 import server/config
 import server/listener
 import server/saved_state
+import ./promises
 import ./seats { Room, Seats }
 import ./state { database }
 import ./talk

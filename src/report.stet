@@ -3,18 +3,18 @@ import ./board { Board, Entry }
 import ./names { Name }
 import ./quantity { Number, Value }
 import ./rejection { Rejection }
-import ./state { Experiment, State }
+import ./state { Experiment, Listing }
 import ./summary { Summary }
 import ./trials { Tick }
 
 pub fn rejection(reason: Rejection) -> Text { "ERR {reason.name} {reason.explanation}\n" }
 
-pub fn experiments(state: State) -> Text {
+pub fn experiments(listings: [Listing]) -> Text {
   var lines = ""
-  for name, experiment in state.experiments.all().to_map() {
-    linked = state.family_of(name).filter(other => other != name)
+  for Listing { name, step, unit, family } in listings {
+    linked = listings.filter(it => it.family == family and it.name != name).map(it => it.name)
     links = if linked.is_empty() { "" } else { " linked={linked.join(",")}" }
-    lines.add("EXPERIMENT {name} {quantity.exact_text(experiment.step)} {experiment.unit}{links}\n")
+    lines.add("EXPERIMENT {name} {quantity.exact_text(step)} {unit}{links}\n")
   }
 
   lines

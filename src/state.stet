@@ -22,12 +22,15 @@ pub data Experiment {
   relinked_at: Tick = 0,  // When its family last changed, which can change any result's standing.
 }
 
+// What anyone may know of an experiment. It leaves out `changed_at`, which shows who's publishing.
+pub data Listing { name: Name, step: Step, unit: Unit, family: Family }
+
 // The experiment, the group and the trial's number.
 pub type TrialKey = (Name, Name, TrialNumber)
 
 pub type State {
   pub groups: Groups = Groups(),
-  pub readonly experiments: store.Table<Name, Experiment> = store.Table(),
+  experiments: store.Table<Name, Experiment> = store.Table(),
   trials: store.Table<TrialKey, Trial> = store.Table(),
   // When each group first saw another's result in each experiment, by experiment and then group.
   sightings: store.Table<(Name, Name), Tick> = store.Table(),
@@ -160,6 +163,26 @@ pub fn State.experiment(self, name: Name) -> Experiment {
   @experiments.get(name) else fail Rejection.no_experiment
 }
 
+pub fn State.listings(self) -> List<Listing> {
+  claim result.strictly_sorted((a, b) => a.name < b.name)
+  claim every listing in result {
+    @experiments.row(listing.name) is some(it)
+      and it.step == listing.step
+      and it.unit == listing.unit
+      and it.family == listing.family
+  }
+
+  claim every name: Name {
+    if @experiments.row(name) is not none {
+      any listing in result { listing.name == name }
+    }
+  }
+
+  @experiments.all()
+    .to_list()
+    .map(((name, it)) => Listing { name, step: it.step, unit: it.unit, family: it.family })
+}
+
 // ## Links
 
 // Whether a result of one gives away the other's answer. Each experiment reveals its own.
@@ -170,7 +193,7 @@ spec fn State.reveals(self, first: Name, second: Name) -> Bool {
 }
 
 // The experiments that reveal this one's answer, itself included.
-pub fn State.family_of(self, name: Name) -> List<Name> {
+fn State.family_of(self, name: Name) -> List<Name> {
   claim every other: Name { result.has(other) == @reveals(other, name) }
 
   experiment = @experiments.get(name) else return []
@@ -357,8 +380,11 @@ pub fn State.correct(
 
 // Gives a value its tick, and marks the experiment as having news.
 fn State.new_reading(edit self, experiment: Name, value: Value, time: Moment) -> Reading {
+  claim identical(@listings(), (old self).listings())
+
   tick = @next_tick()
   _ = @experiments.update(experiment, row => { row.changed_at = tick })
+  proof same_members_sorted(@listings(), (old self).listings(), (a, b) => a.name < b.name)
   Reading { value, tick, time }
 }
 

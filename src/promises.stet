@@ -1,0 +1,88 @@
+// Proofs that compare the class before and after a group does something. Nothing calls this code.
+import ./commands
+import ./groups { Badge, Caller }
+import ./names { Name }
+import ./protocol { GroupCommand }
+import ./rejection { Rejection }
+import ./report
+import ./state { State }
+import ./trials { Tick }
+
+// Every way for a group to change the stored data.
+pub type Deed = commit(GroupCommand, Moment) | see(experiment: Name)
+
+fn act(edit state: State, badge: Badge, deed: Deed) -> Rejection? {
+  match deed {
+    :commit(command, time) => commands.apply(edit state, badge, command, time) catch reason {
+      return reason
+    }
+    :see(experiment) => state.record_sighting(:group(badge), experiment)
+  }
+
+  none
+}
+
+// ## Nothing leaks before a group commits
+// These cover each way that a group's connection reads the stored data. Add one for any new way.
+
+// Whatever another group does, a request gets the same OK or the same refusal.
+pub fn others_change_no_refusal(
+  edit state: State,
+  asker: Badge,
+  request: Deed,
+  other: Badge,
+  deed: Deed,
+) -> Bool fails nothing {
+  claim result
+
+  if other.name == asker.name { return true }
+  before = try_out(state, asker, request)
+  _ = act(edit state, other, deed)
+  try_out(state, asker, request) == before
+}
+
+fn try_out(state: State, badge: Badge, deed: Deed) -> Rejection? {
+  var draft = copy state
+
+  // allow(lost-edit): only the refusal matters.
+  act(edit draft, badge, deed)
+}
+
+// Whatever a group does, EXPERIMENTS gets the same reply.
+pub fn groups_change_no_listing(edit state: State, badge: Badge, deed: Deed) -> Bool fails nothing {
+  claim result
+
+  before = report.experiments(state.listings())
+  _ = act(edit state, badge, deed)
+  report.experiments(state.listings()) == before
+}
+
+// Whatever another group does, signing in and subscribing go the same way, and an experiment that
+// was closed stays closed and silent.
+pub fn others_open_nothing(
+  edit state: State,
+  asker: Badge,
+  experiment: Name,
+  since: Tick,
+  other: Badge,
+  deed: Deed,
+) -> Bool fails nothing {
+  claim result
+
+  if other.name == asker.name { return true }
+  caller = Caller.group(asker)
+  was_accepted = state.groups.accepts(caller)
+  refusal = refusal_to_subscribe(state, experiment)
+  was_closed = state.view(caller, experiment) is :closed
+
+  _ = act(edit state, other, deed)
+  state.groups.accepts(caller) == was_accepted
+    and refusal_to_subscribe(state, experiment) == refusal
+    and (state.view(caller, experiment) is :closed) == was_closed
+    and not (was_closed and state.has_news(caller, experiment, since))
+}
+
+fn refusal_to_subscribe(state: State, experiment: Name) -> Rejection? {
+  _ = state.experiment(experiment) catch reason { return reason }
+  none
+}
