@@ -359,6 +359,20 @@ test "a group that has left isn't counted as seeing what comes later" {
   })
 }
 
+test "setting the clock back doesn't make a late trial independent, and the record shows it" {
+  with_class(() => {
+    for group in ["bo", "ann"] { expect send(group, "PUBLISH mass 1 2.0") == "OK" }
+    expect send("ann", "SUBSCRIBE mass").contains("RESULT mass bo")
+    scenarios.move_clock(-48h)
+    expect send("ann", "PUBLISH mass 2 2.04").contains("RESULT mass ann 2 2.0 g after=mass")
+
+    expect record_of("mass")
+      == ["bo 1 2 g independent", "ann 1 2 g independent", "ann 2 2.04 g after=mass"]
+    expect send("teacher", "RECORD mass").lines().map(line => Text(line.first_bytes(16)))
+      == ["ENTRY 2027-03-01", "ENTRY 2027-03-01", "ENTRY 2027-02-27", "OK"]
+  })
+}
+
 test "a sighting that can't be saved sends no result" {
   with_class(() => {
     for group in ["ann", "bo"] { expect send(group, "PUBLISH mass 1 2.0") == "OK" }

@@ -5,8 +5,8 @@ import ./names { Name }
 import ./protocol { GroupCommand }
 import ./rejection { Rejection }
 import ./report
-import ./state { State }
-import ./trials { Tick }
+import ./state { State, TrialKey }
+import ./trials { Reading, Tick }
 
 // Every way for a group to change the stored data.
 pub type Deed = commit(GroupCommand, Moment) | see(experiment: Name)
@@ -85,4 +85,28 @@ pub fn others_open_nothing(
 fn refusal_to_subscribe(state: State, experiment: Name) -> Rejection? {
   _ = state.experiment(experiment) catch reason { return reason }
   none
+}
+
+// ## Nudging doesn't work
+
+// A new value is independent exactly if its group didn't know the answer when it committed it. And
+// nothing that a group does later changes that, so it can't withdraw a bad value by looking.
+pub fn standing_is_settled_at_commit(
+  edit state: State,
+  badge: Badge,
+  deed: Deed,
+  key: TrialKey,
+  reading: Reading,
+) -> ProofOnly<Bool> fails nothing {
+  claim result
+
+  spec before = state
+  _ = act(edit state, badge, deed)
+  spec is_earned = if before.has_reading(key, reading) {
+    before.is_independent(key, reading)
+  } else {
+    state.has_reading(key, reading) and not before.knows_answer(key.1, key.0)
+  }
+
+  proof_only(not before.is_valid() or state.is_independent(key, reading) == is_earned)
 }

@@ -88,7 +88,7 @@ pub State is saved_state.Stored {
 
 // Nothing on record is ahead of the clock. So the next tick is later than every value and sighting,
 // and isn't any family's number.
-spec fn State.is_valid(self) -> Bool {
+pub spec fn State.is_valid(self) -> Bool {
   @clock >= 0
     and (every name: Name {
       if @experiments.row(name) is some(it) { it.family <= @clock and it.changed_at <= @clock }
@@ -398,6 +398,23 @@ spec fn State.had_seen_answer(self, group: Name, experiment: Name, tick: Tick) -
   any source: Name {
     @reveals(source, experiment) and @sightings.row((source, group)) is some(seen) and seen <= tick
   }
+}
+
+// Whether a group has a sighting on record that gives away this experiment's answer.
+pub spec fn State.knows_answer(self, group: Name, experiment: Name) -> Bool {
+  any source: Name {
+    @reveals(source, experiment) and @sightings.row((source, group)) is not none
+  }
+}
+
+// Whether this is one of the values that a trial has had.
+pub spec fn State.has_reading(self, key: TrialKey, reading: Reading) -> Bool {
+  @trials.row(key) is some(trial)
+    and (trial.original == reading or trial.corrections.any(it => it.reading == reading))
+}
+
+pub spec fn State.is_independent(self, key: TrialKey, reading: Reading) -> Bool {
+  @has_reading(key, reading) and not @had_seen_answer(key.1, key.0, reading.tick)
 }
 
 spec fn State.has_just_these_trials(self, experiment: Name, rows: [Row]) -> Bool {
