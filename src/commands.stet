@@ -8,6 +8,10 @@ import ./report
 import ./state { database, State }
 
 pub fn run(caller: Caller, edit feed: Feed, request: Request) -> Text {
+  // **Who may do what.** A group runs none of the teacher's commands, and commits only as itself.
+  claim before run_for_teacher(_) { caller is :teacher }
+  claim before run_for_group(badge, _) { caller == :group(badge) }
+
   match request {
     :list_experiments => "{report.experiments(database.state().listings())}OK\n"
     :subscribe(name) => {

@@ -9,10 +9,19 @@ import tasks
 import server/config
 import server/listener
 import server/saved_state
+import ./commands
+import ./groups { Groups }
 import ./promises
 import ./seats { Room, Seats }
-import ./state { database }
+import ./state { database, State }
 import ./talk
+
+// Only the teacher's commands set up a class, so no other route can invent a group or undo a link.
+claim never uses Groups.add except [commands.run_for_teacher]
+claim never uses Groups.replace_token except [commands.run_for_teacher]
+claim never uses State.add_experiment except [commands.run_for_teacher]
+claim never uses State.link except [commands.run_for_teacher]
+claim never uses State.unlink except [commands.run_for_teacher]
 
 data Options is cli.Cli {
   listen: net.Address,  // where clients connect

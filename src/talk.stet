@@ -7,12 +7,12 @@ import server/config
 import server/listener
 import ./commands
 import ./feed { Feed }
-import ./groups { Badge, Caller }
+import ./groups { Badge, Caller, Groups }
 import ./protocol
 import ./rejection { Rejection }
 import ./report
 import ./seats
-import ./state { database }
+import ./state { database, State }
 
 const max_line_size = 1_024
 
@@ -37,6 +37,12 @@ pub fn handle_connection(edit connection: listener.Connection, teacher_token: co
 }
 
 fn converse(edit connection: listener.Connection, teacher_token: config.Tokens) {
+  // A connection reads results and runs commands only as whoever signed in on it.
+  claim before State.view(_, viewer, _) { last sign_in returned signed_in and viewer == signed_in }
+  claim before commands.run(sender, _, _) {
+    last sign_in returned signed_in and sender == signed_in
+  }
+
   connection.mark_idle()
   caller = sign_in(edit connection, teacher_token)
   _seat = if caller is :group(badge) { some(seats.claim_for(badge.name)) } else { none }
@@ -61,6 +67,12 @@ fn converse(edit connection: listener.Connection, teacher_token: config.Tokens) 
 }
 
 fn sign_in(edit connection: listener.Connection, teacher_token: config.Tokens) -> Caller {
+  // Nobody gets in without a token that has passed its check.
+  claim if succeeds and result is :teacher { auth_throttle.verify_token_text returned :valid(_) }
+  claim if succeeds and result is :group(_) {
+    any Groups.check(_, checked) returned _ { checked == result }
+  }
+
   match protocol.parse_sign_in(connection.read_line(max_line_size)) {
     :teacher(token) => match auth_throttle.verify_token_text(
       connection.socket, token, teacher_token,
