@@ -79,6 +79,7 @@ test "a first line that doesn't sign in closes the connection, and later lines a
 test "typing mistakes don't end a connection that has signed in" {
   with_broker(() => {
     expect refusal("teacher", "EXPERIMNETS") == "unknown"
+    expect write_bytes("teacher", [0xff, '\n'], 1s).bytes().starts_with("ERR unknown")
     expect send("teacher", "\r\n  experiments \r") == "OK"
   })
 }
@@ -127,6 +128,7 @@ test "an experiment needs a new name, a step and a printable unit" {
 test "a group's token signs in that group alone" {
   with_broker(() => {
     token = enroll("ann")
+    expect token.size == 32  // Nothing throttles guesses at it.
     _ = enroll("bo")
     expect refusal("first", "HELLO bo {token}") == "bad_token"
     expect refusal("second", "TEACHER {token}") == "bad_token"
@@ -531,6 +533,42 @@ test "the record has each exact value and reason once, even if a request is sent
     [first, second, "OK"] = send("teacher", "RECORD mass").lines()[..] else panic("not two entries")
     expect first.starts_with("ENTRY 20") and first.ends_with("Z ann 1 2.0417 g independent")
     expect second.ends_with("Z ann 1 2.4 g independent reason=forgot to tare")
+  })
+}
+
+test "whatever fails, a correction is kept once, and its original stays on record" {
+  with_class(() => {
+    token = enroll("di")
+    expect send("di", "PUBLISH mass 1 30") == "OK"
+    reply = simulate(() => send("di", "CORRECT mass 1 3 typo"))
+
+    power_loss()
+    start([])
+    scenarios.close("teacher")
+    expect send("teacher", "TEACHER {teacher_token}") == "OK"
+    both: List<Text> = ["di 1 30 g independent", "di 1 3 g independent reason=typo"]
+    record = record_of("mass")
+    expect record == both or (reply != "OK" and record == both[..1])
+
+    expect send("laptop", "HELLO di {token}\nCORRECT mass 1 3 typo") == "OK\nOK"
+    expect record_of("mass") == both
+  })
+}
+
+test "when two laptops race for a trial's last correction, only one gets it" {
+  with_class(() => {
+    expect send("laptop", "HELLO di {enroll("di")}\nPUBLISH mass 1 0") == "OK\nOK"
+    for value in 1..=8 { expect send("di", "CORRECT mass 1 {value} typo") == "OK" }
+    replies = simulate(
+      only: [],
+      () => tasks.all(
+        () => refusal("di", "CORRECT mass 1 20 typo"),
+        () => refusal("laptop", "CORRECT mass 1 30 typo"),
+      ),
+    )
+    expect replies is ("OK", "too_many") | ("too_many", "OK")
+    winner = if replies.0 == "OK" { 20 } else { 30 }
+    expect record_of("mass")[9..] == ["di 1 {winner} g independent reason=typo"]
   })
 }
 

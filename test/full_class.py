@@ -111,6 +111,9 @@ try:
     group.run("PUBLISH e99 1 7")
     assert group.read() == "RESULT e99 g7 1 7.0 g after=e0"
 
+    # Nobody else on this machine can read the results from the disk.
+    assert os.stat("data").st_mode & 0o077 == 0
+
     broker.terminate()
     assert broker.wait(timeout=20) == 0
 finally:
