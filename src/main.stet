@@ -4,6 +4,7 @@
 // The teacher's token is in TEACHER_TOKEN. README.md lists the commands.
 import cli
 import net
+import settings
 import system
 import tasks
 import server/config
@@ -23,6 +24,8 @@ claim never uses State.add_experiment except [commands.run_for_teacher]
 claim never uses State.link except [commands.run_for_teacher]
 claim never uses State.unlink except [commands.run_for_teacher]
 
+const min_token_size = 16
+
 data Options is cli.Cli {
   listen: net.Address,  // where clients connect
   data: cli.File?,      // the folder that holds the class's records (data by default)
@@ -40,10 +43,20 @@ fn run_listener(address: net.Address, teacher_token: config.Tokens) {
   if not has_listened { tasks.quit(1) }
 }
 
+// Wrong tokens aren't throttled on a private network, which a class's is, so a student could soon
+// guess a short one.
+fn read_teacher_token() -> config.Tokens {
+  if settings.secret("TEACHER_TOKEN") is some(token) and token.expose().size < min_token_size {
+    fail settings.invalid("TEACHER_TOKEN", "needs at least 16 bytes, or it could be guessed")
+  }
+
+  config.token_from_env("TEACHER_TOKEN", "teacher")
+}
+
 fn main() {
   system.private_file_modes()  // so that this machine's other users can't read the results
   options = cli.read<Options>("broker")
-  teacher_token = config.token_from_env("TEACHER_TOKEN", "teacher")
+  teacher_token = read_teacher_token()
   data: Path = options.data?.path() else "data"
   with saved_state.Store = database.open_in(data, saved_state.Options {}), Seats = Room() {
     database.upkeep().run(() => run_listener(options.listen, teacher_token))

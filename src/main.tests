@@ -76,6 +76,16 @@ test "a first line that doesn't sign in closes the connection, and later lines a
   })
 }
 
+test "the broker won't start with a teacher's token that's short enough to guess" {
+  (size, exit_codes): (Size, List<Int>) = each((15, [2]), (16, []))
+  scenarios.run(main, autostart: false, () => {
+    since = checkpoint()
+    start(["--listen", "127.0.0.1:8090", "TEACHER_TOKEN={"x".repeat(size)}"])
+    scenarios.wait(1s)
+    expect since.exit_codes() == exit_codes
+  })
+}
+
 test "typing mistakes don't end a connection that has signed in" {
   with_broker(() => {
     expect refusal("teacher", "EXPERIMNETS") == "unknown"
