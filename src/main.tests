@@ -146,6 +146,20 @@ test "a group's token signs in that group alone" {
   })
 }
 
+test "every character of a group's token matters" {
+  with_broker(() => {
+    token = enroll("ann")
+    var guesses: List<Text> = ["{token}0", token[1..], token[..token.size - 1]]
+    for at in 0..token.size {
+      guesses.push("{token[..at]}{if token[at] == '0' { 1 } else { 0 }}{token[at + 1..]}")
+    }
+
+    for at, guess in guesses {
+      expect refusal("guesser-{at}", "HELLO ann {guess}") == "bad_token"
+    }
+  })
+}
+
 test "a group can't run the teacher's commands" {
   with_broker(() => {
     _ = enroll("ann")
