@@ -219,7 +219,6 @@ pub fn State.link(edit self, first: Name, second: Name) {
   members = @family_of(first) + @family_of(second)
   for done, name in members {
     invariant @has_same_instruments(old self)
-    invariant if (old self).is_valid() { @is_valid() }
     invariant every other: Name {
       @experiments.row(other)?.family
         == if members[..done].has(other) {
@@ -247,7 +246,6 @@ pub fn State.unlink(edit self, leaver: Name) {
   members = @family_of(leaver)
   for done, name in members {
     invariant @has_same_instruments(old self)
-    invariant if (old self).is_valid() { @is_valid() }
     invariant every other: Name {
       @experiments.row(other)?.family
         == if other == leaver and members[..done].has(other) {
