@@ -6,13 +6,14 @@ SPEC.md leaves these open. Each says what the broker does for now.
 - **When was a measurement made?** The broker can't see the bench, so it goes by when the value was committed. One that was written down early and sent late counts as late.
 - **When has a group seen a result?** As soon as the broker is about to send it another group's result, whether or not anyone reads it. A group's own results reveal nothing.
 - **Which experiments reveal each other's answers?** Those that the teacher links. A link works both ways and through chains, and it also applies to what was seen before it was made.
+- **Does committing in one experiment open a linked one?** No, each needs its own measurement. But the one that's open still gives away the other's answer, and its `after=` marks show that other groups have seen results there.
 - **Which value of a corrected trial is independent?** The last one committed before the group saw a revealing result. A later correction changes the class summary alone.
 - **What is the spread?** The interquartile range, which suits a median, since one wild value hardly moves either in a class of any size.
 - **Whose instruments set the precision?** The teacher gives one step for each experiment, such as 0.05 mL. If the benches differ, give the coarsest.
 - **Does a group with more trials weigh more?** Yes. Each trial counts once in a summary.
 
 ## Rules that must always hold
-1. My group gets no result and no summary of an experiment until it has committed its own measurement there.
+1. My group gets no result and no summary of an experiment until it has committed its own measurement there. Until then, nothing that it's sent depends on the values that others have published there.
 2. The independent summary has every measurement that was made before its authors saw a revealing result, and no other. That includes results seen through a linked experiment.
 3. Reconnecting, using a second laptop or restarting the broker never makes it forget what a group has seen.
 4. Once my measurement is confirmed, it's never lost, counted twice or overwritten. A correction keeps the original on record.
@@ -24,7 +25,7 @@ SPEC.md leaves these open. Each says what the broker does for now.
 - With an odd number of values, the middle one is in neither half for the quartiles. A median of no values, or a spread of fewer than two, is `none`.
 - Only the teacher sees a correction's reason, since free text could give away another experiment's answer.
 - A correction to the value that a trial already has is accepted, and records nothing.
-- After a `LINK` or an `UNLINK` that affects an experiment, its subscribers get every result again, with its present standing. So does a client that subscribes again.
+- After a `LINK` or an `UNLINK` that affects an experiment, its subscribers get every result again, with its present standing. So does a client that subscribes again. An `UNLINK` always counts as affecting the experiment that it names, and a `LINK` of two that are already linked affects none.
 - Subscriptions end with their connection. What a group has seen belongs to the group.
 - A bad first line, a line that's too long, a replaced token or a failed save (`ERR down`) closes the connection. Any other mistake leaves it open.
 - A client has a minute to sign in, and may then be silent for as long as it likes.

@@ -8,7 +8,7 @@ A TCP broker for a chemistry class. A lab group that subscribes to an experiment
     export TEACHER_TOKEN=$(openssl rand -hex 16); echo $TEACHER_TOKEN
     tmp/main --listen 127.0.0.1:7000 --data data
 
-One broker serves one class, and keeps its records in the data folder. Listen on `0.0.0.0:7000` to let the benches in. Nothing is encrypted, so use a network on which students can't read each other's traffic.
+One broker serves one class, and keeps its records in the data folder. Listen on `0.0.0.0:7000` to let the benches in. Nothing is encrypted, so use a network on which students can't read each other's traffic. The teacher's token needs at least 16 bytes. Make it at random, since nothing slows down guesses from a private network.
 
 Connect with any line client, such as `nc 127.0.0.1 7000`. Below, `>` marks what's typed. The teacher sets up an experiment whose burettes read to 0.05 mL, and hands each group its token:
 
@@ -71,19 +71,42 @@ The limits are 100 groups, 100 experiments, 50 trials for a group in an experime
 NOTES.md has the choices that were made where the spec is silent.
 
 ## What's proved
-These take the store's word for how its tables behave.
-- An experiment's results are closed to a signed-in group exactly until it has committed its first trial there.
+**Share before you see**
+- An experiment's results are closed to a signed-in group exactly until it has committed its first trial there. They then open, at the latest once its sighting is recorded.
+- Nothing that another group publishes, corrects or sees changes whether a group can sign in or subscribe, the reply to its `EXPERIMENTS`, or the `OK` or refusal for its `PUBLISH` or `CORRECT`. Nor does it open a closed experiment, or give one news.
 - The results that are opened to a group include another group's only once that sighting is on record. A sighting is recorded only for a group that has committed, when there's another group's result to see.
-- The independent summary takes one value from each trial that was committed before its group's first recorded sighting in that experiment or a linked one, and none from any other. That value is the trial's last from before the sighting.
-- `LINK` joins the two experiments and all that they were linked to, and nothing else.
-- No request changes or removes a committed value or a sighting, or puts a new one before an earlier one. This is also checked before every save.
-- A median or a spread is the multiple of the step that's nearest to the exact one, and a spread is never negative.
+
+**Independence**
+- A value is independent exactly if, when it was committed, its group had no recorded sighting in that experiment or a linked one. Nothing that a group does later changes that.
+- The independent summary takes each trial's last independent value, and nothing from a trial that has none. The class summary takes each trial's latest value.
+- The entries from which results and the teacher's record are written are values that were really committed, in order and with none left out, and each has its true standing.
+- `LINK` joins the two experiments and all that they were linked to, and nothing else. `UNLINK` removes just that experiment's links, and a new experiment has none.
+
+**The record**
+- A `PUBLISH` is accepted exactly if the token is current, the experiment exists, and it's the group's next trial or a repeat. A `CORRECT` is accepted exactly if the token is current, the experiment and the trial exist, and it's one of the first nine or a repeat. Each touches only that trial of the group's own, and a refusal or a repeat changes no trial.
+- No request changes or removes a committed value or a sighting, or puts a new one before an earlier one. None removes an experiment, changes its step or unit, or gives a sighting to a group that hasn't committed. These are also checked before every save.
+
+**Summaries**
+- A median or a spread is worked out from the values as they were committed, and is the multiple of the step that's nearest to the exact one. A tie goes to the even step, and a spread is never negative.
+
+**Who may do what**
+- Nobody signs in without a token that passed its check, and a connection reads results and runs commands only as whoever signed in on it.
+- Only the teacher's commands enroll groups, replace tokens, add experiments or change links, and a group can't run them.
+- A group that isn't enrolled is never accepted. Enrolling one, or replacing its token, lets in just the tokens with that hash, and changes nothing for the others.
+
+**Where the proofs stop**
+- They cover calls that return, and take the libraries' word for how the store's tables behave and how the teacher's token is checked. "Accepted" means that the broker doesn't refuse, and the save can still fail.
+- They begin after a line is parsed, and end before a reply's text is written and sent. The exception is that the reply to `EXPERIMENTS` is compared as text.
+- The proof that nothing leaks (src/promises.stet) takes one action by another group at a time. It covers the ways of reading the store that are listed there by hand, and says nothing about how long a reply takes.
+- That a standing is settled at commit, and what `UNLINK` and a new experiment do to links, rest on nothing in the store being dated ahead of its clock. That's proved of a new class and kept by every change, but isn't checked when a data folder is opened.
 
 ## What's only tested
-- That each connection asks for results as the right caller, and sends them only once the sighting is on disk.
-- Signing in, who may run what, `UNLINK`, which way a tie is rounded, which values go in the class summary, parsing, and the text of each line.
-- That confirmed trials and sightings survive crashes, power failures and disk faults, and that clients can act at the same time. These run in a simulation.
-- Whole random lessons, against a plain model that goes only by what each group was really sent.
-- The fullest experiment, on the built program (test/full_class.py). Sending its 50,000 values to 100 groups took about 5 seconds and 65 MB.
+- That results are sent only once the sighting is on disk, and a write is confirmed only once it is.
+- That each subscriber gets each line once, and again after a change of links.
+- Parsing, the text of each line, which experiment `after=` names, how tokens are made and hashed, and the limit on connections.
+- That confirmed trials, corrections and sightings survive crashes, power failures and disk faults, and that clients can act at the same time. These run in a simulation.
+- Whole random lessons, with second laptops, reconnections, restarts and new tokens. Every result and summary that anyone is sent, and the teacher's record, is compared with a plain model that goes only by what each group really received.
+- That all that a group is sent before it commits is the same whatever the others do, and that a linked experiment's lines don't depend on the values that it may not see.
+- The fullest experiment, on the built program (test/full_class.py). Sending its 50,000 values to 100 groups took 5 to 10 seconds and 65 MB.
 
 The broker can't know what's said across the bench, or whether a first value was really measured. A made-up one opens the results, but it stays on record and in the independent summary.

@@ -12,7 +12,7 @@ import server/listener
 import server/saved_state
 import ./commands
 import ./groups { Groups }
-import ./promises
+import ./promises  // Its proofs only run if it's imported.
 import ./seats { Room, Seats }
 import ./state { database, State }
 import ./talk
