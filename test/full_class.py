@@ -11,6 +11,12 @@ GROUPS, EXPERIMENTS, TRIALS, CORRECTIONS = 100, 100, 50, 9
 PORT = int(os.environ["PORT"])
 TEACHER_TOKEN = os.urandom(16).hex()
 
+# The longest names and unit, which make the longest lines.
+GROUP_NAMES = [f"g{index:031}" for index in range(GROUPS)]
+EXPERIMENT_NAMES = [f"e{index:031}" for index in range(EXPERIMENTS)]
+FULL, LAST = EXPERIMENT_NAMES[0], EXPERIMENT_NAMES[-1]
+UNIT = "g" * 32
+
 
 def start_broker():
     broker = subprocess.Popen(
@@ -63,53 +69,65 @@ def for_each_group(work):
 # Each of a group's trials ends at the group's number, so the values are 0 to 99, 50 times each.
 def fill(index):
     for trial in range(1, TRIALS + 1):
-        groups[index].run(f"PUBLISH e0 {trial} {index + CORRECTIONS}")
+        groups[index].run(f"PUBLISH {FULL} {trial} {index + CORRECTIONS}")
         for left in reversed(range(CORRECTIONS)):
             if (index, trial, left) != (0, TRIALS, 0):  # One correction is kept for later.
-                groups[index].run(f"CORRECT e0 {trial} {index + left} {'x' * 200}")
+                groups[index].run(f"CORRECT {FULL} {trial} {index + left} {'x' * 200}")
 
 
-def subscribe(client):
-    client.run("SUBSCRIBE e0")
-    lines = client.read_through("SUMMARY e0 independent")
-    return len(lines), lines[-1]
+def read_first_result(client):
+    client.run(f"SUBSCRIBE {FULL}")
+    assert client.read().startswith(f"RESULT {FULL}")
+
+
+def read_other_results(client):
+    lines = client.read_through(f"SUMMARY {FULL} independent")
+    return 1 + len(lines), lines[-1]
+
+
+# As on a slow network, every group's results are on their way before any group has read them.
+def send_to_all():
+    for_each_group(lambda i: read_first_result(groups[i]))
+    return for_each_group(lambda i: read_other_results(groups[i]))
 
 
 ENTRIES = GROUPS * TRIALS * (1 + CORRECTIONS)
-SUMMARY = "SUMMARY e0 independent n=5000 median=49.5 spread=50.0 g"
+SUMMARY = f"SUMMARY {FULL} independent n=5000 median=49.5 spread=50.0 {UNIT}"
 
 broker = start_broker()
 try:
     teacher = Client(f"TEACHER {TEACHER_TOKEN}")
-    for index in range(EXPERIMENTS):
-        teacher.run(f"EXPERIMENT e{index} 0.1 g")
-        teacher.run(f"LINK e0 e{index}")
-    tokens = [teacher.ask(f"GROUP g{index}").removeprefix("OK ") for index in range(GROUPS)]
+    for name in EXPERIMENT_NAMES:
+        teacher.run(f"EXPERIMENT {name} 0.1 {UNIT}")
+        teacher.run(f"LINK {FULL} {name}")
+    tokens = [teacher.ask(f"GROUP {name}").removeprefix("OK ") for name in GROUP_NAMES]
     assert teacher.ask("EXPERIMENT extra 1 g").startswith("ERR full")
     assert teacher.ask("GROUP extra").startswith("ERR full")
-    groups = [Client(f"HELLO g{index} {token}") for index, token in enumerate(tokens)]
+    groups = [Client(f"HELLO {name} {token}") for name, token in zip(GROUP_NAMES, tokens)]
 
     timed("commit every value", lambda: for_each_group(fill))
-    heard = timed("send them to all", lambda: for_each_group(lambda i: subscribe(groups[i])))
+    heard = timed("send them to all", send_to_all)
     assert set(heard) == {(ENTRIES + 1, SUMMARY)}, set(heard)
 
-    groups[0].run(f"CORRECT e0 {TRIALS} 1000 nudge")
+    groups[0].run(f"CORRECT {FULL} {TRIALS} 1000 nudge")
     heard = timed("push one more", lambda: for_each_group(lambda i: groups[i].read()))
-    assert set(heard) == {f"CORRECTION e0 g0 {TRIALS} 1000.0 g after=e0 original=9.0"}, set(heard)
+    nudge = f"CORRECTION {FULL} {GROUP_NAMES[0]} {TRIALS} 1000.0 {UNIT} after={FULL} original=9.0"
+    assert set(heard) == {nudge}, set(heard)
 
     broker.kill()
     broker.wait()
     broker = timed("restart", start_broker)
     teacher = Client(f"TEACHER {TEACHER_TOKEN}")
-    assert teacher.ask("RECORD e0").startswith("ENTRY")
+    assert teacher.ask(f"RECORD {FULL}").startswith("ENTRY")
     assert len(timed("send the record", lambda: teacher.read_through("OK"))) == ENTRIES
-    assert subscribe(teacher) == (ENTRIES + 2, SUMMARY)
+    read_first_result(teacher)
+    assert read_other_results(teacher) == (ENTRIES + 2, SUMMARY)
 
     # The sighting survived, and it reaches the far end of the links.
-    group = Client(f"HELLO g7 {tokens[7]}")
-    group.run("SUBSCRIBE e99")
-    group.run("PUBLISH e99 1 7")
-    assert group.read() == "RESULT e99 g7 1 7.0 g after=e0"
+    group = Client(f"HELLO {GROUP_NAMES[7]} {tokens[7]}")
+    group.run(f"SUBSCRIBE {LAST}")
+    group.run(f"PUBLISH {LAST} 1 7")
+    assert group.read() == f"RESULT {LAST} {GROUP_NAMES[7]} 1 7.0 {UNIT} after={FULL}"
 
     # Nobody else on this machine can read the results from the disk.
     assert os.stat("data").st_mode & 0o077 == 0
