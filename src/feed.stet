@@ -12,6 +12,9 @@ import ./trials { Tick }
 
 const max_write_size = 64 << 10
 
+// All that a subscriber holds while it waits for its client to read, however full the experiment.
+type Unsent = Text where it.size <= 512 << 10
+
 pub type Feed { caller: Caller, sent_through: Map<Name, Tick> = Map() }
 
 pub fn Feed.new(caller: Caller) -> Feed { Feed { caller } }
@@ -38,7 +41,7 @@ pub fn Feed.send_news(edit self, edit connection: listener.Connection) {
   }
 }
 
-fn Feed.take_news(edit self, name: Name) -> Frozen<Text>? {
+fn Feed.take_news(edit self, name: Name) -> Frozen<Unsent>? {
   since = @sent_through[name]
   loop {
     // This is the state that's on disk, so no crash can lose a sighting after its results are sent.
@@ -56,14 +59,14 @@ fn Feed.take_news(edit self, name: Name) -> Frozen<Text>? {
 
 // The fullest board takes over 20 MB to work through, and one result wakes every subscriber. So
 // they take turns, each in a task whose memory is freed afterward.
-fn build_news(state: Frozen<State>, caller: Caller, name: Name, since: Tick) -> Frozen<Text>? {
+fn build_news(state: Frozen<State>, caller: Caller, name: Name, since: Tick) -> Frozen<Unsent>? {
   slots.run_when_free("news", () => 1, forever, () => {
     store.read_state(state, saved => news(saved, caller, name, since))
   }) else fail listener.EndReason.aborted
 }
 
 // Returns none if a sighting has to be recorded first.
-fn news(state: State, caller: Caller, name: Name, since: Tick) -> Frozen<Text>? {
+fn news(state: State, caller: Caller, name: Name, since: Tick) -> Frozen<Unsent>? {
   experiment = state.experiment(name)
 
   // After a change of links, every result is sent again with its present standing.
@@ -71,6 +74,6 @@ fn news(state: State, caller: Caller, name: Name, since: Tick) -> Frozen<Text>? 
   match state.view(caller, name) {
     :closed => panic("there's only news for a caller that the results are open to")
     :unrecorded => none
-    :open(board) => Frozen.of(report.news(name, experiment, board, start))
+    :open(board) => Frozen.of(Unsent(report.news(name, experiment, board, start)))
   }
 }
