@@ -107,6 +107,6 @@ NOTES.md has the choices that were made where the spec is silent.
 - That confirmed trials, corrections and sightings survive crashes, power failures and disk faults, and that clients can act at the same time. These run in a simulation.
 - Whole random lessons, with second laptops, reconnections, restarts and new tokens. Every result and summary that anyone is sent, and the teacher's record, is compared with a plain model that goes only by what each group really received.
 - That all that a group is sent before it commits is the same whatever the others do, and that a linked experiment's lines don't depend on the values that it may not see.
-- The fullest experiment, on the built program (test/full_class.py). Sending its 50,000 values to 100 groups took 5 to 10 seconds and 65 MB.
+- The fullest experiment, on the built program (test/full_class.py). Sending its 50,000 values to 100 groups at once took about 10 seconds and 70 MB, even with readers that stall.
 
 The broker can't know what's said across the bench, or whether a first value was really measured. A made-up one opens the results, but it stays on record and in the independent summary.

@@ -17,22 +17,33 @@ pub data Board { rows: List<Row>, exposures: Map<Name, Exposure> }
 pub data Entry { group: Name, number: TrialNumber, reading: Reading, kind: EntryKind, after: Name? }
 pub type EntryKind = original | correction(original: Value, reason: Reason)
 
+// The ticks of the values that came after `since`, in order.
+pub fn Board.ticks_after(self, since: Tick) -> List<Tick> {
+  var ticks = List<Tick>()
+  for row in @rows {
+    ticks.push(row.trial.original.tick)
+    for correction in row.trial.corrections { ticks.push(correction.reading.tick) }
+  }
+
+  ticks.filter(tick => tick > since).sorted()
+}
+
 // The entries are in the order that they were committed.
-pub fn Board.entries_after(self, since: Tick) -> List<Entry> {
+pub fn Board.entries_between(self, since: Tick, through: Tick) -> List<Entry> {
   // **No nudge is hidden.** An entry is independent only if its group hadn't seen the answer.
   claim every entry in result { entry.after == @revealed_by(entry.group, entry.reading.tick) }
 
   // Every entry was really committed, and no value is left out.
   claim every entry in result {
-    entry.reading.tick > since and @rows.any(row => row.holds(entry))
+    since < entry.reading.tick <= through and @rows.any(row => row.holds(entry))
   }
 
   claim every row in @rows {
-    if row.trial.original.tick > since { lists(result, row, row.trial.original) }
+    if since < row.trial.original.tick <= through { lists(result, row, row.trial.original) }
   }
 
   claim every row in @rows, correction in row.trial.corrections {
-    if correction.reading.tick > since { lists(result, row, correction.reading) }
+    if since < correction.reading.tick <= through { lists(result, row, correction.reading) }
   }
 
   claim every i in 1..result.size { result[i - 1].reading.tick <= result[i].reading.tick }
@@ -40,10 +51,12 @@ pub fn Board.entries_after(self, since: Tick) -> List<Entry> {
   var entries = List<Entry>()
   for row in @rows {
     trial = row.trial
-    if trial.original.tick > since { entries.push(@entry(row, trial.original, :original)) }
+    if since < trial.original.tick <= through {
+      entries.push(@entry(row, trial.original, :original))
+    }
 
     for correction in trial.corrections {
-      if correction.reading.tick <= since { continue }
+      if not (since < correction.reading.tick <= through) { continue }
       kind = EntryKind.correction(trial.original.value, correction.reason)
       entries.push(@entry(row, correction.reading, kind))
     }

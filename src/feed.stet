@@ -12,68 +12,89 @@ import ./trials { Tick }
 
 const max_write_size = 64 << 10
 
+// A long batch is built and sent a page at a time. A line is at most about 200 bytes.
+const max_page_entries = 2_500
+
 // All that a subscriber holds while it waits for its client to read, however full the experiment.
 type Unsent = Text where it.size <= 512 << 10
 
-pub type Feed { caller: Caller, sent_through: Map<Name, Tick> = Map() }
+// How far a subscriber has got, and the change of links from which its standings date.
+data Progress { sent_through: Tick = 0, relinked_at: Tick = 0 }
+
+data Page { lines: Frozen<Unsent>, progress: Progress, ends_batch: Bool }
+
+pub type Feed { caller: Caller, subscriptions: Map<Name, Progress> = Map() }
 
 pub fn Feed.new(caller: Caller) -> Feed { Feed { caller } }
 
 // Subscribing again starts over from the first result.
 pub fn Feed.subscribe(edit self, name: Name) {
   _ = database.state().experiment(name)
-  @sent_through[name] = 0
+  @subscriptions[name] = Progress {}
 }
 
 pub fn Feed.unsubscribe(edit self, name: Name) {
   _ = database.state().experiment(name)
-  @sent_through.swap_remove(name)
+  @subscriptions.swap_remove(name)
 }
 
 pub fn Feed.has_news(self, state: State) -> Bool {
-  @sent_through.any((name, tick) => state.has_news(@caller, name, tick))
+  @subscriptions.any((name, progress) => state.has_news(@caller, name, progress.sent_through))
 }
 
 pub fn Feed.send_news(edit self, edit connection: listener.Connection) {
-  for name in @sent_through.keys() {
-    lines = @take_news(name) else continue
-    for piece in lines.bytes.chunks(max_write_size) { connection.send(piece) }
+  for name in @subscriptions.keys() {
+    while @take_page(name) is some(page) {
+      for piece in page.lines.bytes.chunks(max_write_size) { connection.send(piece) }
+      if page.ends_batch { break }
+    }
   }
 }
 
-fn Feed.take_news(edit self, name: Name) -> Frozen<Unsent>? {
-  since = @sent_through[name]
+fn Feed.take_page(edit self, name: Name) -> Page? {
+  progress = @subscriptions[name]
   loop {
     // This is the state that's on disk, so no crash can lose a sighting after its results are sent.
     state = database.state()
-    if not state.has_news(@caller, name, since) { return none }
+    if not state.has_news(@caller, name, progress.sent_through) { return none }
 
-    if build_news(state, @caller, name, since) is some(lines) {
-      @sent_through[name] = state.experiment(name).changed_at
-      return lines
+    if build_page(state, @caller, name, progress) is some(page) {
+      @subscriptions[name] = page.progress
+      return page
     }
 
     database.change(rules.no_caller(), (draft, _) => draft.record_sighting(@caller, name))
   }
 }
 
-// The fullest board takes over 20 MB to work through, and one result wakes every subscriber. So
+// The fullest board takes megabytes to work through, and one result wakes every subscriber. So
 // they take turns, each in a task whose memory is freed afterward.
-fn build_news(state: Frozen<State>, caller: Caller, name: Name, since: Tick) -> Frozen<Unsent>? {
+fn build_page(state: Frozen<State>, caller: Caller, name: Name, progress: Progress) -> Page? {
   slots.run_when_free("news", () => 1, forever, () => {
-    store.read_state(state, saved => news(saved, caller, name, since))
+    store.read_state(state, saved => next_page(saved, caller, name, progress))
   }) else fail listener.EndReason.aborted
 }
 
 // Returns none if a sighting has to be recorded first.
-fn news(state: State, caller: Caller, name: Name, since: Tick) -> Frozen<Unsent>? {
+fn next_page(state: State, caller: Caller, name: Name, progress: Progress) -> Page? {
   experiment = state.experiment(name)
+  board = match state.view(caller, name) {
+    :closed => panic("there's only news for a caller that the results are open to")
+    :unrecorded => return none
+    :open(opened) => opened
+  }
 
   // After a change of links, every result is sent again with its present standing.
-  start = if experiment.relinked_at > since { 0 } else { since }
-  match state.view(caller, name) {
-    :closed => panic("there's only news for a caller that the results are open to")
-    :unrecorded => none
-    :open(board) => Frozen.of(Unsent(report.news(name, experiment, board, start)))
+  since = if progress.relinked_at == experiment.relinked_at { progress.sent_through } else { 0 }
+  through = board.ticks_after(since).get(max_page_entries - 1) else experiment.changed_at
+  ends_batch = through == experiment.changed_at
+
+  var lines = report.results(name, experiment, board.entries_between(since, through))
+  if ends_batch { lines += report.summaries(name, experiment, board) }
+
+  Page {
+    lines: Frozen.of(Unsent(lines)),
+    progress: Progress { sent_through: through, relinked_at: experiment.relinked_at },
+    ends_batch,
   }
 }

@@ -5,7 +5,6 @@ import ./quantity { Number, Value }
 import ./rejection { Rejection }
 import ./state { Experiment, Listing }
 import ./summary { Summary }
-import ./trials { Tick }
 
 pub fn rejection(reason: Rejection) -> Text { "ERR {reason.name} {reason.explanation}\n" }
 
@@ -20,11 +19,10 @@ pub fn experiments(listings: [Listing]) -> Text {
   lines
 }
 
-// The results and corrections that came after `since`, and then the summaries. Reasons are left
-// out, since free text could give away another experiment's answer.
-pub fn news(name: Name, experiment: Experiment, board: Board, since: Tick) -> Text {
+// Reasons are left out, since free text could give away another experiment's answer.
+pub fn results(name: Name, experiment: Experiment, entries: [Entry]) -> Text {
   var lines = ""
-  for entry in board.entries_after(since) {
+  for entry in entries {
     value = "{rounded(entry.reading.value, experiment)} {experiment.unit}"
     fields = "{name} {entry.group} {entry.number} {value} {standing(entry)}"
     lines.add(match entry.kind {
@@ -34,14 +32,17 @@ pub fn news(name: Name, experiment: Experiment, board: Board, since: Tick) -> Te
   }
 
   lines
-    + summary_line(name, experiment, "class", board.class_summary(experiment.step))
+}
+
+pub fn summaries(name: Name, experiment: Experiment, board: Board) -> Text {
+  summary_line(name, experiment, "class", board.class_summary(experiment.step))
     + summary_line(name, experiment, "independent", board.independent_summary(experiment.step))
 }
 
 // For the teacher: every value just as it was committed, with its time and any reason.
 pub fn record(experiment: Experiment, board: Board) -> Text {
   var lines = ""
-  for entry in board.entries_after(0) {
+  for entry in board.entries_between(0, Int.max_value()) {
     value = "{quantity.exact_text(entry.reading.value)} {experiment.unit}"
     lines.add("ENTRY {entry.reading.time} {entry.group} {entry.number} {value} {standing(entry)}")
     lines.add(if entry.kind is :correction(_, reason) { " reason={reason}\n" } else { "\n" })

@@ -123,7 +123,7 @@ fn only_adds(was: Trial?, now: Trial, start: Tick, end: Tick) -> Bool {
   earlier = was else return now.corrections.is_empty() and start < now.original.tick <= end
   kept = earlier.corrections.size
   now.original == earlier.original
-    and now.corrections.first_items(kept) == earlier.corrections
+    and now.corrections.first_items(kept) == earlier.corrections.value
     and now.corrections[kept..].all(correction => start < correction.reading.tick <= end)
 }
 
@@ -356,7 +356,7 @@ pub fn State.correct(
     @trials.row((experiment, badge.name, number)) is some(trial)
       and trial.original == was.original
       and trial.corrections.last() is some(added)
-      and trial.corrections == was.corrections + [added]
+      and trial.corrections.value == was.corrections.value + [added]
       and added.reason == reason
       and @has_announced(old self, experiment, added.reading)
   }

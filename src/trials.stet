@@ -18,7 +18,12 @@ pub data Reading { value: Value, tick: Tick, time: Moment }
 
 pub data Correction { reading: Reading, reason: Reason }
 
-pub type Trial { pub readonly original: Reading, pub readonly corrections: List<Correction> = [] }
+// Every board has a copy of each trial, so the corrections and their long reasons are shared.
+pub type Trial {
+  pub readonly original: Reading,
+  pub readonly corrections: Frozen<List<Correction>> = Frozen.of([]),
+}
+
 pub Trial is store.Row
 
 pub fn Trial.new(original: Reading) -> Trial { Trial { original } }
@@ -31,10 +36,11 @@ pub spec fn Trial.is_all_by(self, tick: Tick) -> Bool {
 pub fn Trial.correct(edit self, correction: Correction) {
   claim @original == old @original
   claim succeeds == (old @corrections.size < max_corrections)
-  claim @corrections == if succeeds { old @corrections + [correction] } else { old @corrections }
+  claim @corrections.value
+    == if succeeds { old @corrections.value + [correction] } else { old @corrections.value }
 
   if @corrections.size >= max_corrections { fail Rejection.too_many }
-  @corrections.push(correction)
+  @corrections.edit_value(corrections => corrections.push(correction))
 }
 
 pub fn Trial.latest_value(self) -> Value {
