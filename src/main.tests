@@ -666,6 +666,26 @@ test "a change of links between pages starts the batch again" {
   })
 }
 
+test "a new token lets its group in, even if the old one's connections have stopped reading" {
+  set_time_limit(120s)
+  with_class(() => {
+    results = fill_mass(2_600)
+    stolen = token_in(send("teacher", "GROUP di"))
+    thieves = List.filled_by(16, i => "thief-{i}")
+    for thief in thieves {
+      expect send(thief, "HELLO di {stolen}\nPUBLISH mass 1 0\nSUBSCRIBE mass").contains("SUMMARY")
+    }
+
+    expect send("teacher", "UNLINK mass") == "OK"  // This starts a batch that no thief reads.
+    expect send("di", "HELLO di {token_in(send("teacher", "TOKEN di"))}") == "OK"
+
+    // A thief gets no more than the page that was already on its way.
+    for thief in thieves {
+      expect receive(thief) == "{results[..2_500].join("\n")}\nERR bad_token that token isn't valid"
+    }
+  })
+}
+
 // ## A whole lesson
 
 const lesson_experiments: List<Experiment> = [
