@@ -45,7 +45,7 @@ fn converse(edit connection: listener.Connection, teacher_token: config.Tokens) 
 
   connection.mark_idle()
   caller = sign_in(edit connection, teacher_token)
-  _seat = if caller is :group(badge) { some(seats.claim_for(badge.name)) } else { none }
+  _seat = if caller is :group(badge) { some(seats.claim_for(badge)) } else { none }
   connection.send("OK\n")
   connection.idle_timeout = forever  // Lab work takes a while. TCP keepalive drops a dead client.
   var feed = Feed(caller)
