@@ -27,7 +27,7 @@ SPEC.md leaves these open. Each says what the broker does for now.
 - A correction to the value that a trial already has is accepted, and records nothing.
 - After a `LINK` or an `UNLINK` that affects an experiment, its subscribers get every result again, with its present standing. So does a client that subscribes again. An `UNLINK` always counts as affecting the experiment that it names, and a `LINK` of two that are already linked affects none.
 - Subscriptions end with their connection. What a group has seen belongs to the group.
-- A bad first line, a line that's too long, a replaced token or a failed save (`ERR down`) closes the connection. Any other mistake leaves it open.
+- A bad first line, a line that's too long, a replaced token or a failed save (`ERR down`) closes the connection. Any other mistake leaves it open. A client that's in the middle of a long batch when its token is replaced may first get up to 2,500 more results, but it no longer counts toward its group's 16 connections.
 - A client has a minute to sign in, and may then be silent for as long as it likes.
 - Commands may be in either case, but names are lower-case. Blank lines are ignored after signing in.
 - Groups and experiments can't be renamed or removed, and an experiment's step and unit can't be changed.

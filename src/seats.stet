@@ -1,5 +1,6 @@
 // Limits each group's open connections. They never time out, so one group could otherwise take all
-// of the listener's slots.
+// of the listener's slots. They're counted by token, since a connection that's stuck in a write
+// outlives its token for a while.
 import ./groups { Badge }
 import ./rejection { Rejection }
 
@@ -18,7 +19,7 @@ fn Room.occupy(edit self, badge: Badge) -> Seat? {
   // Nobody is shut out by connections that were made with another token.
   claim if (old @occupants).count((_, occupant) => occupant == badge) == 0 { result is not none }
 
-  if @occupants.count((_, occupant) => occupant.name == badge.name) >= max_per_group { return none }
+  if @occupants.count((_, occupant) => occupant == badge) >= max_per_group { return none }
   @last_id += 1
   @occupants[@last_id] = badge
   Seat { id: @last_id }
