@@ -86,6 +86,16 @@ test "the broker won't start with a teacher's token that's short enough to guess
   })
 }
 
+test "the broker won't start with a teacher's token that no line can carry" {
+  token = each(Text("correct horse battery staple"), "x".repeat(1_017))
+  scenarios.run(main, autostart: false, () => {
+    since = checkpoint()
+    start(["--listen", "127.0.0.1:8090", "TEACHER_TOKEN={token}"])
+    scenarios.wait(1s)
+    expect since.exit_codes() == [2]
+  })
+}
+
 test "typing mistakes don't end a connection that has signed in" {
   with_broker(() => {
     expect refusal("teacher", "EXPERIMNETS") == "unknown"
