@@ -96,6 +96,24 @@ test "the broker won't start with a teacher's token that no line can carry" {
   })
 }
 
+test "if the broker starts, its teacher can sign in, and one word that fits a line will do" {
+  set_time_limit(120s)
+  middles: List<Text> =
+    List.filled_by(255, i => "{Char(u8(i + 1))}") + List.filled_by(20, i => "x".repeat(990 + i))
+  token = "teacher-{each(middles)}-a-token"
+  scenarios.run(main, autostart: false, () => {
+    since = checkpoint()
+    start(["--listen", "127.0.0.1:8090", "TEACHER_TOKEN={token}"])
+    scenarios.wait(1s)
+    if since.exit_codes().is_empty() {
+      expect send("teacher", "TEACHER {token}") == "OK"
+    } else {
+      expect since.exit_codes() == [2]
+      expect token.size > 1_016 or token.bytes.any(byte => byte <= ' ')
+    }
+  })
+}
+
 test "typing mistakes don't end a connection that has signed in" {
   with_broker(() => {
     expect refusal("teacher", "EXPERIMNETS") == "unknown"
