@@ -8,7 +8,7 @@ A TCP broker for a chemistry class. A lab group that subscribes to an experiment
     export TEACHER_TOKEN=$(openssl rand -hex 16); echo $TEACHER_TOKEN
     tmp/main --listen 127.0.0.1:7000 --data data
 
-One broker serves one class, and keeps its records in the data folder. Listen on `0.0.0.0:7000` to let the benches in. Nothing is encrypted, so use a network on which students can't read each other's traffic. The teacher's token needs at least 16 bytes. Make it at random, since nothing slows down guesses from a private network.
+One broker serves one class, and keeps its records in the data folder. Listen on `0.0.0.0:7000` to let the benches in. Nothing is encrypted, so use a network on which students can't read each other's traffic. The teacher's token is one printable word of 16 to 1,016 bytes. Make it at random, since nothing slows down guesses from a private network.
 
 Connect with any line client, such as `nc 127.0.0.1 7000`. Below, `>` marks what's typed. The teacher sets up an experiment whose burettes read to 0.05 mL, and hands each group its token:
 

@@ -43,11 +43,17 @@ fn run_listener(address: net.Address, teacher_token: config.Tokens) {
   if not has_listened { tasks.quit(1) }
 }
 
-// Wrong tokens aren't throttled on a private network, which a class's is, so a student could soon
-// guess a short one.
 fn read_teacher_token() -> config.Tokens {
-  if settings.secret("TEACHER_TOKEN") is some(token) and token.expose().size < min_token_size {
-    fail settings.invalid("TEACHER_TOKEN", "needs at least 16 bytes, or it could be guessed")
+  if settings.secret("TEACHER_TOKEN") is some(token) {
+    // Wrong tokens aren't throttled on a private network, which a class's is, so a student could
+    // soon guess a short one.
+    if token.expose().size < min_token_size {
+      fail settings.invalid("TEACHER_TOKEN", "needs at least 16 bytes, or it could be guessed")
+    }
+
+    if not talk.can_carry_teacher_token(token.expose()) {
+      fail settings.invalid("TEACHER_TOKEN", "has to be one word that fits on the sign-in line")
+    }
   }
 
   config.token_from_env("TEACHER_TOKEN", "teacher")

@@ -109,7 +109,7 @@ test "if the broker starts, its teacher can sign in, and one word that fits a li
       expect send("teacher", "TEACHER {token}") == "OK"
     } else {
       expect since.exit_codes() == [2]
-      expect token.size > 1_016 or token.bytes.any(byte => byte <= ' ')
+      expect token.size > 1_016 or token.bytes.any(byte => byte <= ' ' or byte == 0x7f)
     }
   })
 }

@@ -90,6 +90,13 @@ fn sign_in(edit connection: listener.Connection, teacher_token: config.Tokens) -
   }
 }
 
+// Whether a token would reach its check unchanged, if a client sent it.
+pub fn can_carry_teacher_token(token: Str) -> Bool {
+  line = "TEACHER {token}"
+  parsed = protocol.parse_sign_in(line) catch _ { return false }
+  line.size <= max_line_size and parsed == :teacher(token)
+}
+
 pub fn send_goodbye(socket: net.Conn, reason: listener.EndReason) {
   match reason {
     :full => _ = Net.write(socket, "ERR busy the broker has too many connections\n")
