@@ -126,6 +126,21 @@ test "a line that's too long ends the connection" {
   with_broker(() => { expect refusal("teacher", "x".repeat(1_025)) == "too_long" })
 }
 
+test "a group can stop in the middle of a line to read its instrument" {
+  with_class(() => {
+    _ = write_bytes("ann", "PUBLISH mass 1 ", 1s)
+    scenarios.wait(2m)
+    expect send("ann", "2.5") == "OK"
+  })
+}
+
+test "a stranger can't stretch its minute to sign in by sending a byte now and then" {
+  with_broker(() => {
+    expect not write_bytes("stranger", "T", 40s).is_closed()
+    expect write_bytes("stranger", "E", 40s).is_closed()
+  })
+}
+
 test "a shutdown doesn't wait for an idle client" {
   with_broker(() => {
     since = checkpoint()
