@@ -141,6 +141,24 @@ test "a stranger can't stretch its minute to sign in by sending a byte now and t
   })
 }
 
+test "wherever a client pauses, it's cut off only if it hasn't signed in after a minute" {
+  set_time_limit(120s)
+  greeting = "TEACHER {teacher_token}\n"
+  typed = "{greeting}EXPERIMENTS\n"
+  at = each(0..typed.size)
+  pause = each(20s, 40s, 3m)
+  with_broker(() => {
+    _ = write_bytes("typist", "", 30s)
+    early = write_bytes("typist", typed[..at], 1s).bytes()
+    scenarios.wait(pause)
+    late = write_bytes("typist", typed[at..], 1s)
+
+    is_too_slow = at < greeting.size and 30s + pause > 1m
+    expect late.is_closed() == is_too_slow
+    expect early + late.bytes() == if is_too_slow { "" } else { "OK\nOK\n" }
+  })
+}
+
 test "a shutdown doesn't wait for an idle client" {
   with_broker(() => {
     since = checkpoint()
