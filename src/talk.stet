@@ -2,6 +2,7 @@
 // only what's on disk.
 import error
 import net
+import tasks
 import server/auth_throttle
 import server/config
 import server/listener
@@ -15,9 +16,9 @@ import ./seats
 import ./state { database, State }
 
 const max_line_size = 1_024
+const sign_in_time = 1m
 
 pub const options: listener.Options = listener.Options {
-  read_timeout: 60s,
   shutdown_timeout: 4s,
   files_per_connection: 0,
 }
@@ -47,7 +48,9 @@ fn converse(edit connection: listener.Connection, teacher_token: config.Tokens) 
   caller = sign_in(edit connection, teacher_token)
   _seat = if caller is :group(badge) { some(seats.claim_for(badge)) } else { none }
   connection.send("OK\n")
-  connection.idle_timeout = forever  // Lab work takes a while. TCP keepalive drops a dead client.
+
+  // Lab work takes a while, even in the middle of a line. TCP keepalive drops a dead client.
+  connection.idle_timeout = forever
   var feed = Feed(caller)
   loop {
     feed.send_news(edit connection)
@@ -73,7 +76,8 @@ fn sign_in(edit connection: listener.Connection, teacher_token: config.Tokens) -
     any Groups.check(_, checked) returned _ { checked == result }
   }
 
-  match protocol.parse_sign_in(connection.read_line(max_line_size)) {
+  line = tasks.limit_waits(sign_in_time, () => connection.read_line(max_line_size))
+  match protocol.parse_sign_in(line) {
     :teacher(token) => match auth_throttle.verify_token_text(
       connection.socket, token, teacher_token,
     ) {
