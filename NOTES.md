@@ -6,11 +6,13 @@ SPEC.md leaves these open. Each says what the broker does for now.
 - **When was a measurement made?** The broker can't see the bench, so it goes by when the value was committed. One that was written down early and sent late counts as late.
 - **When has a group seen a result?** As soon as the broker is about to send it another group's result, whether or not anyone reads it. A group's own results reveal nothing.
 - **Which experiments reveal each other's answers?** Those that the teacher links. A link works both ways and through chains, and it also applies to what was seen before it was made.
-- **Does committing in one experiment open a linked one?** No, each needs its own measurement. But the one that's open still gives away the other's answer, and its `after=` marks show that other groups have seen results there.
+- **Should `UNLINK` undo a chain?** It doesn't. With `a` linked to `b` and `c` to `d`, a mistaken `LINK b c` and then `UNLINK b` leaves `a` linked to `c` and `d`, which can keep honest values out of its independent summary. The teacher has to `UNLINK a` too, and `LINK a b` again. The alternative is to store each link, and remove them singly.
+- **Does committing in one experiment open a linked one?** No, each needs its own measurement. But the one that's open still gives away the other's answer, and its `after=` marks show that other groups have seen results there. The alternative is to open linked experiments only once the group has committed in all of them.
 - **Which value of a corrected trial is independent?** The last one committed before the group saw a revealing result. A later correction changes the class summary alone.
-- **What is the spread?** The interquartile range, which suits a median, since one wild value hardly moves either in a class of any size.
+- **What is the spread?** The interquartile range, which suits a median. One wild value hardly moves it once there are six values, but with fewer it does: 241 beside four of 24.1 gives a spread of 108.4.
 - **Whose instruments set the precision?** The teacher gives one step for each experiment, such as 0.05 mL. If the benches differ, give the coarsest.
-- **Does a group with more trials weigh more?** Yes. Each trial counts once in a summary.
+- **Does a group with more trials weigh more?** Yes. Each trial counts once in a summary, so one group's three trials outvote two groups with one each. The alternative is one value for each group.
+- **Can a made-up first value be struck out?** No. A group can publish 0, look, and correct it to the class's answer. The 0 then stays in the independent summary. The alternative is a command for the teacher to leave a trial out.
 
 ## Rules that must always hold
 1. My group gets no result and no summary of an experiment until it has committed its own measurement there. Until then, nothing that it's sent depends on the values that others have published there.
@@ -24,10 +26,10 @@ SPEC.md leaves these open. Each says what the broker does for now.
 - Values are stored as they were given. A summary is worked out from those and rounded once, with a tie going to the even step, so it may differ by a step from one worked out from the rounded results.
 - With an odd number of values, the middle one is in neither half for the quartiles. A median of no values, or a spread of fewer than two, is `none`.
 - Only the teacher sees a correction's reason, since free text could give away another experiment's answer.
-- A correction to the value that a trial already has is accepted, and records nothing.
+- A correction to the value that a trial already has is accepted, and records nothing. But an old correction that's sent again after a newer one counts as new.
 - After a `LINK` or an `UNLINK` that affects an experiment, its subscribers get every result again, with its present standing. So does a client that subscribes again. An `UNLINK` always counts as affecting the experiment that it names, and a `LINK` of two that are already linked affects none.
 - Subscriptions end with their connection. What a group has seen belongs to the group.
 - A bad first line, a line that's too long, a replaced token or a failed save (`ERR down`) closes the connection. Any other mistake leaves it open. A client that's in the middle of a long batch when its token is replaced may first get up to 2,500 more results, but it no longer counts toward its group's 16 connections.
-- A client has a minute to sign in, and may then be silent for as long as it likes.
+- A client has a minute to sign in, and may then be silent for as long as it likes, even in the middle of a line. One that stops reading is dropped once a write to it has been stuck for a minute.
 - Commands may be in either case, but names are lower-case. Blank lines are ignored after signing in.
 - Groups and experiments can't be renamed or removed, and an experiment's step and unit can't be changed.

@@ -60,7 +60,7 @@ A request is one line of UTF-8. Its reply ends with a line that starts with `OK`
 | A group | `CORRECT experiment trial value reason…` | Gives a trial a new value, and keeps the earlier ones. |
 | The teacher | `EXPERIMENT name step unit` | Adds an experiment, whose instruments read to `step`. |
 | The teacher | `LINK a b` | Says that two experiments reveal each other's answers, and so do all that they're linked to. |
-| The teacher | `UNLINK a` | Removes all of one experiment's links. |
+| The teacher | `UNLINK a` | Removes all of one experiment's links. The others stay linked to each other, even if they were joined through it. |
 | The teacher | `GROUP name`, `TOKEN name` | Enrolls a group, or replaces its token. The reply has the token. |
 | The teacher | `RECORD experiment` | Lists every value, unrounded, with its time and any reason. |
 
@@ -80,7 +80,7 @@ NOTES.md has the choices that were made where the spec is silent.
 - A value is independent exactly if, when it was committed, its group had no recorded sighting in that experiment or a linked one. Nothing that a group does later changes that.
 - The independent summary takes each trial's last independent value, and nothing from a trial that has none. The class summary takes each trial's latest value.
 - The entries from which results and the teacher's record are written are values that were really committed, in order and with none left out, and each has its true standing.
-- `LINK` joins the two experiments and all that they were linked to, and nothing else. `UNLINK` removes just that experiment's links, and a new experiment has none.
+- `LINK` joins the two experiments and all that they were linked to, and nothing else. `UNLINK` takes just that experiment out, and leaves the rest linked to each other. A new experiment has no links.
 
 **The record**
 - A `PUBLISH` is accepted exactly if the token is current, the experiment exists, and it's the group's next trial or a repeat. A `CORRECT` is accepted exactly if the token is current, the experiment and the trial exist, and it's one of the first nine or a repeat. Each touches only that trial of the group's own, and a refusal or a repeat changes no trial.
@@ -93,17 +93,19 @@ NOTES.md has the choices that were made where the spec is silent.
 - Nobody signs in without a token that passed its check, and a connection reads results and runs commands only as whoever signed in on it.
 - Only the teacher's commands enroll groups, replace tokens, add experiments or change links, and a group can't run them.
 - A group that isn't enrolled is never accepted. Enrolling one, or replacing its token, lets in just the tokens with that hash, and changes nothing for the others.
+- The limit on a group's connections never refuses a token that has none open, so a thief can't use it to shut out a new token.
 
 **Where the proofs stop**
 - They cover calls that return, and take the libraries' word for how the store's tables behave and how the teacher's token is checked. "Accepted" means that the broker doesn't refuse, and the save can still fail.
 - They begin after a line is parsed, and end before a reply's text is written and sent. The exception is that the reply to `EXPERIMENTS` is compared as text.
+- Handing a request's value to the proved code is only tested. So is choosing which entries a subscriber is sent next, and the step that they're rounded to.
 - The proof that nothing leaks (src/promises.stet) takes one action by another group at a time. It covers the ways of reading the store that are listed there by hand, and says nothing about how long a reply takes.
 - That a standing is settled at commit, and what `UNLINK` and a new experiment do to links, rest on nothing in the store being dated ahead of its clock. That's proved of a new class and kept by every change, but isn't checked when a data folder is opened.
 
 ## What's only tested
 - That results are sent only once the sighting is on disk, and a write is confirmed only once it is.
-- That each subscriber gets each line once, and again after a change of links.
-- Parsing, the text of each line, which experiment `after=` names, how tokens are made and hashed, and the limit on connections.
+- That each subscriber gets each line once, and again after a change of links, even in a batch of several pages.
+- Parsing, the text of each line, which experiment `after=` names, how tokens are made and hashed, the time limits, and that a group gets exactly 16 connections.
 - That confirmed trials, corrections and sightings survive crashes, power failures and disk faults, and that clients can act at the same time. These run in a simulation.
 - Whole random lessons, with second laptops, reconnections, restarts and new tokens. Every result and summary that anyone is sent, and the teacher's record, is compared with a plain model that goes only by what each group really received.
 - That all that a group is sent before it commits is the same whatever the others do, and that a linked experiment's lines don't depend on the values that it may not see.
