@@ -583,6 +583,72 @@ test "the list of experiments shows their links" {
   })
 }
 
+// ## Taking a link back
+
+// Starts a class in which "LINK conc mass" was a mistake. Ann has seen results in mass alone, the
+// teacher follows titre, and cy follows everything but has published nothing.
+fn with_mistaken_link(scenario: fn()) {
+  with_broker(() => {
+    for group in class_groups { _ = enroll(group) }
+    for (name, unit) in [("titre", "mL"), ("conc", "mM"), ("mass", "g"), ("yield", "%")] {
+      expect send("teacher", "EXPERIMENT {name} 0.05 {unit}") == "OK"
+      expect send("cy", "SUBSCRIBE {name}") == "OK"
+    }
+
+    for pair in ["titre conc", "mass yield", "conc mass"] {
+      expect send("teacher", "LINK {pair}") == "OK"
+    }
+
+    expect send("bo", "PUBLISH mass 1 2.50") == "OK"
+    expect send("ann", "PUBLISH mass 1 2.60") == "OK"
+    expect send("ann", "SUBSCRIBE mass") == "OK\n{mass_results}"
+    expect send("bo", "PUBLISH titre 1 24.10") == "OK"
+    expect send("ann", "PUBLISH titre 1 24.90") == "OK"
+    expect send("teacher", "SUBSCRIBE titre") == "OK\n{titre_after_mass}"
+
+    scenario()
+    expect receive("cy") == ""
+  })
+}
+
+const mass_results = """
+  RESULT mass bo 1 2.50 g independent
+  RESULT mass ann 1 2.60 g independent
+  SUMMARY mass class n=2 median=2.55 spread=0.10 g
+  SUMMARY mass independent n=2 median=2.55 spread=0.10 g
+  """
+
+const titre_after_mass = """
+  RESULT titre bo 1 24.10 mL independent
+  RESULT titre ann 1 24.90 mL after=mass
+  SUMMARY titre class n=2 median=24.50 spread=0.80 mL
+  SUMMARY titre independent n=1 median=24.10 spread=none mL
+  """
+
+const independent_titre = """
+  RESULT titre bo 1 24.10 mL independent
+  RESULT titre ann 1 24.90 mL independent
+  SUMMARY titre class n=2 median=24.50 spread=0.80 mL
+  SUMMARY titre independent n=2 median=24.50 spread=0.80 mL
+  """
+
+test "unlinking an experiment breaks every chain through it" {
+  with_mistaken_link(() => {
+    expect send("teacher", "UNLINK conc") == "OK\n{independent_titre}"
+    expect receive("ann") == mass_results
+    expect send("teacher", "EXPERIMENTS") == """
+      EXPERIMENT conc 0.05 mM
+      EXPERIMENT mass 0.05 g linked=yield
+      EXPERIMENT titre 0.05 mL
+      EXPERIMENT yield 0.05 % linked=mass
+      OK
+      """
+
+    expect send("teacher", "UNLINK titre") == "OK"
+    expect receive("ann") == ""
+  })
+}
+
 // ## Corrections
 
 test "a correction counts in the independent summary only if it came before the sighting" {
