@@ -836,14 +836,14 @@ const lesson_clients: List<Client> = [
 // The real broker and the model, which take each step together.
 type Lesson { class: Model, rng: random.Rng, tokens: Map<Text, Text> }
 
-fn with_lesson(seed: Int, scenario: fn(edit Lesson)) {
+fn with_lesson(experiments: [Experiment], seed: Int, scenario: fn(edit Lesson)) {
   with_broker(() => {
-    for it in lesson_experiments {
+    for it in experiments {
       expect send("teacher", "EXPERIMENT {it.name} {model.decimal(it.step)} {it.unit}") == "OK"
     }
 
     tokens = Map.of(class_groups, group => (group, token_in(send("teacher", "GROUP {group}"))))
-    var lesson = Lesson { class: Model(lesson_experiments), rng: random.new(seed), tokens }
+    var lesson = Lesson { class: Model(experiments), rng: random.new(seed), tokens }
     for client in lesson_clients[1..] { lesson.sign_in(client) }
     scenario(edit lesson)
   })
@@ -903,30 +903,41 @@ fn Lesson.request(edit self, sender: Str, line: Str, outcome: Str) {
 
 fn Lesson.take_random_step(edit self) {
   client = @pick(lesson_clients)
-  experiment = @pick(lesson_experiments).name
+  experiment = @pick(@class.experiments).name
   match @rng.below(32) {
-    0 | 1 => {
-      other = @pick(lesson_experiments).name
-      @class.link(experiment, other)
-      @request("teacher", "LINK {experiment} {other}", "OK")
-    }
-    2 | 3 => {
-      @class.unlink(experiment)
-      @request("teacher", "UNLINK {experiment}", "OK")
-    }
+    0..=3 => @change_random_link()
     4 | 5 => {
       @class.unsubscribe(client.connection, experiment)
       @request(client.connection, "UNSUBSCRIBE {experiment}", "OK")
     }
-    6..=12 => {
-      @class.subscribe(client.connection, experiment)
-      @request(client.connection, "SUBSCRIBE {experiment}", "OK")
-    }
+    6..=12 => @subscribe(client.connection, experiment)
     13 => @reconnect(client)
     14 => @restart()
     15 => @replace_token(@pick(class_groups))
     else => @commit_random_value(@pick(lesson_clients[1..]), experiment)
   }
+}
+
+fn Lesson.subscribe(edit self, connection: Str, experiment: Str) {
+  @class.subscribe(connection, experiment)
+  @request(connection, "SUBSCRIBE {experiment}", "OK")
+}
+
+fn Lesson.change_random_link(edit self) {
+  first = @pick(@class.experiments).name
+  second = @pick(@class.experiments).name
+  match @rng.below(3) {
+    0 | 1 => {
+      @class.link(first, second)
+      @request("teacher", "LINK {first} {second}", "OK")
+    }
+    else => {
+      @class.unlink_all(first)
+      @request("teacher", "UNLINK {first}", "OK")
+    }
+  }
+
+  expect send("teacher", "EXPERIMENTS") == @class.listing()
 }
 
 fn Lesson.commit_random_value(edit self, client: Client, experiment: Str) {
@@ -957,7 +968,7 @@ fn Lesson.commit_random_value(edit self, client: Client, experiment: Str) {
 
 // Compares all that the teacher can find out about each experiment.
 fn Lesson.audit(edit self) {
-  for Experiment { name, .. } in lesson_experiments {
+  for Experiment { name, .. } in copy @class.experiments {
     expect record_of(name) == @class.record(name)
     @class.subscribe("viewer", name)
     expect teacher_view(name) == [Text("OK")] + @class.take_news("viewer", none)
@@ -967,7 +978,7 @@ fn Lesson.audit(edit self) {
 
 test "in a random lesson, every line that anyone is sent agrees with a plain model" {
   set_time_limit(120s)
-  with_lesson(each(0..30), (edit lesson) => {
+  with_lesson(lesson_experiments, each(0..30), (edit lesson) => {
     for _ in 0..5 {
       for _ in 0..16 { lesson.take_random_step() }
       lesson.audit()
@@ -978,8 +989,32 @@ test "in a random lesson, every line that anyone is sent agrees with a plain mod
 // `stet test --for` gives this one new seeds.
 test "so does a shorter lesson from any seed" (seed: Int) {
   set_time_limit(120s)
-  with_lesson(seed, (edit lesson) => {
+  with_lesson(lesson_experiments, seed, (edit lesson) => {
     for _ in 0..30 { lesson.take_random_step() }
+    lesson.audit()
+  })
+}
+
+test "however links are made and removed, only the present ones decide what anyone is sent" {
+  set_time_limit(120s)
+
+  // There are enough for long chains and rings, and some names begin with another.
+  names: List<Text> = ["a", "a-b", "a0", "ab", "b", "c"]
+  experiments = names.map(name => Experiment { name, step: 1_000, places: 0, unit: "g" })
+  with_lesson(experiments, each(0..8), (edit lesson) => {
+    // Ann sees each experiment before it measures the next, so most links change a standing.
+    for experiment in names {
+      for group in ["bo", "ann"] {
+        outcome = lesson.class.publish(TrialId { experiment, group, number: 1 }, 0)
+        lesson.request(group, "PUBLISH {experiment} 1 0", outcome)
+      }
+
+      for connection in ["teacher", "ann", "cy"] { lesson.subscribe(connection, experiment) }
+    }
+
+    for _ in 0..50 { lesson.change_random_link() }
+    lesson.restart()
+    for _ in 0..5 { lesson.change_random_link() }
     lesson.audit()
   })
 }
@@ -1008,7 +1043,7 @@ fn probes() -> Text {
 
 test "all that a group is sent before it commits is the same, whatever the others have done" {
   set_time_limit(120s)
-  with_lesson(each(0..8), (edit lesson) => {
+  with_lesson(lesson_experiments, each(0..8), (edit lesson) => {
     outsider = Client { connection: "di", group: "di" }
     lesson.tokens["di"] = enroll("di")
     in_empty_class = send("di", probes())

@@ -13,11 +13,12 @@ data Committed { trial: TrialId, value: Int, reason: Text?, seen: List<Text> }
 data Subscription { connection: Text, experiment: Text, unsent: Int = 0, is_due: Bool }
 
 pub type Model {
-  experiments: List<Experiment>,
+  pub readonly experiments: List<Experiment>,
   committed: List<Committed> = [],
   seen: Map<Text, List<Text>> = Map(),
-  linked: List<(Text, Text)> = [],  // Every pair of different experiments, both ways round.
-  changed: List<Text> = [],         // The experiments that have had a value or a change of links.
+  // Those that the teacher made and hasn't removed, both ways round.
+  links: List<(Text, Text)> = [],
+  changed: List<Text> = [],  // The experiments that have had a value or a change of links.
   subscriptions: List<Subscription> = [],
 }
 
@@ -75,24 +76,33 @@ fn Model.commit(edit self, trial: TrialId, value: Int, reason: Text?) {
 
 // ## Links
 
+// The experiment itself, and then all that a chain of links reaches from it, by name.
 fn Model.revealing(self, experiment: Str) -> List<Text> {
-  [Text(experiment)] + @linked.filter(pair => pair.0 == experiment).map(pair => pair.1)
+  var reached: List<Text> = [experiment]
+  for _ in @experiments {
+    for (from, to) in @links {
+      if reached.has(from) { reached.push_unique(to) }
+    }
+  }
+
+  [Text(experiment)] + reached[1..].sorted()
 }
 
 pub fn Model.link(edit self, first: Str, second: Str) {
-  if @revealing(first).has(second) { return }
-  all = @revealing(first) + @revealing(second)
-  for a in all {
-    @announce(a, from_start: true)
-    for b in all {
-      if a != b { @linked.push_unique((a, b)) }
-    }
-  }
+  if first == second or @links.has((first, second)) { return }
+  @set_links(@links + [(Text(first), Text(second)), (Text(second), Text(first))])
 }
 
-pub fn Model.unlink(edit self, experiment: Str) {
-  for affected in @revealing(experiment) { @announce(affected, from_start: true) }
-  @linked.retain(pair => pair.0 != experiment and pair.1 != experiment)
+pub fn Model.unlink_all(edit self, experiment: Str) {
+  @set_links(@links.filter(pair => pair.0 != experiment and pair.1 != experiment))
+}
+
+fn Model.set_links(edit self, links: [(Text, Text)]) {
+  before = copy self
+  @links = copy links
+  for Experiment { name, .. } in before.experiments {
+    if @revealing(name) != before.revealing(name) { @announce(name, from_start: true) }
+  }
 }
 
 // ## Subscriptions
@@ -169,7 +179,7 @@ fn Model.result_line(self, it: Committed) -> Text {
 // The reply to EXPERIMENTS, which depends only on what the teacher has done.
 pub fn Model.listing(self) -> Text {
   lines = @experiments.map(it => {
-    others = @revealing(it.name)[1..].sorted()
+    others = @revealing(it.name)[1..]
     links = if others.is_empty() { "" } else { " linked={others.join(",")}" }
     "EXPERIMENT {it.name} {decimal(it.step)} {it.unit}{links}\n"
   })
