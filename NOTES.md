@@ -6,7 +6,6 @@ SPEC.md leaves these open. Each says what the broker does for now.
 - **When was a measurement made?** The broker can't see the bench, so it goes by when the value was committed. One that was written down early and sent late counts as late.
 - **When has a group seen a result?** As soon as the broker is about to send it another group's result, whether or not anyone reads it. A group's own results reveal nothing.
 - **Which experiments reveal each other's answers?** Those that the teacher links. A link works both ways and through chains, and it also applies to what was seen before it was made.
-- **Should `UNLINK` undo a chain?** It doesn't. With `a` linked to `b` and `c` to `d`, a mistaken `LINK b c` and then `UNLINK b` leaves `a` linked to `c` and `d`, which can keep honest values out of its independent summary. The teacher has to `UNLINK a` too, and `LINK a b` again. The alternative is to store each link, and remove them singly.
 - **Does committing in one experiment open a linked one?** No, each needs its own measurement. But the one that's open still gives away the other's answer, and its `after=` marks show that other groups have seen results there. The alternative is to open linked experiments only once the group has committed in all of them.
 - **Which value of a corrected trial is independent?** The last one committed before the group saw a revealing result. A later correction changes the class summary alone.
 - **What is the spread?** The interquartile range, which suits a median. One wild value hardly moves it once there are six values, but with fewer it does: 241 beside four of 24.1 gives a spread of 108.4.
@@ -27,7 +26,8 @@ SPEC.md leaves these open. Each says what the broker does for now.
 - With an odd number of values, the middle one is in neither half for the quartiles. A median of no values, or a spread of fewer than two, is `none`.
 - Only the teacher sees a correction's reason, since free text could give away another experiment's answer.
 - A correction to the value that a trial already has is accepted, and records nothing. But an old correction that's sent again after a newer one counts as new.
-- After a `LINK` or an `UNLINK` that affects an experiment, its subscribers get every result again, with its present standing. So does a client that subscribes again. An `UNLINK` always counts as affecting the experiment that it names, and a `LINK` of two that are already linked affects none.
+- After a `LINK` or an `UNLINK`, an experiment's subscribers get every result again, with its present standing, exactly when its `linked=` list has changed. So does a client that subscribes again.
+- In a data folder from a broker that didn't store single links, each pair that was linked counts as one link. Those are saved as the broker first starts, so that start needs room on the disk, and the earlier broker then refuses the folder.
 - Subscriptions end with their connection. What a group has seen belongs to the group.
 - A bad first line, a line that's too long, a replaced token or a failed save (`ERR down`) closes the connection. Any other mistake leaves it open. A client that's in the middle of a long batch when its token is replaced may first get up to 2,500 more results, but it no longer counts toward its group's 16 connections.
 - A client has a minute to sign in, and may then be silent for as long as it likes, even in the middle of a line. One that stops reading is dropped once a write to it has been stuck for a minute.

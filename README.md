@@ -60,7 +60,7 @@ A request is one line of UTF-8. Its reply ends with a line that starts with `OK`
 | A group | `CORRECT experiment trial value reason…` | Gives a trial a new value, and keeps the earlier ones. |
 | The teacher | `EXPERIMENT name step unit` | Adds an experiment, whose instruments read to `step`. |
 | The teacher | `LINK a b` | Says that two experiments reveal each other's answers, and so do all that they're linked to. |
-| The teacher | `UNLINK a` | Removes all of one experiment's links. The others stay linked to each other, even if they were joined through it. |
+| The teacher | `UNLINK a` | Removes every link that names `a`, so any chain through it breaks. |
 | The teacher | `GROUP name`, `TOKEN name` | Enrolls a group, or replaces its token. The reply has the token. |
 | The teacher | `RECORD experiment` | Lists every value, unrounded, with its time and any reason. |
 
@@ -80,7 +80,7 @@ NOTES.md has the choices that were made where the spec is silent.
 - A value is independent exactly if, when it was committed, its group had no recorded sighting in that experiment or a linked one. Nothing that a group does later changes that.
 - The independent summary takes each trial's last independent value, and nothing from a trial that has none. The class summary takes each trial's latest value.
 - The entries from which results and the teacher's record are written are values that were really committed, in order and with none left out, and each has its true standing.
-- `LINK` joins the two experiments and all that they were linked to, and nothing else. `UNLINK` takes just that experiment out, and leaves the rest linked to each other. A new experiment has no links.
+- `LINK` joins the two experiments and all that they were linked to, and nothing else. A new experiment has no links.
 
 **The record**
 - A `PUBLISH` is accepted exactly if the token is current, the experiment exists, and it's the group's next trial or a repeat. A `CORRECT` is accepted exactly if the token is current, the experiment and the trial exist, and it's one of the first nine or a repeat. Each touches only that trial of the group's own, and a refusal or a repeat changes no trial.

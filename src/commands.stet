@@ -57,8 +57,8 @@ fn run_for_teacher(command: TeacherCommand) -> Text {
       database.change(rules.no_caller(), (state, _) => state.link(first, second))
       "OK\n"
     }
-    :unlink(name) => {
-      database.change(rules.no_caller(), (state, _) => state.unlink(name))
+    :unlink_all(name) => {
+      database.change(rules.no_caller(), (state, _) => state.unlink_all(name))
       "OK\n"
     }
     :show_record(name) => {

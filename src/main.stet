@@ -9,6 +9,7 @@ import system
 import tasks
 import server/config
 import server/listener
+import server/rules
 import server/saved_state
 import ./commands
 import ./groups { Groups }
@@ -22,7 +23,7 @@ claim never uses Groups.add except [commands.run_for_teacher]
 claim never uses Groups.replace_token except [commands.run_for_teacher]
 claim never uses State.add_experiment except [commands.run_for_teacher]
 claim never uses State.link except [commands.run_for_teacher]
-claim never uses State.unlink except [commands.run_for_teacher]
+claim never uses State.unlink_all except [commands.run_for_teacher]
 
 const min_token_size = 16
 
@@ -41,6 +42,13 @@ fn run_listener(address: net.Address, teacher_token: config.Tokens) {
     talk.send_goodbye,
   )
   if not has_listened { tasks.quit(1) }
+}
+
+// It asks first, since a change would keep a broker with a full disk from starting.
+fn upgrade_old_data() {
+  if database.state().has_old_families() {
+    database.change(rules.no_caller(), (state, _) => state.link_old_families())
+  }
 }
 
 fn read_teacher_token() -> config.Tokens {
@@ -65,6 +73,9 @@ fn main() {
   teacher_token = read_teacher_token()
   data: Path = options.data?.path() else "data"
   with saved_state.Store = database.open_in(data, saved_state.Options {}), Seats = Room() {
-    database.upkeep().run(() => run_listener(options.listen, teacher_token))
+    database.upkeep().run(() => {
+      upgrade_old_data()
+      run_listener(options.listen, teacher_token)
+    })
   }
 }

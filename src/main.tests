@@ -11,9 +11,9 @@ const teacher_token = "the-teacher's-long-token"
 const class_groups: List<Text> = ["ann", "bo", "cy"]
 
 // Starts the broker, and signs in on the connection named "teacher".
-fn with_broker(scenario: fn()) {
+fn with_broker(files: [(Str, [u8])] = [], scenario: fn()) {
   settings: [Str] = ["--listen", "127.0.0.1:8090", "TEACHER_TOKEN={teacher_token}"]
-  scenarios.run(main, settings: settings, () => {
+  scenarios.run(main, settings: settings, files: files, () => {
     expect send("teacher", "TEACHER {teacher_token}") == "OK"
     scenario()
   })
@@ -570,14 +570,22 @@ test "the list of experiments shows their links" {
   with_mass_seen(() => {
     expect refusal("teacher", "LINK mass volume") == "no_experiment"
     expect refusal("teacher", "UNLINK volume") == "no_experiment"
-    for line in ["LINK mass moles", "LINK moles yield", "LINK mass mass", "UNLINK moles"] {
+    for line in ["LINK mass moles", "LINK moles yield", "LINK mass mass"] {
       expect send("teacher", line) == "OK"
     }
 
     expect send("cy", "EXPERIMENTS") == """
-      EXPERIMENT mass 0.1 g linked=yield
+      EXPERIMENT mass 0.1 g linked=moles,yield
+      EXPERIMENT moles 0.01 mol linked=mass,yield
+      EXPERIMENT yield 1 % linked=mass,moles
+      OK
+      """
+
+    expect send("teacher", "UNLINK moles") == "OK"
+    expect send("cy", "EXPERIMENTS") == """
+      EXPERIMENT mass 0.1 g
       EXPERIMENT moles 0.01 mol
-      EXPERIMENT yield 1 % linked=mass
+      EXPERIMENT yield 1 %
       OK
       """
   })
@@ -646,6 +654,66 @@ test "unlinking an experiment breaks every chain through it" {
 
     expect send("teacher", "UNLINK titre") == "OK"
     expect receive("ann") == ""
+  })
+}
+
+// The class of `with_mistaken_link`, as it was saved by a broker that stored families but no links.
+const old_journal: [u8] = embed "../test/old_class/state.1"
+const old_class: [(Str, [u8])] = [("data/state.1", old_journal)]
+
+fn restart() {
+  power_loss()
+  start([])
+  scenarios.close("teacher")
+  expect send("teacher", "TEACHER {teacher_token}") == "OK"
+}
+
+test "in an earlier broker's data, each pair that was linked counts as one link" {
+  with_broker(old_class, () => {
+    expect send("teacher", "EXPERIMENTS") == """
+      EXPERIMENT conc 0.05 mM linked=mass,titre,yield
+      EXPERIMENT mass 0.05 g linked=conc,titre,yield
+      EXPERIMENT titre 0.05 mL linked=conc,mass,yield
+      EXPERIMENT yield 0.05 % linked=conc,mass,titre
+      OK
+      """
+
+    expect send("teacher", "SUBSCRIBE titre") == "OK\n{titre_after_mass}"
+    expect send("teacher", "UNLINK titre") == "OK\n{independent_titre}"
+
+    restart()
+    expect send("teacher", "EXPERIMENTS") == """
+      EXPERIMENT conc 0.05 mM linked=mass,yield
+      EXPERIMENT mass 0.05 g linked=conc,yield
+      EXPERIMENT titre 0.05 mL
+      EXPERIMENT yield 0.05 % linked=conc,mass
+      OK
+      """
+  })
+}
+
+test "whatever fails as an earlier broker's data is first opened, no link is lost" {
+  scenarios.run(main, autostart: false, files: old_class, () => {
+    simulate(() => start(["--listen", "127.0.0.1:8090", "TEACHER_TOKEN={teacher_token}"]))
+
+    power_loss()
+    start([])
+    expect send("teacher", "TEACHER {teacher_token}\nUNLINK conc") == "OK\nOK"
+    expect send("teacher", "EXPERIMENTS") == """
+      EXPERIMENT conc 0.05 mM
+      EXPERIMENT mass 0.05 g linked=titre,yield
+      EXPERIMENT titre 0.05 mL linked=mass,yield
+      EXPERIMENT yield 0.05 % linked=mass,titre
+      OK
+      """
+  })
+}
+
+test "a broker whose disk is full still starts, and shows its links" {
+  with_mistaken_link(() => {
+    set_disk_fault(:full)
+    restart()
+    expect send("teacher", "SUBSCRIBE titre") == "OK\n{titre_after_mass}"
   })
 }
 
@@ -782,11 +850,12 @@ test "around the end of a page, each result comes once and the summaries come la
 test "a change of links between pages starts the batch again" {
   set_time_limit(120s)
   with_class(() => {
+    expect send("teacher", "EXPERIMENT moles 0.01 mol") == "OK"
     results = fill_mass(2_600)
     expect send("slow", "TEACHER {teacher_token}\nSUBSCRIBE mass").contains("SUMMARY")
 
     // The first starts a batch, which stalls in its first page since nobody is reading.
-    for _ in 0..2 { expect send("teacher", "UNLINK mass") == "OK" }
+    for line in ["LINK mass moles", "UNLINK mass"] { expect send("teacher", line) == "OK" }
     heard = receive("slow").lines().map(line => Text(line))
     expect heard[..heard.size - 2] == results[..2_500] + results
     expect heard.last_items(2) == teacher_view("mass").last_items(2)
@@ -796,6 +865,7 @@ test "a change of links between pages starts the batch again" {
 test "a new token lets its group in, even if the old one's connections have stopped reading" {
   set_time_limit(120s)
   with_class(() => {
+    expect send("teacher", "EXPERIMENT moles 0.01 mol") == "OK"
     results = fill_mass(2_600)
     stolen = token_in(send("teacher", "GROUP di"))
     thieves = List.filled_by(16, i => "thief-{i}")
@@ -803,7 +873,7 @@ test "a new token lets its group in, even if the old one's connections have stop
       expect send(thief, "HELLO di {stolen}\nPUBLISH mass 1 0\nSUBSCRIBE mass").contains("SUMMARY")
     }
 
-    expect send("teacher", "UNLINK mass") == "OK"  // This starts a batch that no thief reads.
+    expect send("teacher", "LINK mass moles") == "OK"  // This starts a batch that no thief reads.
     expect send("di", "HELLO di {token_in(send("teacher", "TOKEN di"))}") == "OK"
 
     // A thief gets no more than the page that was already on its way.

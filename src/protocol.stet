@@ -21,7 +21,7 @@ pub type GroupCommand =
 pub type TeacherCommand =
   | add_experiment(name: Name, step: Step, unit: Unit)
   | link(first: Name, second: Name)
-  | unlink(experiment: Name)
+  | unlink_all(experiment: Name)
   | show_record(experiment: Name)
   | add_group(name: Name)
   | replace_token(group: Name)
@@ -53,7 +53,7 @@ pub fn parse_request(line: [u8]) -> Request {
     ["EXPERIMENT", name, step, unit] =>
       :teacher(:add_experiment(parse_name(name), parse_step(step), parse_unit(unit)))
     ["LINK", first, second] => :teacher(:link(parse_name(first), parse_name(second)))
-    ["UNLINK", experiment] => :teacher(:unlink(parse_name(experiment)))
+    ["UNLINK", experiment] => :teacher(:unlink_all(parse_name(experiment)))
     ["RECORD", experiment] => :teacher(:show_record(parse_name(experiment)))
     ["GROUP", name] => :teacher(:add_group(parse_name(name)))
     ["TOKEN", group] => :teacher(:replace_token(parse_name(group)))

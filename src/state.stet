@@ -3,6 +3,7 @@ import server/saved_state
 import server/store
 import ./board { Board, Exposure, Row }
 import ./groups { Badge, Caller, Groups }
+import ./links { Links }
 import ./names { Name, Reason, Unit }
 import ./quantity { Step, Value }
 import ./rejection { Rejection }
@@ -10,8 +11,9 @@ import ./trials { Correction, Reading, Tick, Trial, TrialNumber }
 
 const max_experiments = 100
 
-// The experiments of one family reveal each other's answers. It's numbered by the tick at which it
-// began, so no two share a number.
+// A family is the experiments that chains of links join, which reveal each other's answers. It's
+// stored so that reading a result needs no search of the links. It's numbered by the tick at which
+// it began, so no two share a number.
 type Family = Int
 
 pub data Experiment {
@@ -31,6 +33,7 @@ pub type TrialKey = (Name, Name, TrialNumber)
 pub type State {
   pub groups: Groups = Groups(),
   experiments: store.Table<Name, Experiment> = store.Table(),
+  pub readonly links: Links = Links(),
   trials: store.Table<TrialKey, Trial> = store.Table(),
   // When each group first saw another's result in each experiment, by experiment and then group.
   sightings: store.Table<(Name, Name), Tick> = store.Table(),
@@ -134,13 +137,6 @@ fn State.next_tick(edit self) -> Tick {
 
 // ## Experiments
 
-spec fn State.has_same_instruments(self, before: State) -> Bool {
-  every name: Name {
-    @experiments.row(name)?.step == before.experiments.row(name)?.step
-      and @experiments.row(name)?.unit == before.experiments.row(name)?.unit
-  }
-}
-
 pub fn State.add_experiment(edit self, name: Name, step: Step, unit: Unit) {
   claim succeeds == ((old @experiments).row(name) is none and (old @experiments).size() < 100)
   claim @experiments.differs_only_at(old @experiments, name)
@@ -200,11 +196,11 @@ fn State.family_of(self, name: Name) -> List<Name> {
   @experiments.all().to_list().filter(row => row.1.family == experiment.family).map(row => row.0)
 }
 
-// Joins two experiments' families into one.
+// Two that a chain already joins still get a link of their own.
 pub fn State.link(edit self, first: Name, second: Name) {
   claim succeeds
     == ((old @experiments).row(first) is not none and (old @experiments).row(second) is not none)
-  claim if succeeds {
+  claim if succeeds and (old self).is_valid() {
     every a: Name, b: Name {
       @reveals(a, b)
         == ((old self).reveals(a, b)
@@ -213,58 +209,60 @@ pub fn State.link(edit self, first: Name, second: Name) {
     }
   }
 
-  family = @experiment(first).family
-  if @experiment(second).family == family { return }
-  tick = @next_tick()
-  members = @family_of(first) + @family_of(second)
-  for done, name in members {
-    invariant @has_same_instruments(old self)
-    invariant every other: Name {
-      @experiments.row(other)?.family
-        == if members[..done].has(other) {
-          some(family)
-        } else {
-          (old @experiments).row(other)?.family
-        }
-    }
+  were_joined = @experiment(first).family == @experiment(second).family
+  @links.add(first, second)
+  if not were_joined { @start_family(@family_of(first) + @family_of(second)) }
+}
 
-    @move_to_family(name, family, tick)
+// Removes every link that names an experiment.
+pub fn State.unlink_all(edit self, name: Name) {
+  claim succeeds == ((old @experiments).row(name) is not none)
+
+  _ = @experiment(name)
+  @links.remove_all(name)
+  @split_family_of(name)
+}
+
+// Call this after removing some of a family's links. If it has fallen apart, each part starts anew.
+fn State.split_family_of(edit self, name: Name) {
+  members = @family_of(name)
+  still_joined = @links.reach(name)
+  if members.all(member => still_joined.has(member)) { return }
+
+  var placed = List<Name>()
+  for member in members {
+    if placed.has(member) { continue }
+    part = @links.reach(member)
+    @start_family(part)
+    placed += part
   }
 }
 
-// Takes one experiment out of its family. The others stay linked to each other.
-pub fn State.unlink(edit self, leaver: Name) {
-  claim succeeds == ((old @experiments).row(leaver) is not none)
-  claim if succeeds and (old self).is_valid() {
-    every a: Name, b: Name {
-      @reveals(a, b) == ((old self).reveals(a, b) and (a == leaver) == (b == leaver))
-    }
-  }
-
-  family = @experiment(leaver).family
+// The members' subscribers then get every result again.
+fn State.start_family(edit self, members: [Name]) {
   tick = @next_tick()
-  members = @family_of(leaver)
-  for done, name in members {
-    invariant @has_same_instruments(old self)
-    invariant every other: Name {
-      @experiments.row(other)?.family
-        == if other == leaver and members[..done].has(other) {
-          some(tick)
-        } else {
-          (old @experiments).row(other)?.family
-        }
-    }
-
-    @move_to_family(name, if name == leaver { tick } else { family }, tick)
+  for name in members {
+    _ = @experiments.update(name, experiment => {
+      experiment.family = tick
+      experiment.changed_at = tick
+      experiment.relinked_at = tick
+    })
   }
 }
 
-fn State.move_to_family(edit self, name: Name, family: Family, tick: Tick) {
-  _ = @experiments.update(name, experiment => {
-    experiment.family = family
-    experiment.changed_at = tick
-    experiment.relinked_at = tick
-  })
+// Earlier brokers stored families but no links. Any other class that has no links has each
+// experiment alone in its family.
+pub fn State.has_old_families(self) -> Bool {
+  @links.is_empty()
+    and @experiments.all().keys().any(name => { @family_of(name).any(other => other != name) })
+}
+
+// Each pair in such a family counts as one link.
+pub fn State.link_old_families(edit self) {
+  if not @has_old_families() { return }
+  for name in @experiments.all().keys() {
+    for other in @family_of(name) { @links.add(name, other) }
+  }
 }
 
 // ## Trials

@@ -134,3 +134,19 @@ test "a sighting can't be forgotten, moved or backdated" {
 test "the clock can't go back" {
   expect not is_allowed(state => { state.clock -= 1 })
 }
+
+test "old families are linked pair by pair, and only once" {
+  var state = State { clock: 3 }
+  for (name, family) in [("a", 1), ("b", 2), ("c", 1), ("d", 3), ("e", 2), ("f", 1)] {
+    state.experiments.insert(Name(name), Experiment { step: 1, unit: "g", family })
+  }
+
+  listings = state.listings()
+  state.link_old_families()
+  expect state.links.list().map(it => "{it.first}{it.second}") == ["ac", "af", "be", "cf"]
+  expect state.listings() == listings
+
+  state.link("a", "b")
+  state.link_old_families()
+  expect state.links.list().size == 5
+}
