@@ -61,6 +61,7 @@ A request is one line of UTF-8. Its reply ends with a line that starts with `OK`
 | The teacher | `EXPERIMENT name step unit` | Adds an experiment, whose instruments read to `step`. |
 | The teacher | `LINK a b` | Says that two experiments reveal each other's answers, and so do all that they're linked to. |
 | The teacher | `UNLINK a` | Removes every link that names `a`, so any chain through it breaks. |
+| The teacher | `LINKS` | Lists each link as `LINK a b`, in order of their names. |
 | The teacher | `GROUP name`, `TOKEN name` | Enrolls a group, or replaces its token. The reply has the token. |
 | The teacher | `RECORD experiment` | Lists every value, unrounded, with its time and any reason. |
 

@@ -61,6 +61,7 @@ fn run_for_teacher(command: TeacherCommand) -> Text {
       database.change(rules.no_caller(), (state, _) => state.unlink_all(name))
       "OK\n"
     }
+    :list_links => "{report.link_lines(database.state().links.list())}OK\n"
     :show_record(name) => {
       state = database.state()
       experiment = state.experiment(name)

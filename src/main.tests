@@ -230,6 +230,7 @@ test "a group can't run the teacher's commands" {
       "EXPERIMENT mass 1 g",
       "LINK a b",
       "UNLINK a",
+      "LINKS",
       "RECORD a",
     ] {
       expect refusal("ann", line) == "teacher_only"
@@ -644,6 +645,7 @@ test "unlinking an experiment breaks every chain through it" {
   with_mistaken_link(() => {
     expect send("teacher", "UNLINK conc") == "OK\n{independent_titre}"
     expect receive("ann") == mass_results
+    expect send("teacher", "LINKS") == "LINK mass yield\nOK"
     expect send("teacher", "EXPERIMENTS") == """
       EXPERIMENT conc 0.05 mM
       EXPERIMENT mass 0.05 g linked=yield
@@ -660,6 +662,16 @@ test "unlinking an experiment breaks every chain through it" {
 // The class of `with_mistaken_link`, as it was saved by a broker that stored families but no links.
 const old_journal: [u8] = embed "../test/old_class/state.1"
 const old_class: [(Str, [u8])] = [("data/state.1", old_journal)]
+
+const every_pair = """
+  LINK conc mass
+  LINK conc titre
+  LINK conc yield
+  LINK mass titre
+  LINK mass yield
+  LINK titre yield
+  OK
+  """
 
 fn restart() {
   power_loss()
@@ -678,10 +690,14 @@ test "in an earlier broker's data, each pair that was linked counts as one link"
       OK
       """
 
+    expect send("teacher", "LINKS") == every_pair
     expect send("teacher", "SUBSCRIBE titre") == "OK\n{titre_after_mass}"
     expect send("teacher", "UNLINK titre") == "OK\n{independent_titre}"
+    remaining = "LINK conc mass\nLINK conc yield\nLINK mass yield\nOK"
+    expect send("teacher", "LINKS") == remaining
 
     restart()
+    expect send("teacher", "LINKS") == remaining
     expect send("teacher", "EXPERIMENTS") == """
       EXPERIMENT conc 0.05 mM linked=mass,yield
       EXPERIMENT mass 0.05 g linked=conc,yield
@@ -698,7 +714,8 @@ test "whatever fails as an earlier broker's data is first opened, no link is los
 
     power_loss()
     start([])
-    expect send("teacher", "TEACHER {teacher_token}\nUNLINK conc") == "OK\nOK"
+    expect send("teacher", "TEACHER {teacher_token}\nLINKS") == "OK\n{every_pair}"
+    expect send("teacher", "UNLINK conc") == "OK"
     expect send("teacher", "EXPERIMENTS") == """
       EXPERIMENT conc 0.05 mM
       EXPERIMENT mass 0.05 g linked=titre,yield
@@ -713,6 +730,7 @@ test "a broker whose disk is full still starts, and shows its links" {
   with_mistaken_link(() => {
     set_disk_fault(:full)
     restart()
+    expect send("teacher", "LINKS") == "LINK conc mass\nLINK conc titre\nLINK mass yield\nOK"
     expect send("teacher", "SUBSCRIBE titre") == "OK\n{titre_after_mass}"
   })
 }
@@ -1008,6 +1026,7 @@ fn Lesson.change_random_link(edit self) {
   }
 
   expect send("teacher", "EXPERIMENTS") == @class.listing()
+  expect send("teacher", "LINKS") == @class.link_listing()
 }
 
 fn Lesson.commit_random_value(edit self, client: Client, experiment: Str) {
@@ -1107,7 +1126,7 @@ fn probes() -> Text {
     lines.extend(["PUBLISH {name} 1 2e9", "EXPERIMENT {name} 1 g", "LINK a {name}"])
   }
 
-  lines.extend(["GROUP ann", "TOKEN ann", "HELLO ann guess", "TEACHER guess", "RESULTS"])
+  lines.extend(["GROUP ann", "TOKEN ann", "HELLO ann guess", "TEACHER guess", "RESULTS", "LINKS"])
   lines.join("\n")
 }
 

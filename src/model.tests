@@ -187,6 +187,18 @@ pub fn Model.listing(self) -> Text {
   "{lines.join("")}OK"
 }
 
+// The reply to LINKS.
+pub fn Model.link_listing(self) -> Text {
+  var lines = ""
+  for at, first in @experiments {
+    for second in @experiments[at + 1..] {
+      if @links.has((first.name, second.name)) { lines.add("LINK {first.name} {second.name}\n") }
+    }
+  }
+
+  "{lines}OK"
+}
+
 // The lines of the teacher's record, from just after their times.
 pub fn Model.record(self, experiment: Str) -> List<Text> {
   @committed.filter(it => it.trial.experiment == experiment).map(it => {

@@ -1,5 +1,6 @@
 // The lines that the broker sends. Each function returns whole lines, with their line endings.
 import ./board { Board, Entry }
+import ./links { Link }
 import ./names { Name }
 import ./quantity { Number, Value }
 import ./rejection { Rejection }
@@ -17,6 +18,10 @@ pub fn experiments(listings: [Listing]) -> Text {
   }
 
   lines
+}
+
+pub fn link_lines(all: [Link]) -> Text {
+  all.map(link => "LINK {link.first} {link.second}\n").join("")
 }
 
 // Reasons are left out, since free text could give away another experiment's answer.
