@@ -54,12 +54,13 @@ A request is one line of UTF-8. Its reply ends with a line that starts with `OK`
 | Who | Request | What it does |
 |-|-|-|
 | Anyone | `TEACHER token`, `HELLO group token` | Signs in. This has to be the first line. |
-| Both | `EXPERIMENTS` | Lists each experiment's step, unit and links. |
+| Both | `EXPERIMENTS` | Lists each experiment's step and unit, and all that a chain of links reaches from it. |
 | Both | `SUBSCRIBE experiment`, `UNSUBSCRIBE experiment` | Starts or stops its results on this connection. The teacher needn't publish first. |
 | A group | `PUBLISH experiment trial value` | Commits trial 1, 2, 3 and so on. It's safe to send twice. |
 | A group | `CORRECT experiment trial value reason…` | Gives a trial a new value, and keeps the earlier ones. |
 | The teacher | `EXPERIMENT name step unit` | Adds an experiment, whose instruments read to `step`. |
-| The teacher | `LINK a b` | Says that two experiments reveal each other's answers, and so do all that they're linked to. |
+| The teacher | `LINK a b` | Says that two experiments reveal each other's answers. So do any two that a chain of links joins. |
+| The teacher | `UNLINK a b` | Removes that one link, named in either order. It's `ERR no_link` if there's none, even if a chain joins the two. |
 | The teacher | `UNLINK a` | Removes every link that names `a`, so any chain through it breaks. |
 | The teacher | `LINKS` | Lists each link as `LINK a b`, in order of their names. |
 | The teacher | `GROUP name`, `TOKEN name` | Enrolls a group, or replaces its token. The reply has the token. |

@@ -57,6 +57,10 @@ fn run_for_teacher(command: TeacherCommand) -> Text {
       database.change(rules.no_caller(), (state, _) => state.link(first, second))
       "OK\n"
     }
+    :unlink(first, second) => {
+      database.change(rules.no_caller(), (state, _) => state.unlink(first, second))
+      "OK\n"
+    }
     :unlink_all(name) => {
       database.change(rules.no_caller(), (state, _) => state.unlink_all(name))
       "OK\n"

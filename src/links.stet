@@ -2,6 +2,7 @@
 import graph
 import server/store
 import ./names { Name }
+import ./rejection { Rejection }
 
 // A link works both ways, so it has just one spelling.
 pub data Link { first: Name, second: Name } where first < second
@@ -28,6 +29,12 @@ pub fn Links.list(self) -> List<Link> { @rows.all().keys() }
 
 pub fn Links.add(edit self, a: Name, b: Name) {
   if link_between(a, b) is some(link) { @rows.put(link, ()) }
+}
+
+pub fn Links.remove(edit self, a: Name, b: Name) {
+  link = link_between(a, b) else fail Rejection.no_link
+  if not @rows.has(link) { fail Rejection.no_link }
+  @rows.remove(link)
 }
 
 pub fn Links.remove_all(edit self, name: Name) {

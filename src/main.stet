@@ -23,6 +23,7 @@ claim never uses Groups.add except [commands.run_for_teacher]
 claim never uses Groups.replace_token except [commands.run_for_teacher]
 claim never uses State.add_experiment except [commands.run_for_teacher]
 claim never uses State.link except [commands.run_for_teacher]
+claim never uses State.unlink except [commands.run_for_teacher]
 claim never uses State.unlink_all except [commands.run_for_teacher]
 
 const min_token_size = 16

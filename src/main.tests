@@ -230,6 +230,7 @@ test "a group can't run the teacher's commands" {
       "EXPERIMENT mass 1 g",
       "LINK a b",
       "UNLINK a",
+      "UNLINK a b",
       "LINKS",
       "RECORD a",
     ] {
@@ -641,6 +642,85 @@ const independent_titre = """
   SUMMARY titre independent n=2 median=24.50 spread=0.80 mL
   """
 
+const mistaken_links = "LINK conc mass\nLINK conc titre\nLINK mass yield\nOK"
+
+test "removing a mistaken link restores each standing, and making it again undoes that" {
+  with_mistaken_link(() => {
+    expect send("teacher", each("UNLINK mass conc", "UNLINK conc mass"))
+      == "OK\n{independent_titre}"
+    expect receive("ann") == mass_results
+    expect send("teacher", "LINKS") == "LINK conc titre\nLINK mass yield\nOK"
+    expect send("teacher", "LINK conc mass") == "OK\n{titre_after_mass}"
+  })
+}
+
+test "a refused UNLINK, or a LINK that isn't new, changes nothing" {
+  with_mistaken_link(() => {
+    for pair in ["titre mass", "titre titre"] {
+      expect refusal("teacher", "UNLINK {pair}") == "no_link"
+    }
+
+    for pair in ["titre nope", "nope titre", "nope nope"] {
+      expect refusal("teacher", "UNLINK {pair}") == "no_experiment"
+      expect refusal("teacher", "LINK {pair}") == "no_experiment"
+    }
+
+    for line in ["UNLINK conc mass", "LINKS"] { expect refusal("ann", line) == "teacher_only" }
+    for line in ["LINK mass conc", "LINK mass mass"] { expect send("teacher", line) == "OK" }
+    expect receive("ann") == ""
+    expect send("teacher", "LINKS") == mistaken_links
+  })
+}
+
+test "a link between two that a chain already joins outlasts that chain, and a restart" {
+  with_mistaken_link(() => {
+    for line in ["LINK titre mass", "UNLINK conc mass"] { expect send("teacher", line) == "OK" }
+    for group in ["ann", "cy"] { expect receive(group) == "" }
+
+    restart()
+    scenarios.close("cy")
+    expect send("cy", "HELLO cy {token_in(send("teacher", "TOKEN cy"))}") == "OK"
+    for name in ["titre", "conc", "mass", "yield"] { expect send("cy", "SUBSCRIBE {name}") == "OK" }
+
+    expect send("teacher", "LINKS") == "LINK conc titre\nLINK mass titre\nLINK mass yield\nOK"
+    expect record_of("titre") == ["bo 1 24.1 mL independent", "ann 1 24.9 mL after=mass"]
+    expect send("teacher", "UNLINK titre mass") == "OK"
+    expect record_of("titre") == ["bo 1 24.1 mL independent", "ann 1 24.9 mL independent"]
+  })
+}
+
+test "whatever fails, a link and the standings that it gave go together" {
+  with_mistaken_link(() => {
+    reply = simulate(() => send("teacher", "UNLINK conc mass"))
+
+    restart()
+    now = (send("teacher", "LINKS"), send("teacher", "SUBSCRIBE titre"))
+    expect now == ("LINK conc titre\nLINK mass yield\nOK", "OK\n{independent_titre}")
+      or (not reply.starts_with("OK") and now == (mistaken_links, "OK\n{titre_after_mass}"))
+  })
+}
+
+test "when a ring's links are removed at once, each goes once and the ring falls apart" {
+  with_mistaken_link(() => {
+    for line in ["UNSUBSCRIBE titre", "LINK titre yield"] { expect send("teacher", line) == "OK" }
+    for connection in ["desk", "phone"] {
+      expect send(connection, "TEACHER {teacher_token}") == "OK"
+    }
+
+    replies = simulate(
+      only: [],
+      () => tasks.all(
+        () => refusal("teacher", "UNLINK conc mass"),
+        () => refusal("desk", "UNLINK mass conc"),
+        () => refusal("phone", "UNLINK titre yield"),
+      ),
+    )
+    expect replies is ("OK", "no_link", "OK") | ("no_link", "OK", "OK")
+    expect receive("ann") == mass_results
+    expect send("teacher", "SUBSCRIBE titre") == "OK\n{independent_titre}"
+  })
+}
+
 test "unlinking an experiment breaks every chain through it" {
   with_mistaken_link(() => {
     expect send("teacher", "UNLINK conc") == "OK\n{independent_titre}"
@@ -730,7 +810,7 @@ test "a broker whose disk is full still starts, and shows its links" {
   with_mistaken_link(() => {
     set_disk_fault(:full)
     restart()
-    expect send("teacher", "LINKS") == "LINK conc mass\nLINK conc titre\nLINK mass yield\nOK"
+    expect send("teacher", "LINKS") == mistaken_links
     expect send("teacher", "SUBSCRIBE titre") == "OK\n{titre_after_mass}"
   })
 }
@@ -1014,10 +1094,16 @@ fn Lesson.subscribe(edit self, connection: Str, experiment: Str) {
 fn Lesson.change_random_link(edit self) {
   first = @pick(@class.experiments).name
   second = @pick(@class.experiments).name
-  match @rng.below(3) {
-    0 | 1 => {
+  match @rng.below(8) {
+    0..=4 => {
       @class.link(first, second)
       @request("teacher", "LINK {first} {second}", "OK")
+    }
+    5 | 6 => {
+      // Half of these name a link that's there, if any is.
+      (a, b) = @pick([(first, second), @pick(@class.links + [(first, second)])])
+      outcome = @class.unlink(a, b)
+      @request("teacher", "UNLINK {a} {b}", outcome)
     }
     else => {
       @class.unlink_all(first)
@@ -1123,7 +1209,12 @@ fn probes() -> Text {
       for number in [1, 2] { lines.push("CORRECT {name} {number} {value} a guess") }
     }
 
-    lines.extend(["PUBLISH {name} 1 2e9", "EXPERIMENT {name} 1 g", "LINK a {name}"])
+    lines.extend([
+      "PUBLISH {name} 1 2e9",
+      "EXPERIMENT {name} 1 g",
+      "LINK a {name}",
+      "UNLINK a {name}",
+    ])
   }
 
   lines.extend(["GROUP ann", "TOKEN ann", "HELLO ann guess", "TEACHER guess", "RESULTS", "LINKS"])

@@ -17,7 +17,7 @@ pub type Model {
   committed: List<Committed> = [],
   seen: Map<Text, List<Text>> = Map(),
   // Those that the teacher made and hasn't removed, both ways round.
-  links: List<(Text, Text)> = [],
+  pub readonly links: List<(Text, Text)> = [],
   changed: List<Text> = [],  // The experiments that have had a value or a change of links.
   subscriptions: List<Subscription> = [],
 }
@@ -91,6 +91,13 @@ fn Model.revealing(self, experiment: Str) -> List<Text> {
 pub fn Model.link(edit self, first: Str, second: Str) {
   if first == second or @links.has((first, second)) { return }
   @set_links(@links + [(Text(first), Text(second)), (Text(second), Text(first))])
+}
+
+// Returns "OK", or the name of the rejection.
+pub fn Model.unlink(edit self, first: Str, second: Str) -> Text {
+  if not @links.has((first, second)) { return "no_link" }
+  @set_links(@links.filter(pair => pair != (first, second) and pair != (second, first)))
+  "OK"
 }
 
 pub fn Model.unlink_all(edit self, experiment: Str) {

@@ -21,6 +21,7 @@ pub type GroupCommand =
 pub type TeacherCommand =
   | add_experiment(name: Name, step: Step, unit: Unit)
   | link(first: Name, second: Name)
+  | unlink(first: Name, second: Name)
   | unlink_all(experiment: Name)
   | list_links
   | show_record(experiment: Name)
@@ -54,6 +55,7 @@ pub fn parse_request(line: [u8]) -> Request {
     ["EXPERIMENT", name, step, unit] =>
       :teacher(:add_experiment(parse_name(name), parse_step(step), parse_unit(unit)))
     ["LINK", first, second] => :teacher(:link(parse_name(first), parse_name(second)))
+    ["UNLINK", first, second] => :teacher(:unlink(parse_name(first), parse_name(second)))
     ["UNLINK", experiment] => :teacher(:unlink_all(parse_name(experiment)))
     ["LINKS"] => :teacher(:list_links)
     ["RECORD", experiment] => :teacher(:show_record(parse_name(experiment)))

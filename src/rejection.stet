@@ -15,6 +15,7 @@ pub table Rejection | explanation: Str {
   teacher_only      | "only the teacher may do that"
   no_group          | "there's no such group"
   no_experiment     | "there's no such experiment"
+  no_link           | "there's no link between just those two, and LINKS lists the ones there are"
   no_trial          | "your group hasn't published that trial"
   out_of_order      | "number your trials 1, 2, 3 and so on"
   committed         | "that trial was committed with another value, so use CORRECT"

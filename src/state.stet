@@ -214,6 +214,13 @@ pub fn State.link(edit self, first: Name, second: Name) {
   if not were_joined { @start_family(@family_of(first) + @family_of(second)) }
 }
 
+pub fn State.unlink(edit self, first: Name, second: Name) {
+  _ = @experiment(first)
+  _ = @experiment(second)
+  @links.remove(first, second)
+  @split_family_of(first)
+}
+
 // Removes every link that names an experiment.
 pub fn State.unlink_all(edit self, name: Name) {
   claim succeeds == ((old @experiments).row(name) is not none)
