@@ -6,6 +6,7 @@ import socket
 import subprocess
 import time
 from concurrent.futures import ThreadPoolExecutor
+from itertools import combinations
 
 GROUPS, EXPERIMENTS, TRIALS, CORRECTIONS = 100, 100, 50, 9
 PORT = int(os.environ["PORT"])
@@ -91,6 +92,45 @@ def send_to_all():
     return for_each_group(lambda i: read_other_results(groups[i]))
 
 
+def reply_lines(client, request):
+    client.socket.sendall(f"{request}\n".encode())
+    return client.read_through("OK")[:-1]
+
+
+def expect_families(teacher, *families):
+    expected = []
+    for family in families:
+        for name in family:
+            others = ",".join(other for other in family if other != name)
+            expected.append(f"EXPERIMENT {name} 0.1 {UNIT}" + (others and f" linked={others}"))
+    assert reply_lines(teacher, "EXPERIMENTS") == expected
+
+
+# Starts with every experiment linked to the first, and goes through the longest chain to the most
+# links that there can be.
+def relink(teacher):
+    names = EXPERIMENT_NAMES
+    timed("unlink the hub", lambda: teacher.run(f"UNLINK {FULL}"))
+    expect_families(teacher, *([name] for name in names))
+
+    for first, second in zip(names, names[1:]):
+        teacher.run(f"LINK {first} {second}")
+    expect_families(teacher, names)
+    timed("cut the chain", lambda: teacher.run(f"UNLINK {names[49]} {names[50]}"))
+    expect_families(teacher, names[:50], names[50:])
+
+    links = [f"LINK {first} {second}" for first, second in combinations(names, 2)]
+    timed("link every pair", lambda: [teacher.run(link) for link in links])
+    assert len(links) == 4950
+    assert timed("list them", lambda: reply_lines(teacher, "LINKS")) == links
+
+    timed("remove one", lambda: teacher.run(f"UNLINK {FULL} {LAST}"))
+    expect_families(teacher, names)
+    timed("remove an experiment's", lambda: teacher.run(f"UNLINK {LAST}"))
+    expect_families(teacher, names[:-1], [LAST])
+    assert reply_lines(teacher, "LINKS") == [link for link in links if LAST not in link]
+
+
 ENTRIES = GROUPS * TRIALS * (1 + CORRECTIONS)
 SUMMARY = f"SUMMARY {FULL} independent n=5000 median=49.5 spread=50.0 {UNIT}"
 
@@ -128,6 +168,14 @@ try:
     group.run(f"SUBSCRIBE {LAST}")
     group.run(f"PUBLISH {LAST} 1 7")
     assert group.read() == f"RESULT {LAST} {GROUP_NAMES[7]} 1 7.0 {UNIT} after={FULL}"
+    group.read_through(f"SUMMARY {LAST} independent")
+
+    # It no longer does once they're removed.
+    group.run(f"UNSUBSCRIBE {LAST}")
+    teacher.run(f"UNSUBSCRIBE {FULL}")
+    relink(teacher)
+    group.run(f"SUBSCRIBE {LAST}")
+    assert group.read() == f"RESULT {LAST} {GROUP_NAMES[7]} 1 7.0 {UNIT} independent"
 
     # Nobody else on this machine can read the results from the disk.
     assert os.stat("data").st_mode & 0o077 == 0
