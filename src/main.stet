@@ -25,6 +25,7 @@ claim never uses State.add_experiment except [commands.run_for_teacher]
 claim never uses State.link except [commands.run_for_teacher]
 claim never uses State.unlink except [commands.run_for_teacher]
 claim never uses State.unlink_all except [commands.run_for_teacher]
+claim never uses State.link_old_families except [upgrade_old_data]
 
 const min_token_size = 16
 

@@ -1,11 +1,11 @@
-// Proofs that compare the class before and after a group does something. Nothing calls this code.
+// Proofs that compare the class before and after someone does something. Nothing calls this code.
 import ./commands
 import ./groups { Badge, Caller }
 import ./names { Name }
 import ./protocol { GroupCommand }
 import ./rejection { Rejection }
 import ./report
-import ./state { State, TrialKey }
+import ./state { same_links_make_same_families, State, TrialKey }
 import ./trials { Reading, Tick }
 
 // Every way for a group to change the stored data.
@@ -109,4 +109,60 @@ pub fn standing_is_settled_at_commit(
   }
 
   proof_only(not before.is_valid() or state.is_independent(key, reading) == is_earned)
+}
+
+// ## A mistaken link can be taken back
+
+// Making a new link and then removing it leaves every link and every standing as it was.
+pub fn unlinking_undoes_a_new_link(edit state: State, first: Name, second: Name) -> ProofOnly<Bool>
+    fails nothing {
+  claim result
+
+  spec before = state
+  spec is_new =
+    before.has_true_families() and first != second and not before.links.has(first, second)
+  state.link(first, second) catch _ { return proof_only(true) }
+  state.unlink(first, second) catch _ { return proof_only(not is_new) }
+
+  prove if is_new {
+    every a: Name, b: Name { state.reveals(a, b) == before.reveals(a, b) }
+  } by {
+    same_links_make_same_families(before, state)
+  }
+
+  spec has_same_links = every a: Name, b: Name { state.links.has(a, b) == before.links.has(a, b) }
+  spec has_same_standings = every key: TrialKey, reading: Reading {
+    state.is_independent(key, reading) == before.is_independent(key, reading)
+  }
+
+  proof_only(not is_new or (has_same_links and has_same_standings))
+}
+
+pub type Relinking = link(Name, Name) | unlink(Name, Name) | unlink_all(Name)
+
+// No change of links loses a value, forgets what a group has seen, or opens or closes results.
+pub fn relinking_loses_and_opens_nothing(
+  edit state: State,
+  change: Relinking,
+  caller: Caller,
+  experiment: Name,
+  key: TrialKey,
+  reading: Reading,
+) -> ProofOnly<Bool> fails nothing {
+  claim result
+
+  spec before = state
+  was_closed = state.view(caller, experiment) is :closed
+  match change {
+    :link(first, second) => state.link(first, second)
+    :unlink(first, second) => state.unlink(first, second)
+    :unlink_all(name) => state.unlink_all(name)
+  } catch _ {}
+
+  is_closed = state.view(caller, experiment) is :closed
+  proof_only(
+    is_closed == was_closed
+      and state.has_reading(key, reading) == before.has_reading(key, reading)
+      and state.sighting(key.1, key.0) == before.sighting(key.1, key.0)
+  )
 }
