@@ -166,7 +166,6 @@ pub fn State.add_experiment(edit self, name: Name, step: Step, unit: Unit) {
 
   claim if (old self).has_true_families() { @has_true_families() }
 
-  proof @links.chains_combine()
   if @experiments.has(name) { fail Rejection.exists }
   if @experiments.size() >= max_experiments { fail Rejection.full }
   family = @next_tick()
@@ -481,10 +480,7 @@ fn State.start_family(edit self, members: [Name]) {
   claim every name: Name { @has_moved(old self, name, members.has(name)) }
 
   tick = @next_tick()
-  for done, name in members {
-    invariant @has_only_relinked(old self)
-    invariant every other: Name { @has_moved(old self, other, members[..done].has(other)) }
-
+  for name in members {
     _ = @experiments.update(name, experiment => {
       experiment.family = tick
       experiment.changed_at = tick
@@ -527,18 +523,8 @@ pub fn State.link_old_families(edit self) {
         if @links.joins(a, b) { a == b }
       }
     }
-  } by {
-    prove every a: Name {
-      every b: Name {
-        if @links.joins(a, b) { a == b }
-      }
-    } by {
-      @links.chains_grow()
-      @links.chains_keep(name => name == a)
-    }
   }
 
-  proof @links.chains_combine()
   if not @has_old_families() { return }
   names = @experiments.all().keys()
   for done, name in names {
