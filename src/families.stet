@@ -54,7 +54,7 @@ pub fn State.link(edit self, first: Name, second: Name) {
       == ((old @links).has(a, b) or (succeeds and a != b and is_same_pair(a, b, first, second)))
   }
 
-  claim if succeeds and (old self).is_valid() {
+  claim if succeeds {
     every a: Name, b: Name {
       @reveals(a, b)
         == ((old self).reveals(a, b)
@@ -68,9 +68,13 @@ pub fn State.link(edit self, first: Name, second: Name) {
   claim if (old self).has_true_families() { @has_true_families() }
   claim if (old self).has_true_families() { @has_announced_relinks(old self) }
 
-  were_joined = @experiment(first).family == @experiment(second).family
+  family = @experiment(first).family
+  were_joined = @experiment(second).family == family
   @links.add(first, second)
-  if not were_joined { @start_family(@family_of(first) + @family_of(second)) }
+  if not were_joined {
+    @move_to_family(@family_of(first) + @family_of(second), family)
+  }
+
   proof @links.chains_combine()
   prove every a: Name {
     every b: Name {
@@ -186,7 +190,8 @@ fn State.split_family_of(edit self, name: Name) {
 
     if placed.has(member) { continue }
     part = @links.reach(member)
-    @start_family(part)
+    new_family = @next_tick()
+    @move_to_family(part, new_family)
     placed += part
   }
 
@@ -213,28 +218,26 @@ fn State.split_family_of(edit self, name: Name) {
 }
 
 // The members' subscribers then get every result again.
-fn State.start_family(edit self, members: [Name]) {
+fn State.move_to_family(edit self, members: [Name], family: Family) {
   claim @has_only_relinked(old self) and identical(@links, old @links)
   claim @clock == old @clock + 1
-  claim if (old self).is_valid() { @is_valid() }
-  claim every name: Name { @has_moved(old self, name, members.has(name)) }
+  claim if (old self).is_valid() and family <= old @clock { @is_valid() }
+  claim every name: Name {
+    @experiments.row(name)
+      == if members.has(name) and (old @experiments).row(name) is some(was) {
+        some(Experiment { ..was, family, changed_at: @clock, relinked_at: @clock })
+      } else {
+        (old @experiments).row(name)
+      }
+  }
 
   tick = @next_tick()
   for name in members {
     _ = @experiments.update(name, experiment => {
-      experiment.family = tick
+      experiment.family = family
       experiment.changed_at = tick
       experiment.relinked_at = tick
     })
-  }
-}
-
-spec fn State.has_moved(self, before: State, name: Name, is_member: Bool) -> Bool {
-  if is_member and before.experiments.row(name) is some(was) {
-    @experiments.row(name)
-      == Experiment { ..was, family: @clock, changed_at: @clock, relinked_at: @clock }
-  } else {
-    @experiments.row(name) == before.experiments.row(name)
   }
 }
 
