@@ -62,7 +62,7 @@ A request is one line of UTF-8. Its reply ends with a line that starts with `OK`
 | The teacher | `LINK a b` | Says that two experiments reveal each other's answers. So do any two that a chain of links joins. |
 | The teacher | `UNLINK a b` | Removes that one link, named in either order. It's `ERR no_link` if there's none, even if a chain joins the two. |
 | The teacher | `UNLINK a` | Removes every link that names `a`, so any chain through it breaks. |
-| The teacher | `LINKS` | Lists each link as `LINK a b`, in order of their names. |
+| The teacher | `LINKS` | Lists each link as `LINK a b`, with the names and the lines in the order that `EXPERIMENTS` uses. |
 | The teacher | `GROUP name`, `TOKEN name` | Enrolls a group, or replaces its token. The reply has the token. |
 | The teacher | `RECORD experiment` | Lists every value, unrounded, with its time and any reason. |
 
@@ -70,7 +70,7 @@ A subscriber gets batches of `RESULT` and `CORRECTION` lines between replies, an
 
 The limits are 100 groups, 100 experiments, 50 trials for a group in an experiment, 9 corrections to a trial, 16 connections for a group, and 1,024 bytes in a line. A value is within ±1e9 and has up to 9 decimal places, so choose a unit to suit, such as `1e23/mol`.
 
-NOTES.md has the choices that were made where the spec is silent.
+NOTES.md has the rules that the spec doesn't give.
 
 ## What's proved
 **Share before you see**
@@ -79,10 +79,17 @@ NOTES.md has the choices that were made where the spec is silent.
 - The results that are opened to a group include another group's only once that sighting is on record. A sighting is recorded only for a group that has committed, when there's another group's result to see.
 
 **Independence**
-- A value is independent exactly if, when it was committed, its group had no recorded sighting in that experiment or a linked one. Nothing that a group does later changes that.
+- A value is independent exactly if, when it was committed, its group had no recorded sighting in that experiment, or in one that a chain of the present links reaches. Nothing that a group does later changes that.
 - The independent summary takes each trial's last independent value, and nothing from a trial that has none. The class summary takes each trial's latest value.
 - The entries from which results and the teacher's record are written are values that were really committed, in order and with none left out, and each has its true standing.
-- `LINK` joins the two experiments and all that they were linked to, and nothing else. A new experiment has no links.
+
+**Links**
+- Two experiments reveal each other's answers exactly when a chain of the present links joins them. A new experiment has no links.
+- `LINK a b` adds just that link, and none if `a` is `b`. `UNLINK a b` removes just that one, and `UNLINK a` just those that name `a`. Each is accepted exactly if its experiments exist and, for `UNLINK a b`, so does the link. The list from which `LINKS` is written has every link and no other.
+- Making a new link and then removing it leaves every link as it was, and the same values independent.
+- No change of links touches a value or a sighting, or opens or closes anyone's results.
+- A change of links marks an experiment to be sent again exactly if the experiments that it's joined to have changed.
+- Upgrading an earlier broker's data makes one link of each pair that it had as linked, and changes nothing else. It changes nothing at all in this broker's data.
 
 **The record**
 - A `PUBLISH` is accepted exactly if the token is current, the experiment exists, and it's the group's next trial or a repeat. A `CORRECT` is accepted exactly if the token is current, the experiment and the trial exist, and it's one of the first nine or a repeat. Each touches only that trial of the group's own, and a refusal or a repeat changes no trial.
@@ -102,15 +109,16 @@ NOTES.md has the choices that were made where the spec is silent.
 - They begin after a line is parsed, and end before a reply's text is written and sent. The exception is that the reply to `EXPERIMENTS` is compared as text.
 - Handing a request's value to the proved code is only tested. So is choosing which entries a subscriber is sent next, and the step that they're rounded to.
 - The proof that nothing leaks (src/promises.stet) takes one action by another group at a time. It covers the ways of reading the store that are listed there by hand, and says nothing about how long a reply takes.
-- That a standing is settled at commit, and what `UNLINK` and a new experiment do to links, rest on nothing in the store being dated ahead of its clock. That's proved of a new class and kept by every change, but isn't checked when a data folder is opened.
+- That a standing is settled at commit, and all that's said of chains, rest on nothing in the store being dated ahead of its clock, and on the stored families of experiments matching the links. Both are proved of a new class and kept by every change, and the upgrade makes the families match. Neither is checked when a data folder is opened.
 
 ## What's only tested
 - That results are sent only once the sighting is on disk, and a write is confirmed only once it is.
 - That each subscriber gets each line once, and again after a change of links, even in a batch of several pages.
-- Parsing, the text of each line, which experiment `after=` names, how tokens are made and hashed, the time limits, and that a group gets exactly 16 connections.
-- That confirmed trials, corrections and sightings survive crashes, power failures and disk faults, and that clients can act at the same time. These run in a simulation.
+- That an earlier broker's data folder is upgraded before anyone connects (test/old_class has its journal), and that the summaries and `after=` marks are as before once a new link is removed.
+- Parsing, the text of each line, the order of `LINKS`, which experiment `after=` names, how tokens are made and hashed, the time limits, and that a group gets exactly 16 connections.
+- That confirmed trials, corrections, sightings and changes of links survive crashes, power failures and disk faults, and that clients can act at the same time. These run in a simulation.
 - Whole random lessons, with second laptops, reconnections, restarts and new tokens. Every result and summary that anyone is sent, and the teacher's record, is compared with a plain model that goes only by what each group really received.
 - That all that a group is sent before it commits is the same whatever the others do, and that a linked experiment's lines don't depend on the values that it may not see.
-- The fullest experiment, on the built program (test/full_class.py). Sending its 50,000 values to 100 groups at once took about 10 seconds and 70 MB, even with readers that stall.
+- The fullest experiment, on the built program (test/full_class.py). Sending its 50,000 values to 100 groups at once took about 10 seconds and 70 MB, even with readers that stall. With all 4,950 links, `UNLINK` and `LINKS` each took about 10 ms.
 
 The broker can't know what's said across the bench, or whether a first value was really measured. A made-up one opens the results, but it stays on record and in the independent summary.
