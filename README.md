@@ -109,7 +109,7 @@ NOTES.md has the rules that the spec doesn't give.
 - They begin after a line is parsed, and end before a reply's text is written and sent. The exception is that the reply to `EXPERIMENTS` is compared as text.
 - Handing a request's value to the proved code is only tested. So is choosing which entries a subscriber is sent next, and the step that they're rounded to.
 - The proof that nothing leaks (src/promises.stet) takes one action by another group at a time. It covers the ways of reading the store that are listed there by hand, and says nothing about how long a reply takes.
-- That a standing is settled at commit, and all that's said of chains, rest on nothing in the store being dated ahead of its clock, and on the stored families of experiments matching the links. Both are proved of a new class and kept by every change, and the upgrade makes the families match. Neither is checked when a data folder is opened.
+- That a standing is settled at commit, and what's said of chains, undoing a link and sending results again, rest on nothing in the store being dated ahead of its clock, and on the stored families of experiments matching the links. Both are proved of a new class and kept by every change, and the upgrade makes the families match. Neither is checked when a data folder is opened.
 
 ## What's only tested
 - That results are sent only once the sighting is on disk, and a write is confirmed only once it is.
