@@ -4,28 +4,35 @@
 None.
 
 ## Rules that must always hold
-1. My group gets no result and no summary of an experiment until it has committed its own measurement there. Until then, nothing that it's sent depends on the values that others have published there.
+1. My group gets no result, summary or comparison of an experiment while it's closed to us, which it always is until we've committed a measurement there. Nothing that we're sent then depends on the values that others have published there.
 2. The independent summary has every measurement that was made before its authors saw a revealing result, and no other. A value is independent exactly if its group had by then seen no other group's result in that experiment, or in one that a chain of the teacher's present links reaches.
-3. Reconnecting, using a second laptop or restarting the broker never makes it forget what a group has seen.
+3. Whichever request shows a group another's result, the broker never forgets it, even after a reconnection, a change of laptop, a restart or a crash.
 4. Once my measurement is confirmed, it's never lost, counted twice or overwritten. A correction keeps the original on record.
 5. The median and the spread are right, and show no more precision than the instruments have.
 6. Nobody can publish as my group, or invent a group to peek with.
 7. Making a new link and then removing it leaves every link, standing and summary as if it had never been made.
 8. No change of links loses a value, forgets what a group has seen, or opens results to a group that hasn't committed.
+9. No `REQUIRE` changes a committed value's standing, or a `SUMMARY`.
+10. Each listed group counts once in `OVERALL class`, however many trials it has. Only independent values enter `OVERALL independent`.
 
 ## Other rules that a user would notice
 - A measurement counts as made when it's committed. One that was written down early and sent late counts as late.
-- A group has seen a result as soon as the broker is about to send it another group's, whether or not anyone reads it. A group's own results reveal nothing.
+- An experiment is open to a group exactly when the group has at least the required number of trials there, or has seen another group's result in that very experiment. Corrections and repeats aren't further trials.
+- The required number starts at 1, in an earlier broker's data folder too. The teacher may change it at any time, so lowering it can open an experiment at once, and raising it can close one.
+- A subscription stays, but is silent, while its experiment is closed. On opening, it gets one batch of what it has missed, or of every result if `linked=` changed meanwhile, even if it changed back. If it has missed nothing, it gets nothing. `REQUIRE` sends nobody anything else.
+- A batch or a reply that's already on its way when a `REQUIRE` closes the experiment still arrives, and has only the group's own values. If an experiment opens and closes again before the broker has begun a subscriber's batch, that group is sent nothing and has seen nothing.
+- A group has seen a result as soon as the broker is about to send it another group's, or a `COMPARE` reply that lists another group, whether or not anyone reads it. A group's own results reveal nothing, and nor does `PROGRESS` or a `COMPARE` reply that lists no other group.
+- `COMPARE` lists just the groups that have the required trials, and the others affect neither `OVERALL` line. So a group that has seen results, but now has too few trials, gets a comparison without itself. Results, summaries and `RECORD` cover every group.
 - Two experiments reveal each other's answers exactly when a chain of links joins them, each of which the teacher made and hasn't removed. A link also applies to what was seen before it was made.
 - `LINK a b` and `LINK b a` are the same link. Making it again is `OK` and changes nothing, and so is `LINK a a`. A link between two that a chain already joins is a link of its own, and outlasts that chain.
 - `UNLINK a` is `OK` even if `a` has no links. An unknown experiment is `ERR no_experiment` in either form of `UNLINK`.
-- Committing opens only that experiment, even if it's linked. Its results may give away a linked one's answer, and its `after=` marks may show that other groups have seen results there.
+- Trials and sightings open only their own experiment, even if it's linked. Its results may give away a linked one's answer, and its `after=` marks may show that other groups have seen results there.
 - A corrected trial's independent value is the last one committed before the group saw a revealing result. A later correction changes the class summary alone.
-- Each trial counts once in a summary, so one group's three trials outvote two groups with one each.
+- Each trial counts once in a summary, so one group's three trials outvote two groups with one each. In `OVERALL`, each group's median counts once.
 - A made-up or mistyped first value stays in the independent summary, unless the group corrects it before seeing a revealing result. The teacher can't strike it out.
 - The spread is the interquartile range, however few the values. With under six, one wild value moves it.
 - An experiment has one step for every bench. If their instruments differ, the teacher gives the coarsest.
-- Values are stored as they were given. A summary is worked out from those and rounded once, with a tie going to the even step, so it may differ by a step from one worked out from the rounded results.
+- Values are stored as they were given. A summary is worked out from those and rounded once, with a tie going to the even step, so it may differ by a step from one worked out from the rounded results. So is each number in a comparison: `OVERALL` uses the groups' exact medians, and not those that `BENCH` shows.
 - With an odd number of values, the middle one is in neither half for the quartiles. A median of no values, or a spread of fewer than two, is `none`.
 - Only the teacher sees a correction's reason, since free text could give away another experiment's answer.
 - A correction to the value that a trial already has is accepted, and records nothing. But an old correction that's sent again after a newer one counts as new.
