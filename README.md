@@ -54,11 +54,12 @@ A request is one line of UTF-8. Its reply ends with a line that starts with `OK`
 | Who | Request | What it does |
 |-|-|-|
 | Anyone | `TEACHER token`, `HELLO group token` | Signs in. This has to be the first line. |
-| Both | `EXPERIMENTS` | Lists each experiment's step and unit, and all that a chain of links reaches from it. |
+| Both | `EXPERIMENTS` | Lists each experiment's step and unit, its `trials=n` if that's above 1, and all that a chain of links reaches from it. |
 | Both | `SUBSCRIBE experiment`, `UNSUBSCRIBE experiment` | Starts or stops its results on this connection. The teacher needn't publish first. |
 | A group | `PUBLISH experiment trial value` | Commits trial 1, 2, 3 and so on. It's safe to send twice. |
 | A group | `CORRECT experiment trial value reason…` | Gives a trial a new value, and keeps the earlier ones. |
 | The teacher | `EXPERIMENT name step unit` | Adds an experiment, whose instruments read to `step`. |
+| The teacher | `REQUIRE experiment n` | Sets how many trials a group needs before the experiment opens to it, from 1 to 50. It starts at 1. |
 | The teacher | `LINK a b` | Says that two experiments reveal each other's answers. So do any two that a chain of links joins. |
 | The teacher | `UNLINK a b` | Removes that one link, named in either order. It's `ERR no_link` if there's none, even if a chain joins the two. |
 | The teacher | `UNLINK a` | Removes every link that names `a`, so any chain through it breaks. |

@@ -53,6 +53,10 @@ fn run_for_teacher(command: TeacherCommand) -> Text {
       database.change(rules.no_caller(), (state, _) => state.add_experiment(name, step, unit))
       "OK\n"
     }
+    :require_trials(name, count) => {
+      database.change(rules.no_caller(), (state, _) => state.require_trials(name, count))
+      "OK\n"
+    }
     :link(first, second) => {
       database.change(rules.no_caller(), (state, _) => state.link(first, second))
       "OK\n"

@@ -1,6 +1,6 @@
 // broker --listen HOST:PORT [--data DIR]
 //
-// Opens each experiment's live results to a lab group once it has committed its own measurement.
+// Opens each experiment's live results to a lab group once it has committed its own trials.
 // The teacher's token is in TEACHER_TOKEN. README.md lists the commands.
 import cli
 import net
@@ -22,6 +22,7 @@ import ./talk
 claim never uses Groups.add except [commands.run_for_teacher]
 claim never uses Groups.replace_token except [commands.run_for_teacher]
 claim never uses State.add_experiment except [commands.run_for_teacher]
+claim never uses State.require_trials except [commands.run_for_teacher]
 claim never uses State.link except [commands.run_for_teacher]
 claim never uses State.unlink except [commands.run_for_teacher]
 claim never uses State.unlink_all except [commands.run_for_teacher]

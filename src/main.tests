@@ -228,6 +228,7 @@ test "a group can't run the teacher's commands" {
       "GROUP puppet",
       "TOKEN ann",
       "EXPERIMENT mass 1 g",
+      "REQUIRE a 2",
       "LINK a b",
       "UNLINK a",
       "UNLINK a b",
@@ -903,6 +904,153 @@ test "a correction needs a trial of the group's own and a reason, and there's a 
   })
 }
 
+// ## Several trials
+
+// Starts a class in which titre needs three trials, and is linked to conc. Bo has three, ann has
+// two and has subscribed, cy has one and di has none. The scenario gets each group's token.
+fn with_titration(scenario: fn(Map<Text, Text>)) {
+  with_broker(() => {
+    tokens = Map.of(class_groups + [Text("di")], group => (group, enroll(group)))
+    for (connection, line) in [
+      ("teacher", "EXPERIMENT titre 0.05 mL"),
+      ("teacher", "EXPERIMENT conc 0.05 mM"),
+      ("teacher", "LINK titre conc"),
+      ("teacher", "REQUIRE titre 3"),
+      ("bo", "PUBLISH titre 1 24.80"),
+      ("bo", "PUBLISH titre 2 24.10"),
+      ("bo", "PUBLISH titre 3 24.20"),
+      ("ann", "SUBSCRIBE titre"),
+      ("ann", "PUBLISH titre 1 24.90"),
+      ("ann", "PUBLISH titre 2 24.00"),
+      ("cy", "PUBLISH titre 1 25.00"),
+    ] {
+      expect send(connection, line) == "OK"
+    }
+
+    expect receive("ann") == ""
+    scenario(tokens)
+  })
+}
+
+// Has ann repeat and correct its second trial, and then publish two more.
+fn finish_anns_titration() {
+  expect send("ann", "PUBLISH titre 2 24.00") == "OK"
+  expect send("ann", "CORRECT titre 2 24.05 misread") == "OK"
+  expect send("ann", "PUBLISH titre 3 24.10") == """
+    OK
+    {first_titres}
+    CORRECTION titre ann 2 24.05 mL independent original=24.00
+    RESULT titre ann 3 24.10 mL independent
+    SUMMARY titre class n=7 median=24.20 spread=0.80 mL
+    SUMMARY titre independent n=7 median=24.20 spread=0.80 mL
+    """
+
+  expect send("ann", "PUBLISH titre 4 24.20") == """
+    OK
+    RESULT titre ann 4 24.20 mL after=titre
+    SUMMARY titre class n=8 median=24.20 spread=0.75 mL
+    SUMMARY titre independent n=7 median=24.20 spread=0.80 mL
+    """
+}
+
+const first_titres = """
+  RESULT titre bo 1 24.80 mL independent
+  RESULT titre bo 2 24.10 mL independent
+  RESULT titre bo 3 24.20 mL independent
+  RESULT titre ann 1 24.90 mL independent
+  RESULT titre ann 2 24.00 mL independent
+  RESULT titre cy 1 25.00 mL independent
+  """
+
+test "the last required trial opens the results, and a repeat or a correction doesn't" {
+  with_titration(_ => finish_anns_titration())
+}
+
+test "REQUIRE needs the teacher, an experiment and a number from 1 to 50" {
+  with_titration(_ => {
+    for count in ["0", "51", "two"] {
+      expect refusal("teacher", "REQUIRE titre {count}") == "bad_trial"
+    }
+
+    expect refusal("teacher", "REQUIRE nope 2") == "no_experiment"
+    expect refusal("ann", "REQUIRE titre 1") == "teacher_only"
+    expect send("teacher", "REQUIRE titre 1\nREQUIRE conc 50") == "OK\nOK"
+    expect send("di", "EXPERIMENTS") == """
+      EXPERIMENT conc 0.05 mM trials=50 linked=titre
+      EXPERIMENT titre 0.05 mL linked=conc
+      OK
+      """
+  })
+}
+
+test "the required number survives a restart" {
+  with_titration(_ => {
+    finish_anns_titration()
+    restart()
+    expect send("teacher", "EXPERIMENTS") == """
+      EXPERIMENT conc 0.05 mM linked=titre
+      EXPERIMENT titre 0.05 mL trials=3 linked=conc
+      OK
+      """
+  })
+}
+
+test "lowering the number opens the results at once, and they stay open to a group that saw them" {
+  with_titration(_ => {
+    expect send("teacher", "REQUIRE titre 2") == "OK"
+    expect receive("ann") == """
+      {first_titres}
+      SUMMARY titre class n=6 median=24.50 spread=0.80 mL
+      SUMMARY titre independent n=6 median=24.50 spread=0.80 mL
+      """
+
+    expect send("teacher", "REQUIRE titre 4") == "OK"
+    expect send("bo", "SUBSCRIBE titre") == "OK"
+    expect send("cy", "PUBLISH titre 2 24.30") == "OK"
+    expect receive("ann").starts_with("RESULT titre cy 2 24.30 mL independent\nSUMMARY")
+    expect receive("bo") == ""
+  })
+}
+
+// Has di hear its own first trial in conc, which the teacher then closes by requiring a second.
+fn close_conc_to_di() {
+  expect send("di", "SUBSCRIBE conc") == "OK"
+  expect send("di", "PUBLISH conc 1 5.00") == "OK\n{first_conc}"
+  expect send("teacher", "REQUIRE conc 2") == "OK"
+}
+
+const first_conc = """
+  RESULT conc di 1 5.00 mM independent
+  SUMMARY conc class n=1 median=5.00 spread=none mM
+  SUMMARY conc independent n=1 median=5.00 spread=none mM
+  """
+
+test "raising the number silences a subscription, which later gets just what it missed" {
+  with_titration(_ => {
+    close_conc_to_di()
+    expect send("cy", "PUBLISH conc 1 5.20") == "OK"
+    expect receive("di") == ""
+    expect send("di", "PUBLISH conc 2 5.10") == """
+      OK
+      RESULT conc cy 1 5.20 mM independent
+      RESULT conc di 2 5.10 mM independent
+      SUMMARY conc class n=3 median=5.10 spread=0.20 mM
+      SUMMARY conc independent n=3 median=5.10 spread=0.20 mM
+      """
+  })
+}
+
+test "a subscriber that missed no value gets a batch on opening only if the links changed" {
+  with_titration(_ => {
+    close_conc_to_di()
+    is_relinked = each(false, true)
+    if is_relinked { expect send("teacher", "UNLINK conc") == "OK" }
+    expect receive("di") == ""
+    expect send("teacher", "REQUIRE conc 1") == "OK"
+    expect receive("di") == if is_relinked { first_conc } else { "" }
+  })
+}
+
 // ## Batches of more than a page
 
 // Has new groups commit the masses from 0 up to `count`, and returns the lines that report them.
@@ -1072,7 +1220,7 @@ fn Lesson.request(edit self, sender: Str, line: Str, outcome: Str) {
 fn Lesson.take_random_step(edit self) {
   client = @pick(lesson_clients)
   experiment = @pick(@class.experiments).name
-  match @rng.below(32) {
+  match @rng.below(35) {
     0..=3 => @change_random_link()
     4 | 5 => {
       @class.unsubscribe(client.connection, experiment)
@@ -1082,6 +1230,7 @@ fn Lesson.take_random_step(edit self) {
     13 => @reconnect(client)
     14 => @restart()
     15 => @replace_token(@pick(class_groups))
+    16..=18 => @require_trials(experiment, @pick([1, 1, 2, 3]))
     else => @commit_random_value(@pick(lesson_clients[1..]), experiment)
   }
 }
@@ -1089,6 +1238,12 @@ fn Lesson.take_random_step(edit self) {
 fn Lesson.subscribe(edit self, connection: Str, experiment: Str) {
   @class.subscribe(connection, experiment)
   @request(connection, "SUBSCRIBE {experiment}", "OK")
+}
+
+fn Lesson.require_trials(edit self, experiment: Str, count: Int) {
+  @class.require_trials(experiment, count)
+  @request("teacher", "REQUIRE {experiment} {count}", "OK")
+  expect send("teacher", "EXPERIMENTS") == @class.listing()
 }
 
 fn Lesson.change_random_link(edit self) {
@@ -1212,6 +1367,7 @@ fn probes() -> Text {
     lines.extend([
       "PUBLISH {name} 1 2e9",
       "EXPERIMENT {name} 1 g",
+      "REQUIRE {name} 1",
       "LINK a {name}",
       "UNLINK a {name}",
     ])

@@ -16,6 +16,7 @@ pub type Model {
   pub readonly experiments: List<Experiment>,
   committed: List<Committed> = [],
   seen: Map<Text, List<Text>> = Map(),
+  required: Map<Text, Int> = Map(),  // The teacher's last REQUIRE for each experiment.
   // Those that the teacher made and hasn't removed, both ways round.
   pub readonly links: List<(Text, Text)> = [],
   changed: List<Text> = [],  // The experiments that have had a value or a change of links.
@@ -72,6 +73,17 @@ pub fn Model.correct(edit self, trial: TrialId, value: Int, reason: Str) -> Text
 fn Model.commit(edit self, trial: TrialId, value: Int, reason: Text?) {
   @committed.push(Committed { trial, value, reason, seen: @seen.get(trial.group) else [] })
   @announce(trial.experiment, from_start: false)
+}
+
+pub fn Model.require_trials(edit self, experiment: Str, count: Int) {
+  @required[experiment] = count
+}
+
+fn Model.required_in(self, experiment: Str) -> Int { @required.get(experiment) else 1 }
+
+pub fn Model.is_open(self, experiment: Str, group: Str) -> Bool {
+  @trial_count(experiment, group) >= @required_in(experiment)
+    or (@seen.get(group) is some(seen) and seen.has(experiment))
 }
 
 // ## Links
@@ -141,7 +153,7 @@ fn Model.announce(edit self, experiment: Str, from_start: Bool) {
 pub fn Model.take_news(edit self, connection: Str, group: Str?) -> List<Text> {
   var lines = List<Text>()
   for experiment in copy @experiments {
-    if group is some(name) and @trial_count(experiment.name, name) == 0 { continue }
+    if group is some(name) and not @is_open(experiment.name, name) { continue }
     at = @subscriptions.find_where(it => {
       it.connection == connection and it.experiment == experiment.name and it.is_due
     }) else continue
@@ -162,7 +174,7 @@ pub fn Model.take_news(edit self, connection: Str, group: Str?) -> List<Text> {
 pub fn Model.hear(edit self, group: Str, lines: [Text]) {
   for line in lines {
     [kind, experiment, author, ..] = line.words().list()[..] else panic("{line} isn't news")
-    expect @trial_count(experiment, group) > 0
+    expect @trial_count(experiment, group) > 0 and @is_open(experiment, group)
     if kind != "SUMMARY" and author != group { @seen.get_or_insert(group, []).push(experiment) }
   }
 }
@@ -188,7 +200,8 @@ pub fn Model.listing(self) -> Text {
   lines = @experiments.map(it => {
     others = @revealing(it.name)[1..]
     links = if others.is_empty() { "" } else { " linked={others.join(",")}" }
-    "EXPERIMENT {it.name} {decimal(it.step)} {it.unit}{links}\n"
+    trials = if @required_in(it.name) == 1 { "" } else { " trials={@required_in(it.name)}" }
+    "EXPERIMENT {it.name} {decimal(it.step)} {it.unit}{trials}{links}\n"
   })
 
   "{lines.join("")}OK"

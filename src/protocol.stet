@@ -20,6 +20,7 @@ pub type GroupCommand =
 
 pub type TeacherCommand =
   | add_experiment(name: Name, step: Step, unit: Unit)
+  | require_trials(experiment: Name, count: TrialNumber)
   | link(first: Name, second: Name)
   | unlink(first: Name, second: Name)
   | unlink_all(experiment: Name)
@@ -54,6 +55,8 @@ pub fn parse_request(line: [u8]) -> Request {
     )
     ["EXPERIMENT", name, step, unit] =>
       :teacher(:add_experiment(parse_name(name), parse_step(step), parse_unit(unit)))
+    ["REQUIRE", experiment, count] =>
+      :teacher(:require_trials(parse_name(experiment), parse_trial(count)))
     ["LINK", first, second] => :teacher(:link(parse_name(first), parse_name(second)))
     ["UNLINK", first, second] => :teacher(:unlink(parse_name(first), parse_name(second)))
     ["UNLINK", experiment] => :teacher(:unlink_all(parse_name(experiment)))

@@ -11,10 +11,11 @@ pub fn rejection(reason: Rejection) -> Text { "ERR {reason.name} {reason.explana
 
 pub fn experiments(listings: [Listing]) -> Text {
   var lines = ""
-  for Listing { name, step, unit, family } in listings {
+  for Listing { name, step, unit, family, required_trials } in listings {
+    trials = if required_trials > 1 { " trials={required_trials}" } else { "" }
     linked = listings.filter(it => it.family == family and it.name != name).map(it => it.name)
     links = if linked.is_empty() { "" } else { " linked={linked.join(",")}" }
-    lines.add("EXPERIMENT {name} {quantity.exact_text(step)} {unit}{links}\n")
+    lines.add("EXPERIMENT {name} {quantity.exact_text(step)} {unit}{trials}{links}\n")
   }
 
   lines

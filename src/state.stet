@@ -22,12 +22,19 @@ pub data Experiment {
   step: Step,
   unit: Unit,
   family: Family,
+  required_trials: TrialNumber = 1,
   changed_at: Tick = 0,   // When it last had something new for its subscribers.
   relinked_at: Tick = 0,  // When its family last changed, which can change any result's standing.
 }
 
 // What anyone may know of an experiment. It leaves out `changed_at`, which shows who's publishing.
-pub data Listing { name: Name, step: Step, unit: Unit, family: Family }
+pub data Listing {
+  name: Name,
+  step: Step,
+  unit: Unit,
+  family: Family,
+  required_trials: TrialNumber,
+}
 
 // The experiment, the group and the trial's number.
 pub type TrialKey = (Name, Name, TrialNumber)
@@ -68,10 +75,10 @@ pub State is saved_state.Stored {
     proved require kept_sightings
 
     shared_first = after.sightings.all_changes(before.sightings, (key, _, _) => {
-      after.trials.has((key.0, key.1, 1))
+      after.has_enough_trials(key.1, key.0)
     })
 
-    kept_sharing = tx.keeps_rule("only a group that has committed has a sighting", shared_first)
+    kept_sharing = tx.keeps_rule("only a group with enough trials gets a sighting", shared_first)
     proved require kept_sharing
 
     experiments_stay = after.experiments.all_changes(before.experiments, (_, was, now) => {
@@ -158,7 +165,10 @@ pub fn State.add_experiment(edit self, name: Name, step: Step, unit: Unit) {
   claim succeeds == ((old @experiments).row(name) is none and (old @experiments).size() < 100)
   claim @experiments.differs_only_at(old @experiments, name)
   claim if succeeds {
-    @experiments.row(name) is some(it) and it.step == step and it.unit == unit
+    @experiments.row(name) is some(it)
+      and it.step == step
+      and it.unit == unit
+      and it.required_trials == 1
   }
 
   // A new experiment is linked to no other.
@@ -174,6 +184,13 @@ pub fn State.add_experiment(edit self, name: Name, step: Step, unit: Unit) {
   @experiments.insert(name, Experiment { step, unit, family })
 }
 
+// This leaves `changed_at` alone, so a subscriber is sent only what it had already missed.
+pub fn State.require_trials(edit self, name: Name, count: TrialNumber) {
+  var experiment = @experiment(name)
+  experiment.required_trials = count
+  @experiments.put(name, experiment)
+}
+
 pub fn State.experiment(self, name: Name) -> Experiment {
   @experiments.get(name) else fail Rejection.no_experiment
 }
@@ -185,6 +202,7 @@ pub fn State.listings(self) -> List<Listing> {
       and it.step == listing.step
       and it.unit == listing.unit
       and it.family == listing.family
+      and it.required_trials == listing.required_trials
   }
 
   claim every name: Name {
@@ -193,9 +211,13 @@ pub fn State.listings(self) -> List<Listing> {
     }
   }
 
-  @experiments.all()
-    .to_list()
-    .map(((name, it)) => Listing { name, step: it.step, unit: it.unit, family: it.family })
+  @experiments.all().to_list().map(((name, it)) => Listing {
+    name,
+    step: it.step,
+    unit: it.unit,
+    family: it.family,
+    required_trials: it.required_trials,
+  })
 }
 
 // ## Trials
@@ -319,8 +341,14 @@ fn State.new_reading(edit self, experiment: Name, value: Value, time: Moment) ->
 
 // ## Seeing results
 
-spec fn State.has_committed(self, group: Name, experiment: Name) -> Bool {
-  @trials.row((experiment, group, 1)) is not none
+// Whether a group has committed the last of the trials that are required.
+spec fn State.has_finished(self, group: Name, experiment: Name) -> Bool {
+  @experiments.row(experiment) is some(it)
+    and @trials.row((experiment, group, it.required_trials)) is not none
+}
+
+spec fn State.has_earned_results(self, group: Name, experiment: Name) -> Bool {
+  @has_finished(group, experiment) or @sighting(group, experiment) is not none
 }
 
 pub spec fn State.sighting(self, group: Name, experiment: Name) -> Tick? {
@@ -381,19 +409,29 @@ spec fn State.has_just_these_trials(self, experiment: Name, rows: [Row]) -> Bool
     }
 }
 
+// Trials are numbered without gaps, so there's no need to count them.
+fn State.has_enough_trials(self, group: Name, experiment: Name) -> Bool {
+  @experiments.get(experiment) is some(it) and @trials.has((experiment, group, it.required_trials))
+}
+
+fn State.is_open_to_group(self, group: Name, experiment: Name) -> Bool {
+  @sightings.has((experiment, group)) or @has_enough_trials(group, experiment)
+}
+
 fn State.is_open_to(self, caller: Caller, experiment: Name) -> Bool {
   @groups.accepts(caller) and match caller {
     :teacher => true
-    :group(badge) => @trials.has((experiment, badge.name, 1))
+    :group(badge) => @is_open_to_group(badge.name, experiment)
   }
 }
 
 pub fn State.has_news(self, caller: Caller, name: Name, since: Tick) -> Bool {
-  // A group isn't even woken until it has committed, and then it misses no change.
+  // A group isn't even woken while an experiment is closed to it, and otherwise it misses no
+  // change.
   claim if caller is :group(badge) {
     result
       == (@groups.accepts(caller)
-        and @has_committed(badge.name, name)
+        and @has_earned_results(badge.name, name)
         and @experiments.row(name) is some(row)
         and since < row.changed_at)
   }
@@ -409,9 +447,10 @@ pub type View = closed | unrecorded | open(Board)
 
 // This is the only way for another module to read a result.
 pub fn State.view(self, caller: Caller, experiment: Name) -> View {
-  // **Share before you see.** The results are closed to a group exactly until it commits its own.
+  // **Share before you see.** The results are open to a group exactly when it has earned them.
   claim if caller is :group(badge) {
-    (result is not :closed) == (@groups.accepts(caller) and @has_committed(badge.name, experiment))
+    (result is not :closed)
+      == (@groups.accepts(caller) and @has_earned_results(badge.name, experiment))
   }
 
   claim if caller is :teacher { result is :open(_) }
@@ -444,7 +483,7 @@ pub fn State.record_sighting(edit self, caller: Caller, experiment: Name) {
       caller is :group(badge)
         and group == badge.name
         and name == experiment
-        and @has_committed(group, experiment)
+        and @has_finished(group, experiment)
         and any key: TrialKey {
           key.0 == experiment and key.1 != group and @trials.row(key) is not none
         }

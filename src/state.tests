@@ -106,6 +106,16 @@ test "a new sighting needs a committed trial, and a tick from its own change" {
   expect not may_sight(has_committed: true, offset: each(-2, 1))
 }
 
+test "a new sighting needs every required trial, but an old one outlasts a higher number" {
+  expect is_allowed(state => state.require_trials("mass", 2))
+  expect not is_allowed(state => {
+    state.require_trials("mass", 2)
+    state.trials.put(("mass", "bo", 1), trial_at(state.next_tick(), 2.5))
+    tick = state.next_tick()
+    state.sightings.put(("mass", "bo"), tick)
+  })
+}
+
 test "an experiment can be linked, but not removed or given another step or unit" {
   expect is_allowed(state => {
     state.add_experiment("moles", 0.01, "mol")
