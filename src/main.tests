@@ -1051,6 +1051,31 @@ test "a subscriber that missed no value gets a batch on opening only if the link
   })
 }
 
+// A broker that had no REQUIRE saved this. Ann has seen bo's titre, and bo has seen nothing.
+const one_trial_journal: [u8] = embed "../test/one_trial_class/state.1"
+
+test "an earlier broker's data reads as it did, and one trial opens each experiment" {
+  with_broker([("data/state.1", one_trial_journal)], () => {
+    expect send("teacher", "EXPERIMENTS\nRECORD titre\nRECORD conc") == """
+      EXPERIMENT conc 0.05 mM linked=titre
+      EXPERIMENT titre 0.05 mL linked=conc
+      OK
+      ENTRY 2027-01-08T10:03:39.561Z bo 1 24.8 mL independent
+      ENTRY 2027-01-08T10:03:39.712Z ann 1 24.9 mL independent
+      ENTRY 2027-01-08T10:03:40.012Z ann 1 24.85 mL after=titre reason=misread
+      OK
+      ENTRY 2027-01-08T10:03:40.162Z ann 1 5 mM after=titre
+      OK
+      """
+
+    _ = enroll("cy")
+    for name in ["titre", "conc"] {
+      expect send("cy", "SUBSCRIBE {name}") == "OK"
+      expect send("cy", "PUBLISH {name} 1 5").contains("RESULT {name} ann 1")
+    }
+  })
+}
+
 // ## Batches of more than a page
 
 // Has new groups commit the masses from 0 up to `count`, and returns the lines that report them.
