@@ -22,6 +22,7 @@ pub fn run(caller: Caller, edit feed: Feed, request: Request) -> Text {
       feed.unsubscribe(name)
       "OK\n"
     }
+    :show_progress(name) => "{report.progress(name, database.state().progress(caller, name))}OK\n"
     :group(command) => {
       :group(badge) = caller else fail Rejection.groups_only
       run_for_group(badge, command)

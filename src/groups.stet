@@ -57,6 +57,8 @@ pub fn Groups.replace_token(edit self, name: Name, token: Str) {
   @rows.put(name, Group { token_hash: hash(token) })
 }
 
+pub fn Groups.names(self) -> List<Name> { @rows.all().keys() }
+
 pub fn Groups.accepts(self, caller: Caller) -> Bool {
   // Nobody can invent a group.
   claim if caller is :group(badge) and @rows.row(badge.name) is none { not result }

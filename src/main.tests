@@ -983,8 +983,8 @@ test "REQUIRE needs the teacher, an experiment and a number from 1 to 50" {
   })
 }
 
-test "the required number survives a restart" {
-  with_titration(_ => {
+test "the required number and each group's progress survive a restart" {
+  with_titration(tokens => {
     finish_anns_titration()
     restart()
     expect send("teacher", "EXPERIMENTS") == """
@@ -992,6 +992,25 @@ test "the required number survives a restart" {
       EXPERIMENT titre 0.05 mL trials=3 linked=conc
       OK
       """
+
+    expect send("laptop", "HELLO ann {tokens["ann"]}") == "OK"
+    expect send("laptop", "PROGRESS conc") == "PROGRESS conc ann trials=0/1 closed after=titre\nOK"
+    expect send("teacher", "PROGRESS titre") == """
+      PROGRESS titre ann trials=4/3 open after=titre
+      PROGRESS titre bo trials=3/3 open independent
+      PROGRESS titre cy trials=1/3 closed independent
+      PROGRESS titre di trials=0/3 closed independent
+      OK
+      """
+  })
+}
+
+test "a group's PROGRESS has only its own line, and isn't a sighting" {
+  with_titration(_ => {
+    expect refusal(each("teacher", "bo"), "PROGRESS nope") == "no_experiment"
+    expect send("bo", "PROGRESS titre") == "PROGRESS titre bo trials=3/3 open independent\nOK"
+    expect send("bo", "PUBLISH titre 4 24") == "OK"
+    expect record_of("titre").last() == "bo 4 24 mL independent"
   })
 }
 
@@ -1005,6 +1024,14 @@ test "lowering the number opens the results at once, and they stay open to a gro
       """
 
     expect send("teacher", "REQUIRE titre 4") == "OK"
+    expect send("teacher", "PROGRESS titre") == """
+      PROGRESS titre ann trials=2/4 open after=titre
+      PROGRESS titre bo trials=3/4 closed independent
+      PROGRESS titre cy trials=1/4 closed independent
+      PROGRESS titre di trials=0/4 closed independent
+      OK
+      """
+
     expect send("bo", "SUBSCRIBE titre") == "OK"
     expect send("cy", "PUBLISH titre 2 24.30") == "OK"
     expect receive("ann").starts_with("RESULT titre cy 2 24.30 mL independent\nSUMMARY")
@@ -1245,7 +1272,7 @@ fn Lesson.request(edit self, sender: Str, line: Str, outcome: Str) {
 fn Lesson.take_random_step(edit self) {
   client = @pick(lesson_clients)
   experiment = @pick(@class.experiments).name
-  match @rng.below(35) {
+  match @rng.below(37) {
     0..=3 => @change_random_link()
     4 | 5 => {
       @class.unsubscribe(client.connection, experiment)
@@ -1256,6 +1283,7 @@ fn Lesson.take_random_step(edit self) {
     14 => @restart()
     15 => @replace_token(@pick(class_groups))
     16..=18 => @require_trials(experiment, @pick([1, 1, 2, 3]))
+    19 | 20 => @check_progress(client, experiment)
     else => @commit_random_value(@pick(lesson_clients[1..]), experiment)
   }
 }
@@ -1269,6 +1297,11 @@ fn Lesson.require_trials(edit self, experiment: Str, count: Int) {
   @class.require_trials(experiment, count)
   @request("teacher", "REQUIRE {experiment} {count}", "OK")
   expect send("teacher", "EXPERIMENTS") == @class.listing()
+}
+
+fn Lesson.check_progress(self, client: Client, experiment: Str) {
+  shown = @tokens.keys().filter(group => client.group is none or client.group == group)
+  expect send(client.connection, "PROGRESS {experiment}") == @class.progress(experiment, shown)
 }
 
 fn Lesson.change_random_link(edit self) {
@@ -1325,6 +1358,7 @@ fn Lesson.commit_random_value(edit self, client: Client, experiment: Str) {
 fn Lesson.audit(edit self) {
   for Experiment { name, .. } in copy @class.experiments {
     expect record_of(name) == @class.record(name)
+    @check_progress(lesson_clients[0], name)
     @class.subscribe("viewer", name)
     expect teacher_view(name) == [Text("OK")] + @class.take_news("viewer", none)
     @class.disconnect("viewer")
@@ -1416,7 +1450,10 @@ test "all that a group is sent before it commits is the same, whatever the other
       expect pushed.bytes().is_empty()
       if pushed.is_closed() { lesson.reconnect(outsider) }  // The broker was restarted.
       expect send("di", probes()) == in_empty_class
+
+      // These two show what the teacher has set.
       expect send("di", "EXPERIMENTS") == lesson.class.listing()
+      for it in lesson_experiments { lesson.check_progress(outsider, it.name) }
     }
   })
 }

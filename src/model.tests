@@ -219,6 +219,20 @@ pub fn Model.link_listing(self) -> Text {
   "{lines}OK"
 }
 
+// The reply to PROGRESS, for a client that may know of these groups.
+pub fn Model.progress(self, experiment: Str, groups: [Text]) -> Text {
+  lines = groups.sorted().map(group => {
+    count = @trial_count(experiment, group)
+    trial = TrialId { experiment, group, number: count + 1 }
+    next = Committed { trial, value: 0, reason: none, seen: @seen.get(group) else [] }
+    trials = "trials={count}/{@required_in(experiment)}"
+    access = if @is_open(experiment, group) { "open" } else { "closed" }
+    "PROGRESS {experiment} {group} {trials} {access} {@standing(next)}\n"
+  })
+
+  "{lines.join("")}OK"
+}
+
 // The lines of the teacher's record, from just after their times.
 pub fn Model.record(self, experiment: Str) -> List<Text> {
   @committed.filter(it => it.trial.experiment == experiment).map(it => {

@@ -11,6 +11,7 @@ pub type Request =
   | list_experiments
   | subscribe(experiment: Name)
   | unsubscribe(experiment: Name)
+  | show_progress(experiment: Name)
   | group(GroupCommand)
   | teacher(TeacherCommand)
 
@@ -43,6 +44,7 @@ pub fn parse_request(line: [u8]) -> Request {
     ["EXPERIMENTS"] => :list_experiments
     ["SUBSCRIBE", experiment] => :subscribe(parse_name(experiment))
     ["UNSUBSCRIBE", experiment] => :unsubscribe(parse_name(experiment))
+    ["PROGRESS", experiment] => :show_progress(parse_name(experiment))
     ["PUBLISH", experiment, trial, value] =>
       :group(:publish(parse_name(experiment), parse_trial(trial), parse_value(value)))
     ["CORRECT", experiment, trial, value, ..] => :group(

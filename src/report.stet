@@ -4,7 +4,7 @@ import ./links { Link }
 import ./names { Name }
 import ./quantity { Number, Value }
 import ./rejection { Rejection }
-import ./state { Experiment, Listing }
+import ./state { Experiment, GroupProgress, Listing }
 import ./summary { Summary }
 
 pub fn rejection(reason: Rejection) -> Text { "ERR {reason.name} {reason.explanation}\n" }
@@ -30,7 +30,7 @@ pub fn results(name: Name, experiment: Experiment, entries: [Entry]) -> Text {
   var lines = ""
   for entry in entries {
     value = "{rounded(entry.reading.value, experiment)} {experiment.unit}"
-    fields = "{name} {entry.group} {entry.number} {value} {standing(entry)}"
+    fields = "{name} {entry.group} {entry.number} {value} {standing(entry.after)}"
     lines.add(match entry.kind {
       :original => "RESULT {fields}\n"
       :correction(original, _) => "CORRECTION {fields} original={rounded(original, experiment)}\n"
@@ -45,12 +45,24 @@ pub fn summaries(name: Name, experiment: Experiment, board: Board) -> Text {
     + summary_line(name, experiment, "independent", board.independent_summary(experiment.step))
 }
 
+pub fn progress(name: Name, groups: [GroupProgress]) -> Text {
+  var lines = ""
+  for GroupProgress { group, trials, required_trials, is_open, after } in groups {
+    count = "trials={trials}/{required_trials}"
+    access = if is_open { "open" } else { "closed" }
+    lines.add("PROGRESS {name} {group} {count} {access} {standing(after)}\n")
+  }
+
+  lines
+}
+
 // For the teacher: every value just as it was committed, with its time and any reason.
 pub fn record(experiment: Experiment, board: Board) -> Text {
   var lines = ""
   for entry in board.entries_between(0, Int.max_value()) {
     value = "{quantity.exact_text(entry.reading.value)} {experiment.unit}"
-    lines.add("ENTRY {entry.reading.time} {entry.group} {entry.number} {value} {standing(entry)}")
+    fields = "{entry.group} {entry.number} {value} {standing(entry.after)}"
+    lines.add("ENTRY {entry.reading.time} {fields}")
     lines.add(if entry.kind is :correction(_, reason) { " reason={reason}\n" } else { "\n" })
   }
 
@@ -61,10 +73,10 @@ fn rounded(value: Value, experiment: Experiment) -> Text {
   quantity.text_at(quantity.round(value, experiment.step), experiment.step)
 }
 
-fn standing(entry: Entry) -> Text {
-  claim (result == "independent") == (entry.after is none)
+fn standing(after: Name?) -> Text {
+  claim (result == "independent") == (after is none)
 
-  source = entry.after else return "independent"
+  source = after else return "independent"
   "after={source}"
 }
 
