@@ -9,26 +9,29 @@ pub type Step = Number where 0 < it <= 1_000_000_000
 
 pub fn exact_text(number: Number) -> Text { number.text().without_trailing_zeros() }
 
-// Whether `rounded` is a multiple of `step`, and none is nearer to half of `twice_units`. If
-// another is just as near, `rounded` has to be the even multiple.
-pub spec fn is_nearest(rounded: Number, twice_units: Int, step: Step) -> Bool {
-  gap = 2 * rounded.units - twice_units
+// Whether `rounded` is a multiple of `step`, and none is nearer to `units / divisor`. If another is
+// just as near, `rounded` has to be the even multiple.
+pub spec fn is_nearest(rounded: Number, units: Int, divisor: Int, step: Step) -> Bool {
+  gap = 2 * (divisor * rounded.units - units)
+  tie = divisor * step.units
   rounded.units % step.units == 0
-    and -step.units <= gap <= step.units
-    and (-step.units < gap < step.units or (rounded.units / step.units) % 2 == 0)
+    and -tie <= gap <= tie
+    and (-tie < gap < tie or (rounded.units / step.units) % 2 == 0)
 }
 
 pub fn round(value: Value, step: Step) -> Number {
-  claim is_nearest(result, 2 * value.units, step)
+  claim is_nearest(result, value.units, 1, step)
 
-  round_half_of(value * 2, step)
+  round_quotient(value, 1, step)
 }
 
-// Rounds `twice / 2` to a multiple of `step`. A tie goes to the even multiple, as chemists round.
-pub fn round_half_of(twice: Number, step: Step) -> Number {
-  claim is_nearest(result, twice.units, step)
+// Rounds `number / divisor` to a multiple of `step`. A tie goes to the even multiple, as chemists
+// round.
+pub fn round_quotient(number: Number, divisor: Int, step: Step) -> Number {
+  require divisor > 0
+  claim is_nearest(result, number.units, divisor, step)
 
-  steps = twice.units.mul_div(1, 2 * step.units, :half_even) else panic("a step is positive")
+  steps = number.units.mul_div(1, divisor * step.units, :half_even) else panic("a step is positive")
   Number.units(steps * step.units)
 }
 

@@ -29,3 +29,28 @@ test "at least half of the values are on each side of the median" (
   expect 2 * values.count(value => (value - median) * 2 <= step) >= values.size
   expect 2 * values.count(value => (median - value) * 2 <= step) >= values.size
 }
+
+test "medians are summarized unrounded, even where one needs a tenth decimal place" {
+  expect summarize_medians([[2, 3], [3]], 1) == Summary { count: 2, median: 3, spread: 0 }
+  expect summarize_medians([[0.000000002, 0.000000003], [0.000000003]], 0.000000001)
+    == Summary { count: 2, median: 0.000000003, spread: 0 }
+}
+
+test "a list's median counts once, and an empty list not at all" {
+  expect summarize_medians([[9, 90, 9, 0, 9], [], [1], [2]], 1)
+    == Summary { count: 3, median: 2, spread: 8 }
+  expect summarize_medians([[]], 1) == Summary { count: 0, median: none, spread: none }
+}
+
+test "the widest medians fit" {
+  expect summarize_medians([[1_000_000_000], [-1_000_000_000]], each(0.000000001, 1_000_000_000))
+    == Summary { count: 2, median: 0, spread: 2_000_000_000 }
+}
+
+test "the medians of single values have the same summary as the values" (
+  values: List<Value>,
+  step: Step,
+) {
+  expect summarize_medians(values.map(value => List.filled(1, value)), step)
+    == summarize(values, step)
+}
