@@ -57,6 +57,7 @@ A request is one line of UTF-8. Its reply ends with a line that starts with `OK`
 | Both | `EXPERIMENTS` | Lists each experiment's step and unit, its `trials=n` if that's above 1, and all that a chain of links reaches from it. |
 | Both | `SUBSCRIBE experiment`, `UNSUBSCRIBE experiment` | Starts or stops its results on this connection. The teacher needn't publish first. |
 | Both | `PROGRESS experiment` | Gives a group's trials and the number required, whether the experiment is `open` or `closed` to it, and the standing that its next value would get. The teacher gets a line for every group, and a group just its own. |
+| Both | `COMPARE experiment` | Lists the medians of each group that has the required trials, and then the median and spread of those. It's `ERR not_open` while the experiment is closed to the group that asks. A reply that lists another group counts as seeing its result. |
 | A group | `PUBLISH experiment trial value` | Commits trial 1, 2, 3 and so on. It's safe to send twice. |
 | A group | `CORRECT experiment trial value reason…` | Gives a trial a new value, and keeps the earlier ones. |
 | The teacher | `EXPERIMENT name step unit` | Adds an experiment, whose instruments read to `step`. |

@@ -1,4 +1,6 @@
 // An experiment's results at one moment, and which of them are independent.
+part comparison
+
 import ./names { Name, Reason }
 import ./quantity { Step, Value }
 import ./summary { Summary }

@@ -1,7 +1,11 @@
 // Carries out the requests of a client that has signed in. Each function returns the reply.
+import server/listener
 import server/rules
+import server/slots
+import server/store
 import ./feed { Feed }
 import ./groups { Badge, Caller }
+import ./names { Name }
 import ./protocol { GroupCommand, Request, TeacherCommand }
 import ./rejection { Rejection }
 import ./report
@@ -23,6 +27,7 @@ pub fn run(caller: Caller, edit feed: Feed, request: Request) -> Text {
       "OK\n"
     }
     :show_progress(name) => "{report.progress(name, database.state().progress(caller, name))}OK\n"
+    :compare(name) => compare(caller, name)
     :group(command) => {
       :group(badge) = caller else fail Rejection.groups_only
       run_for_group(badge, command)
@@ -31,6 +36,31 @@ pub fn run(caller: Caller, edit feed: Feed, request: Request) -> Text {
       if caller is not :teacher { fail Rejection.teacher_only }
       run_for_teacher(command)
     }
+  }
+}
+
+fn compare(caller: Caller, name: Name) -> Text {
+  // The fullest board takes megabytes, so callers take turns, as subscribers do.
+  ready = slots.run_when_free("comparisons", () => 1, forever, () => {
+    store.read_state(database.state(), saved => comparison_reply(saved, caller, name))
+  }) else fail listener.EndReason.aborted
+
+  // The reply comes from the change that records the sighting. If it were read afterward, a REQUIRE
+  // in between could leave a group marked for a reply that lists no other.
+  ready else database.change(rules.no_caller(), (draft, _) => {
+    draft.record_sighting(caller, name, :finished_groups)
+    comparison_reply(draft, caller, name) else panic("any sighting has just been recorded")
+  })
+}
+
+// Returns none if a sighting has to be recorded first.
+fn comparison_reply(state: State, caller: Caller, name: Name) -> Text? {
+  state.groups.check(caller)
+  experiment = state.experiment(name)
+  match state.view(caller, name, :finished_groups) {
+    :closed => fail Rejection.not_open
+    :unrecorded => none
+    :open(board) => "{report.comparison(name, experiment, board)}OK\n"
   }
 }
 
@@ -74,7 +104,8 @@ fn run_for_teacher(command: TeacherCommand) -> Text {
     :show_record(name) => {
       state = database.state()
       experiment = state.experiment(name)
-      :open(board) = state.view(:teacher, name) else panic("all results are open to the teacher")
+      :open(board) =
+        state.view(:teacher, name, :all_groups) else panic("all results are open to the teacher")
       "{report.record(experiment, board)}OK\n"
     }
     :add_group(name) => {

@@ -63,7 +63,10 @@ fn Feed.take_page(edit self, name: Name) -> Page? {
       return page
     }
 
-    database.change(rules.no_caller(), (draft, _) => draft.record_sighting(@caller, name))
+    database.change(
+      rules.no_caller(),
+      (draft, _) => draft.record_sighting(@caller, name, :all_groups),
+    )
   }
 }
 
@@ -78,7 +81,7 @@ fn build_page(state: Frozen<State>, caller: Caller, name: Name, progress: Progre
 // Returns none if a sighting has to be recorded first.
 fn next_page(state: State, caller: Caller, name: Name, progress: Progress) -> Page? {
   experiment = state.experiment(name)
-  board = match state.view(caller, name) {
+  board = match state.view(caller, name, :all_groups) {
     :closed => panic("there's only news for a caller that the results are open to")
     :unrecorded => return none
     :open(opened) => opened

@@ -936,6 +936,7 @@ fn with_titration(scenario: fn(Map<Text, Text>)) {
 fn finish_anns_titration() {
   expect send("ann", "PUBLISH titre 2 24.00") == "OK"
   expect send("ann", "CORRECT titre 2 24.05 misread") == "OK"
+  expect refusal("ann", "COMPARE titre") == "not_open"
   expect send("ann", "PUBLISH titre 3 24.10") == """
     OK
     {first_titres}
@@ -1032,6 +1033,9 @@ test "lowering the number opens the results at once, and they stay open to a gro
       OK
       """
 
+    expect refusal("bo", "COMPARE titre") == "not_open"
+    expect send("ann", "COMPARE titre")
+      == both_overall("titre", "groups=0 median=none spread=none mL")
     expect send("bo", "SUBSCRIBE titre") == "OK"
     expect send("cy", "PUBLISH titre 2 24.30") == "OK"
     expect receive("ann").starts_with("RESULT titre cy 2 24.30 mL independent\nSUMMARY")
@@ -1100,6 +1104,94 @@ test "an earlier broker's data reads as it did, and one trial opens each experim
       expect send("cy", "SUBSCRIBE {name}") == "OK"
       expect send("cy", "PUBLISH {name} 1 5").contains("RESULT {name} ann 1")
     }
+  })
+}
+
+// ## Comparing groups
+
+// The end of a reply to COMPARE, if its two OVERALL lines agree.
+fn both_overall(experiment: Str, fields: Str) -> Text {
+  "OVERALL {experiment} class {fields}\nOVERALL {experiment} independent {fields}\nOK"
+}
+
+const bos_bench = "BENCH titre bo n=3 median=24.20 independent_n=3 independent_median=24.20 mL"
+
+test "each group has one vote in a comparison, and a nudge moves only the class's side" {
+  with_titration(_ => {
+    finish_anns_titration()
+    for trial in 2..=15 { expect send("cy", "PUBLISH titre {trial} 30") == "OK" }
+    expect receive("ann").contains("SUMMARY titre class n=22 median=30.00 spread=5.20 mL")
+
+    for (median, overall) in [
+      ("24.15", "median=24.20 spread=5.85"),
+      ("24.25", "median=24.25 spread=5.80"),
+    ] {
+      expect send("teacher", "COMPARE titre") == """
+        BENCH titre ann n=4 median={median} independent_n=3 independent_median=24.10 mL
+        {bos_bench}
+        BENCH titre cy n=15 median=30.00 independent_n=15 independent_median=30.00 mL
+        OVERALL titre class groups=3 {overall} mL
+        OVERALL titre independent groups=3 median=24.20 spread=5.90 mL
+        OK
+        """
+
+      expect send("ann", "CORRECT titre 3 24.30 misread").starts_with("OK")
+    }
+  })
+}
+
+fn finish_cys_titration() {
+  expect send("cy", "PUBLISH titre 2 24.30\nPUBLISH titre 3 24.40") == "OK\nOK"
+}
+
+test "a comparison is a sighting exactly if it lists another group, and that outlasts a crash" {
+  with_titration(tokens => {
+    expect send("bo", "COMPARE titre")
+      == "{bos_bench}\n{both_overall("titre", "groups=1 median=24.20 spread=none mL")}"
+    expect send("bo", "PUBLISH conc 1 5.00") == "OK"
+    finish_cys_titration()
+    expect send("bo", "COMPARE titre") == """
+      {bos_bench}
+      BENCH titre cy n=3 median=24.40 independent_n=3 independent_median=24.40 mL
+      {both_overall("titre", "groups=2 median=24.30 spread=0.20 mL")}
+      """
+
+    scenarios.kill()
+    start([])
+    for connection in ["teacher", "bo"] { scenarios.close(connection) }
+    expect send("teacher", "TEACHER {teacher_token}") == "OK"
+    expect send("bo", "HELLO bo {tokens["bo"]}\nPUBLISH conc 2 5.10") == "OK\nOK"
+    expect record_of("conc") == ["bo 1 5 mM independent", "bo 2 5.1 mM after=titre"]
+  })
+}
+
+test "a group with no independent value is listed, but left out of OVERALL independent" {
+  with_titration(_ => {
+    finish_anns_titration()
+    expect send("ann", "PUBLISH conc 1 9") == "OK"
+    expect send("di", "PUBLISH conc 1 5") == "OK"
+    expect send("teacher", "COMPARE conc") == """
+      BENCH conc ann n=1 median=9.00 independent_n=0 independent_median=none mM
+      BENCH conc di n=1 median=5.00 independent_n=1 independent_median=5.00 mM
+      OVERALL conc class groups=2 median=7.00 spread=4.00 mM
+      OVERALL conc independent groups=1 median=5.00 spread=none mM
+      OK
+      """
+  })
+}
+
+test "a comparison is rounded once, from the exact medians" {
+  with_titration(_ => {
+    zeros = each("", "0.00000000")
+    expect refusal(each("teacher", "ann"), "COMPARE mass") == "no_experiment"
+    expect send("teacher", "EXPERIMENT mass {zeros}1 g") == "OK"
+    expect send("ann", "PUBLISH mass 1 {zeros}2\nPUBLISH mass 2 {zeros}3") == "OK\nOK"
+    expect send("bo", "PUBLISH mass 1 {zeros}3") == "OK"
+    expect send("teacher", "COMPARE mass") == """
+      BENCH mass ann n=2 median={zeros}2 independent_n=2 independent_median={zeros}2 g
+      BENCH mass bo n=1 median={zeros}3 independent_n=1 independent_median={zeros}3 g
+      {both_overall("mass", "groups=2 median={zeros}3 spread={zeros}0 g")}
+      """
   })
 }
 
@@ -1272,7 +1364,7 @@ fn Lesson.request(edit self, sender: Str, line: Str, outcome: Str) {
 fn Lesson.take_random_step(edit self) {
   client = @pick(lesson_clients)
   experiment = @pick(@class.experiments).name
-  match @rng.below(37) {
+  match @rng.below(42) {
     0..=3 => @change_random_link()
     4 | 5 => {
       @class.unsubscribe(client.connection, experiment)
@@ -1284,6 +1376,7 @@ fn Lesson.take_random_step(edit self) {
     15 => @replace_token(@pick(class_groups))
     16..=18 => @require_trials(experiment, @pick([1, 1, 2, 3]))
     19 | 20 => @check_progress(client, experiment)
+    21..=24 => @compare(client, experiment)
     else => @commit_random_value(@pick(lesson_clients[1..]), experiment)
   }
 }
@@ -1302,6 +1395,19 @@ fn Lesson.require_trials(edit self, experiment: Str, count: Int) {
 fn Lesson.check_progress(self, client: Client, experiment: Str) {
   shown = @tokens.keys().filter(group => client.group is none or client.group == group)
   expect send(client.connection, "PROGRESS {experiment}") == @class.progress(experiment, shown)
+}
+
+fn Lesson.compare(edit self, client: Client, experiment: Str) {
+  reply = refusal(client.connection, "COMPARE {experiment}")
+  if client.group is some(group) and not @class.is_open(experiment, group) {
+    expect reply == "not_open"
+    return
+  }
+
+  expect reply == @class.comparison(experiment)
+  if client.group is some(group) {
+    @class.hear(group, reply.trim_suffix("OK").lines().map(line => Text(line)))
+  }
 }
 
 fn Lesson.change_random_link(edit self) {
@@ -1359,6 +1465,7 @@ fn Lesson.audit(edit self) {
   for Experiment { name, .. } in copy @class.experiments {
     expect record_of(name) == @class.record(name)
     @check_progress(lesson_clients[0], name)
+    @compare(lesson_clients[0], name)
     @class.subscribe("viewer", name)
     expect teacher_view(name) == [Text("OK")] + @class.take_news("viewer", none)
     @class.disconnect("viewer")
@@ -1369,7 +1476,7 @@ test "in a random lesson, every line that anyone is sent agrees with a plain mod
   set_time_limit(120s)
   with_lesson(lesson_experiments, each(0..30), (edit lesson) => {
     for _ in 0..5 {
-      for _ in 0..16 { lesson.take_random_step() }
+      for _ in 0..21 { lesson.take_random_step() }
       lesson.audit()
     }
   })
@@ -1379,7 +1486,7 @@ test "in a random lesson, every line that anyone is sent agrees with a plain mod
 test "so does a shorter lesson from any seed" (seed: Int) {
   set_time_limit(120s)
   with_lesson(lesson_experiments, seed, (edit lesson) => {
-    for _ in 0..30 { lesson.take_random_step() }
+    for _ in 0..40 { lesson.take_random_step() }
     lesson.audit()
   })
 }
@@ -1414,7 +1521,7 @@ test "however links are made and removed, only the present ones decide what anyo
 fn probes() -> Text {
   var lines = List<Text>()
   for name in lesson_experiments.map(it => it.name) + [Text("missing")] {
-    for command in ["UNSUBSCRIBE", "SUBSCRIBE", "RECORD", "UNLINK"] {
+    for command in ["UNSUBSCRIBE", "SUBSCRIBE", "COMPARE", "RECORD", "UNLINK"] {
       lines.push("{command} {name}")
     }
 
@@ -1444,7 +1551,7 @@ test "all that a group is sent before it commits is the same, whatever the other
     in_empty_class = send("di", probes())
     expect in_empty_class.lines().size == probes().lines().size
 
-    for _ in 0..40 {
+    for _ in 0..52 {
       lesson.take_random_step()
       pushed = write_bytes("di", "", 1s)
       expect pushed.bytes().is_empty()

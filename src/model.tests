@@ -170,12 +170,14 @@ pub fn Model.take_news(edit self, connection: Str, group: Str?) -> List<Text> {
   lines
 }
 
-// Takes note of the pushed lines that really reached a group.
+// Takes note of the batches and comparisons that really reached a group.
 pub fn Model.hear(edit self, group: Str, lines: [Text]) {
   for line in lines {
     [kind, experiment, author, ..] = line.words().list()[..] else panic("{line} isn't news")
     expect @trial_count(experiment, group) > 0 and @is_open(experiment, group)
-    if kind != "SUMMARY" and author != group { @seen.get_or_insert(group, []).push(experiment) }
+    if kind != "SUMMARY" and kind != "OVERALL" and author != group {
+      @seen.get_or_insert(group, []).push(experiment)
+    }
   }
 }
 
@@ -189,10 +191,10 @@ fn Model.standing(self, it: Committed) -> Text {
 
 fn Model.result_line(self, it: Committed) -> Text {
   experiment = @experiment(it.trial.experiment)
-  value = "{experiment.shown(2 * it.value)} {experiment.unit}"
+  value = "{experiment.shown(4 * it.value)} {experiment.unit}"
   fields = "{experiment.name} {it.trial.group} {it.trial.number} {value} {@standing(it)}"
   if it.reason is none { return "RESULT {fields}" }
-  "CORRECTION {fields} original={experiment.shown(2 * @history(it.trial)[0].value)}"
+  "CORRECTION {fields} original={experiment.shown(4 * @history(it.trial)[0].value)}"
 }
 
 // The reply to EXPERIMENTS, which depends only on what the teacher has done.
@@ -242,23 +244,51 @@ pub fn Model.record(self, experiment: Str) -> List<Text> {
   })
 }
 
-fn Model.summaries(self, name: Str) -> List<Text> {
-  var class = List<Int>(), independent = List<Int>()
-  for trial in @trials(name) {
-    history = @history(trial)
-    class.push(history[history.size - 1].value)
-    blind = history.filter(it => @standing(it) == "independent")
-    if blind.last() is some(it) { independent.push(it.value) }
-  }
-
-  experiment = @experiment(name)
-  [
-    "SUMMARY {name} class {experiment.statistics(class.sorted())}",
-    "SUMMARY {name} independent {experiment.statistics(independent.sorted())}",
-  ]
+fn Model.latest_values(self, trials: [TrialId]) -> List<Int> {
+  trials.filter_map(trial => @values(trial).last())
 }
 
-fn Experiment.statistics(self, sorted: [Int]) -> Text {
+fn Model.independent_values(self, trials: [TrialId]) -> List<Int> {
+  trials.filter_map(
+    trial => @history(trial).last_where(it => @standing(it) == "independent")?.value
+  )
+}
+
+fn Model.summaries(self, name: Str) -> List<Text> {
+  trials = @trials(name)
+  [("class", @latest_values(trials)), ("independent", @independent_values(trials))].map(
+    ((kind, values)) => {
+      "SUMMARY {name} {kind} n={@experiment(name).statistics(values.map(value => 2 * value))}"
+    }
+  )
+}
+
+// The reply to COMPARE, for a client that may have it.
+pub fn Model.comparison(self, name: Str) -> Text {
+  experiment = @experiment(name)
+  var lines = "", class = List<Int>(), independent = List<Int>()
+  for group in Set.of(@trials(name).map(trial => trial.group)).keys().sorted() {
+    trials = @trials(name).filter(trial => trial.group == group)
+    if trials.size < @required_in(name) { continue }
+
+    twice = twice_median(@latest_values(trials).sorted())
+    class.push(twice)
+    lines.add("BENCH {name} {group} n={trials.size} median={experiment.shown(2 * twice)}")
+
+    blind = @independent_values(trials).sorted()
+    if not blind.is_empty() { independent.push(twice_median(blind)) }
+    median = if blind.is_empty() { "none" } else { experiment.shown(2 * twice_median(blind)) }
+    lines.add(" independent_n={blind.size} independent_median={median} {experiment.unit}\n")
+  }
+
+  lines.add("OVERALL {name} class groups={experiment.statistics(class)}\n")
+  lines.add("OVERALL {name} independent groups={experiment.statistics(independent)}\n")
+  "{lines}OK"
+}
+
+// The count, median, spread and unit of the numbers that these are twice.
+fn Experiment.statistics(self, doubled: [Int]) -> Text {
+  sorted = doubled.sorted()
   half = sorted.size / 2
   median = if sorted.size >= 1 { @shown(twice_median(sorted)) } else { "none" }
   spread = if sorted.size >= 2 {
@@ -267,7 +297,7 @@ fn Experiment.statistics(self, sorted: [Int]) -> Text {
     "none"
   }
 
-  "n={sorted.size} median={median} spread={spread} {@unit}"
+  "{sorted.size} median={median} spread={spread} {@unit}"
 }
 
 fn twice_median(sorted: [Int]) -> Int {
@@ -275,11 +305,11 @@ fn twice_median(sorted: [Int]) -> Int {
   2 * sorted.sum() / sorted.size
 }
 
-// Writes half of `twice` as the nearest count of steps, or as the even one if two are as near.
-fn Experiment.shown(self, twice: Int) -> Text {
-  guess = twice / (2 * @step)
+// Writes `quarters / 4` as the nearest count of steps, or as the even one if two are as near.
+fn Experiment.shown(self, quarters: Int) -> Text {
+  guess = quarters / (4 * @step)
   counts = [guess - 1, guess, guess + 1]
-  nearest = counts.sorted_by(count => ((2 * count * @step - twice).abs(), count.floor_mod(2)))[0]
+  nearest = counts.sorted_by(count => ((4 * count * @step - quarters).abs(), count.floor_mod(2)))[0]
   (F64(nearest * @step) / 1000.0).to_fixed(@places)
 }
 

@@ -5,18 +5,18 @@ import ./names { Name }
 import ./protocol { GroupCommand }
 import ./rejection { Rejection }
 import ./report
-import ./state { same_links_make_same_families, State, TrialKey }
+import ./state { same_links_make_same_families, Scope, State, TrialKey }
 import ./trials { Reading, Tick }
 
 // Every way for a group to change the stored data.
-pub type Deed = commit(GroupCommand, Moment) | see(experiment: Name)
+pub type Deed = commit(GroupCommand, Moment) | see(experiment: Name, scope: Scope)
 
 fn act(edit state: State, badge: Badge, deed: Deed) -> Rejection? {
   match deed {
     :commit(command, time) => commands.apply(edit state, badge, command, time) catch reason {
       return reason
     }
-    :see(experiment) => state.record_sighting(:group(badge), experiment)
+    :see(experiment, scope) => state.record_sighting(:group(badge), experiment, scope)
   }
 
   none
@@ -63,6 +63,7 @@ pub fn others_open_nothing(
   edit state: State,
   asker: Badge,
   experiment: Name,
+  scope: Scope,
   since: Tick,
   other: Badge,
   deed: Deed,
@@ -73,12 +74,12 @@ pub fn others_open_nothing(
   caller = Caller.group(asker)
   was_accepted = state.groups.accepts(caller)
   refusal = refusal_to_subscribe(state, experiment)
-  was_closed = state.view(caller, experiment) is :closed
+  was_closed = state.view(caller, experiment, scope) is :closed
 
   _ = act(edit state, other, deed)
   state.groups.accepts(caller) == was_accepted
     and refusal_to_subscribe(state, experiment) == refusal
-    and (state.view(caller, experiment) is :closed) == was_closed
+    and (state.view(caller, experiment, scope) is :closed) == was_closed
     and not (was_closed and state.has_news(caller, experiment, since))
 }
 
@@ -146,20 +147,21 @@ pub fn relinking_loses_and_opens_nothing(
   change: Relinking,
   caller: Caller,
   experiment: Name,
+  scope: Scope,
   key: TrialKey,
   reading: Reading,
 ) -> ProofOnly<Bool> fails nothing {
   claim result
 
   spec before = state
-  was_closed = state.view(caller, experiment) is :closed
+  was_closed = state.view(caller, experiment, scope) is :closed
   match change {
     :link(first, second) => state.link(first, second)
     :unlink(first, second) => state.unlink(first, second)
     :unlink_all(name) => state.unlink_all(name)
   } catch _ {}
 
-  is_closed = state.view(caller, experiment) is :closed
+  is_closed = state.view(caller, experiment, scope) is :closed
   proof_only(
     is_closed == was_closed
       and state.has_reading(key, reading) == before.has_reading(key, reading)

@@ -12,6 +12,7 @@ pub type Request =
   | subscribe(experiment: Name)
   | unsubscribe(experiment: Name)
   | show_progress(experiment: Name)
+  | compare(experiment: Name)
   | group(GroupCommand)
   | teacher(TeacherCommand)
 
@@ -45,6 +46,7 @@ pub fn parse_request(line: [u8]) -> Request {
     ["SUBSCRIBE", experiment] => :subscribe(parse_name(experiment))
     ["UNSUBSCRIBE", experiment] => :unsubscribe(parse_name(experiment))
     ["PROGRESS", experiment] => :show_progress(parse_name(experiment))
+    ["COMPARE", experiment] => :compare(parse_name(experiment))
     ["PUBLISH", experiment, trial, value] =>
       :group(:publish(parse_name(experiment), parse_trial(trial), parse_value(value)))
     ["CORRECT", experiment, trial, value, ..] => :group(

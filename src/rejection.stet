@@ -17,6 +17,7 @@ pub table Rejection | explanation: Str {
   no_experiment     | "there's no such experiment"
   no_link           | "there's no link between just those two, and LINKS lists the ones there are"
   no_trial          | "your group hasn't published that trial"
+  not_open          | "your group needs more trials there first, and PROGRESS shows how many"
   out_of_order      | "number your trials 1, 2, 3 and so on"
   committed         | "that trial was committed with another value, so use CORRECT"
   too_many          | "a trial can be corrected 9 times"

@@ -1,5 +1,5 @@
 // The lines that the broker sends. Each function returns whole lines, with their line endings.
-import ./board { Board, Entry }
+import ./board { Bench, Board, Entry }
 import ./links { Link }
 import ./names { Name }
 import ./quantity { Number, Value }
@@ -45,6 +45,13 @@ pub fn summaries(name: Name, experiment: Experiment, board: Board) -> Text {
     + summary_line(name, experiment, "independent", board.independent_summary(experiment.step))
 }
 
+pub fn comparison(name: Name, experiment: Experiment, board: Board) -> Text {
+  compared = board.compare(experiment.step)
+  compared.benches.map(bench => bench_line(name, experiment, bench)).join("")
+    + overall_line(name, experiment, "class", compared.class)
+    + overall_line(name, experiment, "independent", compared.independent)
+}
+
 pub fn progress(name: Name, groups: [GroupProgress]) -> Text {
   var lines = ""
   for GroupProgress { group, trials, required_trials, is_open, after } in groups {
@@ -81,9 +88,24 @@ fn standing(after: Name?) -> Text {
 }
 
 fn summary_line(name: Name, experiment: Experiment, kind: Str, totals: Summary) -> Text {
+  "SUMMARY {name} {kind} n={totals.count} {median_and_spread(totals, experiment)}\n"
+}
+
+fn overall_line(name: Name, experiment: Experiment, kind: Str, totals: Summary) -> Text {
+  "OVERALL {name} {kind} groups={totals.count} {median_and_spread(totals, experiment)}\n"
+}
+
+fn bench_line(name: Name, experiment: Experiment, bench: Bench) -> Text {
+  Bench { group, class, independent } = bench
+  "BENCH {name} {group} n={class.count} median={statistic(class.median, experiment)}"
+    + " independent_n={independent.count}"
+    + " independent_median={statistic(independent.median, experiment)} {experiment.unit}\n"
+}
+
+fn median_and_spread(totals: Summary, experiment: Experiment) -> Text {
   median = statistic(totals.median, experiment)
   spread = statistic(totals.spread, experiment)
-  "SUMMARY {name} {kind} n={totals.count} median={median} spread={spread} {experiment.unit}\n"
+  "median={median} spread={spread} {experiment.unit}"
 }
 
 fn statistic(number: Number?, experiment: Experiment) -> Text {

@@ -396,15 +396,17 @@ pub proof fn independence_follows_chains(state: State, key: TrialKey, reading: R
   }
 }
 
-spec fn State.has_just_these_trials(self, experiment: Name, rows: [Row]) -> Bool {
+spec fn State.has_just_these_trials(self, experiment: Name, scope: Scope, rows: [Row]) -> Bool {
   (every i in 0..rows.size, j in 0..i {
     rows[i].group != rows[j].group or rows[i].number != rows[j].number
   })
     and (every row in rows {
       @trials.row((experiment, row.group, row.number)) == row.trial
+        and (scope is :all_groups or @has_finished(row.group, experiment))
     })
     and every group: Name, number: TrialNumber {
       @trials.row((experiment, group, number)) is none
+        or (scope is :finished_groups and not @has_finished(group, experiment))
         or rows.any(row => row.group == group and row.number == number)
     }
 }
@@ -441,12 +443,22 @@ pub fn State.has_news(self, caller: Caller, name: Name, since: Tick) -> Bool {
     and experiment.changed_at > since
 }
 
+// Whose results a caller asks for. A comparison has just the groups with the required trials.
+pub type Scope = all_groups | finished_groups
+
+fn State.is_in_scope(self, group: Name, experiment: Name, scope: Scope) -> Bool {
+  match scope {
+    :all_groups => true
+    :finished_groups => @has_enough_trials(group, experiment)
+  }
+}
+
 // What a caller may be sent. `unrecorded` means that the results are open to its group, but only
 // once `record_sighting` has been saved.
 pub type View = closed | unrecorded | open(Board)
 
 // This is the only way for another module to read a result.
-pub fn State.view(self, caller: Caller, experiment: Name) -> View {
+pub fn State.view(self, caller: Caller, experiment: Name, scope: Scope) -> View {
   // **Share before you see.** The results are open to a group exactly when it has earned them.
   claim if caller is :group(badge) {
     (result is not :closed)
@@ -463,7 +475,7 @@ pub fn State.view(self, caller: Caller, experiment: Name) -> View {
 
   // **The board is true.** It has each of the experiment's trials once, and it knows just when each
   // group had seen a revealing result.
-  claim if result is :open(board) { @has_just_these_trials(experiment, board.rows) }
+  claim if result is :open(board) { @has_just_these_trials(experiment, scope, board.rows) }
   claim if result is :open(board) {
     every group: Name, tick: Tick {
       (board.revealed_by(group, tick) is not none) == @had_seen_answer(group, experiment, tick)
@@ -471,12 +483,15 @@ pub fn State.view(self, caller: Caller, experiment: Name) -> View {
   }
 
   if not @is_open_to(caller, experiment) { return :closed }
-  if caller is :group(badge) and @is_first_sighting(badge.name, experiment) { return :unrecorded }
-  :open(Board { rows: @rows(experiment), exposures: @exposures(experiment) })
+  if caller is :group(badge) and @is_first_sighting(badge.name, experiment, scope) {
+    return :unrecorded
+  }
+
+  :open(Board { rows: @rows(experiment, scope), exposures: @exposures(experiment) })
 }
 
 // Records that the caller's group is about to see another's result, if it's for the first time.
-pub fn State.record_sighting(edit self, caller: Caller, experiment: Name) {
+pub fn State.record_sighting(edit self, caller: Caller, experiment: Name, scope: Scope) {
   // A group isn't marked as having seen anything unless there's another's result open to it.
   claim every name: Name, group: Name {
     if @sightings.row((name, group)) != (old @sightings).row((name, group)) {
@@ -485,22 +500,25 @@ pub fn State.record_sighting(edit self, caller: Caller, experiment: Name) {
         and name == experiment
         and @has_finished(group, experiment)
         and any key: TrialKey {
-          key.0 == experiment and key.1 != group and @trials.row(key) is not none
+          key.0 == experiment
+            and key.1 != group
+            and @trials.row(key) is not none
+            and (scope is :all_groups or @has_finished(key.1, experiment))
         }
     }
   }
 
   // **The results do open.** Only a closed view stays shut once this has run.
-  claim if (old self).view(caller, experiment) is :closed {
+  claim if (old self).view(caller, experiment, scope) is :closed {
     identical(self, old self)
   } else {
-    @view(caller, experiment) is :open(_)
+    @view(caller, experiment, scope) is :open(_)
   }
 
   claim identical(self, State { ..old self, sightings: @sightings, clock: @clock })
 
   :group(badge) = caller else return
-  if not @is_open_to(caller, experiment) or not @is_first_sighting(badge.name, experiment) {
+  if not @is_open_to(caller, experiment) or not @is_first_sighting(badge.name, experiment, scope) {
     return
   }
 
@@ -509,21 +527,24 @@ pub fn State.record_sighting(edit self, caller: Caller, experiment: Name) {
 }
 
 // A group's own results tell it nothing, so they aren't a sighting.
-fn State.is_first_sighting(self, group: Name, experiment: Name) -> Bool {
-  not @sightings.has((experiment, group))
-    and @trials.all().under(experiment).keys().any(key => key.1 != group)
+fn State.is_first_sighting(self, group: Name, experiment: Name, scope: Scope) -> Bool {
+  not @sightings.has((experiment, group)) and @trials.all()
+    .under(experiment)
+    .keys()
+    .any(key => { key.1 != group and @is_in_scope(key.1, experiment, scope) })
 }
 
-fn State.rows(self, experiment: Name) -> List<Row> {
-  claim @has_just_these_trials(experiment, result)
+fn State.rows(self, experiment: Name, scope: Scope) -> List<Row> {
+  claim @has_just_these_trials(experiment, scope, result)
 
   stored = @trials.all().under(experiment).to_list()
-  rows = stored.map((((_, group, number), trial)) => Row { group, number, trial })
+  var rows = stored.map((((_, group, number), trial)) => Row { group, number, trial })
   prove every i in 0..stored.size { stored[i].0 == (experiment, rows[i].group, rows[i].number) }
   prove every key: TrialKey {
     if key.0 == experiment and @trials.row(key) is not none { stored.any(it => it.0 == key) }
   }
 
+  rows.retain(row => @is_in_scope(row.group, experiment, scope))
   rows
 }
 
