@@ -1195,6 +1195,88 @@ test "a comparison is rounded once, from the exact medians" {
   })
 }
 
+test "a comparison that lists another group isn't sent if its sighting can't be saved" {
+  with_titration(_ => {
+    finish_cys_titration()
+    set_disk_fault(:full)
+    expect refusal("bo", "COMPARE titre") == "down"
+    expect send("teacher", "COMPARE titre").starts_with(bos_bench)
+  })
+}
+
+test "while a comparison's sighting is being saved, neither of the group's laptops gets it" {
+  with_titration(tokens => {
+    finish_cys_titration()
+    expect send("laptop", "HELLO bo {tokens["bo"]}") == "OK"
+    set_disk_fault(:slow(30s))
+    for connection in ["bo", "laptop"] { expect send(connection, "COMPARE titre") == "" }
+
+    set_disk_fault(:ok)
+    scenarios.wait(2m)
+    for connection in ["bo", "laptop"] { expect receive(connection).contains("BENCH titre cy") }
+  })
+}
+
+test "a comparison that's overtaken by the teacher shows no other group, and marks nobody" {
+  with_titration(_ => {
+    finish_cys_titration()
+    expect send("bo", "PUBLISH titre 4 24.20") == "OK"
+    (line, expected) = each(
+      ("REQUIRE titre 4", "OVERALL titre class groups=1"),
+      ("REQUIRE titre 5", "ERR not_open"),
+      ("TOKEN bo", "ERR bad_token"),
+    )
+
+    // Until the teacher's change is on disk, bo's comparison seems to list cy.
+    set_disk_fault(:slow(30s))
+    expect send("teacher", line) == ""
+    expect send("bo", "COMPARE titre") == ""
+
+    set_disk_fault(:ok)
+    scenarios.wait(2m)
+    reply = receive("bo")
+    expect reply.contains(expected) and not reply.contains("BENCH titre cy")
+    expect receive("teacher").starts_with("OK")
+    expect send("teacher", "PROGRESS titre").count("independent") == 4
+  })
+}
+
+test "whatever fails, a comparison that was sent is remembered, and so is a confirmed REQUIRE" {
+  with_titration(tokens => {
+    finish_cys_titration()
+    (heard, reply) =
+      simulate(() => (send("bo", "COMPARE titre"), send("teacher", "REQUIRE titre 4")))
+
+    restart()
+    expect send("laptop", "HELLO bo {tokens["bo"]}\nPUBLISH conc 1 5") == "OK\nOK"
+    if heard.contains("BENCH") { expect record_of("conc") == ["bo 1 5 mM after=titre"] }
+    if reply == "OK" {
+      expect send("teacher", "EXPERIMENTS").contains("mL trials=4")
+    }
+  })
+}
+
+test "when groups look just as the number rises, exactly those that saw a result are marked" {
+  with_titration(_ => {
+    finish_cys_titration()
+    (compared, pushed, _) = simulate(
+      only: [],
+      () => tasks.all(
+        () => send("bo", "COMPARE titre"),
+        () => "{send("cy", "SUBSCRIBE titre")}\n{receive("cy")}",
+        () => send("teacher", "REQUIRE titre 4"),
+      ),
+    )
+    for (group, has_seen) in [
+      ("bo", compared.contains("BENCH")),
+      ("cy", pushed.contains("RESULT")),
+    ] {
+      standing = if has_seen { "open after=titre" } else { "closed independent" }
+      expect send(group, "PROGRESS titre") == "PROGRESS titre {group} trials=3/4 {standing}\nOK"
+    }
+  })
+}
+
 // ## Batches of more than a page
 
 // Has new groups commit the masses from 0 up to `count`, and returns the lines that report them.
@@ -1515,6 +1597,28 @@ test "however links are made and removed, only the present ones decide what anyo
   })
 }
 
+test "however the number rises and falls, each group is sent and marked as the model says" {
+  set_time_limit(120s)
+  with_lesson(lesson_experiments[..2], each(0..30), (edit lesson) => {
+    // With few subscribers, groups stay blind for long enough to be shut out again.
+    for step in 0..60 {
+      client = lesson.pick(lesson_clients[1..])
+      experiment = lesson.pick(["a", "a", "b"])
+      match lesson.rng.below(20) {
+        0 => lesson.subscribe(client.connection, experiment)
+        1 => lesson.change_random_link()
+        2..=5 => lesson.require_trials(experiment, 1 + lesson.rng.below(2 + step / 15))
+        6..=9 => lesson.compare(client, experiment)
+        else => lesson.commit_random_value(client, experiment)
+      }
+
+      lesson.check_progress(lesson_clients[0], experiment)
+    }
+
+    lesson.audit()
+  })
+}
+
 // ## Before a group commits
 
 // Every kind of request that commits nothing, with the trial numbers and values that others use.
@@ -1598,4 +1702,37 @@ test "nothing in a linked experiment depends on the values that a group may not 
   heard = heard_by_cy(ann_mass, bo_mass, "the mass was {bo_mass}")
   expect heard == heard_by_cy(2, 3, "a typo")
   expect heard.any(text => text.contains("CORRECTION moles bo 1 0.45 mol"))
+}
+
+// Returns all that ann is sent while it's one trial short in titre, but has conc open.
+fn heard_by_ann(cy_titre: Value, bo_titre: Value) -> List<Text> {
+  var heard = List<Text>()
+  with_titration(_ => {
+    heard.push(send("ann", "PUBLISH conc 1 5"))
+    for (group, line) in [
+      ("cy", "PUBLISH titre 2 {cy_titre}\nPUBLISH titre 3 {cy_titre}"),
+      ("bo", "COMPARE titre"),
+      ("bo", "CORRECT titre 1 {bo_titre} misread"),
+      ("bo", "PUBLISH conc 1 6"),
+    ] {
+      expect send(group, line).ends_with("OK")
+      for name in ["titre", "conc"] {
+        for command in ["COMPARE", "PROGRESS", "SUBSCRIBE"] {
+          heard.push(send("ann", "{command} {name}"))
+        }
+      }
+    }
+  })
+
+  heard
+}
+
+test "nothing that a group with too few trials is sent depends on the others' values" (
+  cy_titre: Value,
+  bo_titre: Value,
+) {
+  set_time_limit(120s)
+  heard = heard_by_ann(cy_titre, bo_titre)
+  expect heard == heard_by_ann(24, 24.80)
+  expect heard.any(text => text.contains("BENCH conc bo"))
 }
