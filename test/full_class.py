@@ -97,6 +97,28 @@ def reply_lines(client, request):
     return client.read_through("OK")[:-1]
 
 
+def compare(client):
+    benches = [
+        f"BENCH {FULL} {name} n=50 median={i}.0 independent_n=50 independent_median={i}.0 {UNIT}"
+        for i, name in enumerate(GROUP_NAMES)
+    ]
+    overall = [
+        f"OVERALL {FULL} {kind} groups=100 median=49.5 spread=50.0 {UNIT}"
+        for kind in ["class", "independent"]
+    ]
+    assert reply_lines(client, f"COMPARE {FULL}") == benches + overall
+
+
+# Every other group compares, so the rest get their first sight by subscribing.
+def compare_half(teacher):
+    timed("compare for half", lambda: for_each_group(lambda i: i % 2 and compare(groups[i])))
+    standings = ["independent", f"after={FULL}"]
+    assert timed("show progress", lambda: reply_lines(teacher, f"PROGRESS {FULL}")) == [
+        f"PROGRESS {FULL} {name} trials=50/50 open {standings[i % 2]}"
+        for i, name in enumerate(GROUP_NAMES)
+    ]
+
+
 def expect_families(teacher, *families):
     expected = []
     for family in families:
@@ -145,9 +167,12 @@ try:
     assert teacher.ask("GROUP extra").startswith("ERR full")
     groups = [Client(f"HELLO {name} {token}") for name, token in zip(GROUP_NAMES, tokens)]
 
+    teacher.run(f"REQUIRE {FULL} {TRIALS}")
     timed("commit every value", lambda: for_each_group(fill))
+    compare_half(teacher)
     heard = timed("send them to all", send_to_all)
     assert set(heard) == {(ENTRIES + 1, SUMMARY)}, set(heard)
+    timed("compare for all", lambda: for_each_group(lambda i: compare(groups[i])))
 
     groups[0].run(f"CORRECT {FULL} {TRIALS} 1000 nudge")
     heard = timed("push one more", lambda: for_each_group(lambda i: groups[i].read()))
@@ -173,6 +198,7 @@ try:
     # It no longer does once they're removed.
     group.run(f"UNSUBSCRIBE {LAST}")
     teacher.run(f"UNSUBSCRIBE {FULL}")
+    teacher.run(f"REQUIRE {FULL} 1")
     relink(teacher)
     group.run(f"SUBSCRIBE {LAST}")
     assert group.read() == f"RESULT {LAST} {GROUP_NAMES[7]} 1 7.0 {UNIT} independent"
