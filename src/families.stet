@@ -18,13 +18,14 @@ fn State.family_of(self, name: Name) -> List<Name> {
 
 // ## Changing links
 
-// Whether no value, sighting or group has changed since `before`, and no experiment's instruments.
+// Whether no value, sighting or group has changed since `before`, and no experiment's settings.
 spec fn State.has_only_relinked(self, before: State) -> Bool {
   identical(self, State { ..before, links: @links, experiments: @experiments, clock: @clock })
     and @clock >= before.clock
     and every name: Name {
       @experiments.row(name)?.step == before.experiments.row(name)?.step
         and @experiments.row(name)?.unit == before.experiments.row(name)?.unit
+        and @experiments.row(name)?.required_trials == before.experiments.row(name)?.required_trials
     }
 }
 

@@ -528,10 +528,9 @@ pub fn State.record_sighting(edit self, caller: Caller, experiment: Name, scope:
 
 // A group's own results tell it nothing, so they aren't a sighting.
 fn State.is_first_sighting(self, group: Name, experiment: Name, scope: Scope) -> Bool {
-  not @sightings.has((experiment, group)) and @trials.all()
-    .under(experiment)
-    .keys()
-    .any(key => { key.1 != group and @is_in_scope(key.1, experiment, scope) })
+  if @sightings.has((experiment, group)) { return false }
+  keys = @trials.all().under(experiment).keys()
+  keys.any(key => key.1 != group and @is_in_scope(key.1, experiment, scope))
 }
 
 fn State.rows(self, experiment: Name, scope: Scope) -> List<Row> {

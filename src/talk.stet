@@ -39,7 +39,15 @@ pub fn handle_connection(edit connection: listener.Connection, teacher_token: co
 
 fn converse(edit connection: listener.Connection, teacher_token: config.Tokens) {
   // A connection reads results and runs commands only as whoever signed in on it.
-  claim before State.view(_, viewer, _) { last sign_in returned signed_in and viewer == signed_in }
+  claim sign_in.calls.size <= 1
+  claim before State.view(_, viewer, _, _) {
+    any sign_in(_, _) returned signed_in { viewer == signed_in }
+  }
+
+  claim before State.progress(_, viewer, _) {
+    last sign_in returned signed_in and viewer == signed_in
+  }
+
   claim before commands.run(sender, _, _) {
     last sign_in returned signed_in and sender == signed_in
   }
