@@ -73,6 +73,10 @@ fn Board.entry(self, row: Row, reading: Reading, kind: EntryKind) -> Entry {
   Entry { group: row.group, number: row.number, reading, kind, after }
 }
 
+pub spec fn Row.is_before(self, other: Row) -> Bool {
+  @group < other.group or (@group == other.group and @number < other.number)
+}
+
 spec fn Row.holds(self, entry: Entry) -> Bool {
   entry.group == @group and entry.number == @number and match entry.kind {
     :original => entry.reading == @trial.original
@@ -126,4 +130,20 @@ fn Board.independent_value(self, row: Row) -> Value? {
 
   exposure = @exposures.get(row.group) else return row.trial.latest_value()
   row.trial.value_before(exposure.tick)
+}
+
+pub proof fn same_standings_make_same_summaries(one: Board, other: Board, step: Step) {
+  require identical(one.rows, other.rows)
+  require every group: Name, tick: Tick {
+    (one.revealed_by(group, tick) is none) == (other.revealed_by(group, tick) is none)
+  }
+
+  claim one.class_summary(step) == other.class_summary(step)
+  claim one.independent_summary(step) == other.independent_summary(step)
+
+  prove every row in one.rows { one.last_blind_value(row) == other.last_blind_value(row) }
+  prove identical(
+    one.rows.filter_map(row => one.last_blind_value(row)),
+    other.rows.filter_map(row => other.last_blind_value(row)),
+  )
 }

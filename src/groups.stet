@@ -57,7 +57,12 @@ pub fn Groups.replace_token(edit self, name: Name, token: Str) {
   @rows.put(name, Group { token_hash: hash(token) })
 }
 
-pub fn Groups.names(self) -> List<Name> { @rows.all().keys() }
+pub fn Groups.names(self) -> List<Name> {
+  claim result.strictly_sorted((a, b) => a < b)
+  claim every name: Name { result.has(name) == (@rows.row(name) is not none) }
+
+  @rows.all().keys()
+}
 
 pub fn Groups.accepts(self, caller: Caller) -> Bool {
   // Nobody can invent a group.

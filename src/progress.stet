@@ -13,6 +13,23 @@ pub data GroupProgress {
 
 // The teacher gets every group's, in order of name, and a group gets just its own.
 pub fn State.progress(self, caller: Caller, experiment: Name) -> List<GroupProgress> {
+  claim succeeds == (@groups.accepts(caller) and @experiments.row(experiment) is not none)
+  claim if succeeds and caller is :group(badge) {
+    result.size == 1 and result[0].group == badge.name
+  }
+
+  claim if succeeds and caller is :teacher { result.map(it => it.group) == @groups.names() }
+
+  // Each line agrees with what `view` and the group's next value would do.
+  claim if succeeds {
+    every it in result {
+      it.trials == @trial_count(it.group, experiment)
+        and @experiments.row(experiment)?.required_trials == it.required_trials
+        and it.is_open == @has_earned_results(it.group, experiment)
+        and (it.after is not none) == @knows_answer(it.group, experiment)
+    }
+  }
+
   @groups.check(caller)
   required_trials = @experiment(experiment).required_trials
   exposures = @exposures(experiment)
@@ -31,10 +48,32 @@ pub fn State.progress(self, caller: Caller, experiment: Name) -> List<GroupProgr
 }
 
 fn State.trial_count(self, group: Name, experiment: Name) -> Int {
+  claim 0 <= result <= 50
+  claim every number: TrialNumber {
+    if number <= result + 1 or @has_no_gaps() {
+      (@trials.row((experiment, group, number)) is not none) == (number <= result)
+    }
+  }
+
   var count = 0
   while TrialNumber.of(count + 1) is some(next) and @trials.has((experiment, group, next)) {
+    invariant every number: TrialNumber {
+      if number <= count { @trials.row((experiment, group, number)) is not none }
+    }
+
     count = next
   }
 
   count
+}
+
+// **An experiment is open to a group exactly when it has at least the required number of trials
+// there, or has seen another group's result there.**
+pub proof fn opening_follows_the_count(state: State, group: Name, experiment: Name) {
+  require state.has_no_gaps()
+  claim if state.experiments.row(experiment) is some(it) {
+    state.has_earned_results(group, experiment)
+      == (state.trial_count(group, experiment) >= it.required_trials
+        or state.sighting(group, experiment) is not none)
+  }
 }

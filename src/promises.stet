@@ -1,12 +1,14 @@
 // Proofs that compare the class before and after someone does something. Nothing calls this code.
+import ./board { same_standings_make_same_summaries }
 import ./commands
 import ./groups { Badge, Caller }
 import ./names { Name }
 import ./protocol { GroupCommand }
+import ./quantity { Step }
 import ./rejection { Rejection }
 import ./report
-import ./state { same_links_make_same_families, Scope, State, TrialKey }
-import ./trials { Reading, Tick }
+import ./state { GroupProgress, same_links_make_same_families, Scope, State, TrialKey }
+import ./trials { Reading, Tick, TrialNumber }
 
 // Every way for a group to change the stored data.
 pub type Deed = commit(GroupCommand, Moment) | see(experiment: Name, scope: Scope)
@@ -22,7 +24,7 @@ fn act(edit state: State, badge: Badge, deed: Deed) -> Rejection? {
   none
 }
 
-// ## Nothing leaks before a group commits
+// ## Nothing leaks from a closed experiment
 // These cover each way that a group's connection reads the stored data. Add one for any new way.
 
 // Whatever another group does, a request gets the same OK or the same refusal.
@@ -88,6 +90,31 @@ fn refusal_to_subscribe(state: State, experiment: Name) -> Rejection? {
   none
 }
 
+// Whatever another group does, a group's PROGRESS is the same. The name in `after=` is only tested.
+pub fn others_change_no_progress(
+  edit state: State,
+  asker: Badge,
+  experiment: Name,
+  other: Badge,
+  deed: Deed,
+) -> Bool fails nothing {
+  claim result
+
+  if other.name == asker.name { return true }
+  before = state.progress(:group(asker), experiment) catch _ { [] }
+  spec was = state
+  _ = act(edit state, other, deed)
+  after = state.progress(:group(asker), experiment) catch _ { [] }
+
+  prove state.knows_answer(asker.name, experiment) == was.knows_answer(asker.name, experiment)
+  first = before.first() else return after.is_empty()
+  second = after.first() else return false
+  prove second.trials == first.trials
+  prove second.is_open == first.is_open
+  second == GroupProgress { ..first, after: second.after }
+    and (second.after is none) == (first.after is none)
+}
+
 // ## Nudging doesn't work
 
 // A new value is independent exactly if its group didn't know the answer when it committed it. And
@@ -110,6 +137,29 @@ pub fn standing_is_settled_at_commit(
   }
 
   proof_only(not before.is_valid() or state.is_independent(key, reading) == is_earned)
+}
+
+// No REQUIRE changes which values are independent, or either summary.
+pub fn requiring_changes_no_result(
+  edit state: State,
+  name: Name,
+  count: TrialNumber,
+  key: TrialKey,
+  reading: Reading,
+  step: Step,
+) -> ProofOnly<Bool> fails nothing {
+  claim result
+
+  spec was_independent = state.is_independent(key, reading)
+  :open(before) = state.view(:teacher, key.0, :all_groups) else return proof_only(false)
+  state.require_trials(name, count) catch _ {}
+  :open(after) = state.view(:teacher, key.0, :all_groups) else return proof_only(false)
+
+  proof same_members_sorted(after.rows, before.rows, (a, b) => a.is_before(b))
+  proof same_standings_make_same_summaries(before, after, step)
+  has_same_summaries = after.class_summary(step) == before.class_summary(step)
+    and after.independent_summary(step) == before.independent_summary(step)
+  proof_only(has_same_summaries and state.is_independent(key, reading) == was_independent)
 }
 
 // ## A mistaken link can be taken back

@@ -95,6 +95,7 @@ pub State is saved_state.Stored {
     if not tx.skips_proof {
       proved require if before.is_valid() { after.is_valid() }
       proved require if before.has_true_families() { after.has_true_families() }
+      proved require if before.has_no_gaps() { after.has_no_gaps() }
     }
   }
 }
@@ -125,9 +126,22 @@ pub spec fn State.has_true_families(self) -> Bool {
     }
 }
 
+// A group's trials are numbered 1, 2, 3 and so on, and it has one wherever it has a sighting.
+pub spec fn State.has_no_gaps(self) -> Bool {
+  (every key: TrialKey, earlier: TrialNumber {
+    if @trials.row(key) is not none and earlier < key.2 {
+      @trials.row((key.0, key.1, earlier)) is not none
+    }
+  })
+    and every key: (Name, Name) {
+      if @sightings.row(key) is not none { @trials.row((key.0, key.1, 1)) is not none }
+    }
+}
+
 pub proof fn a_new_class_is_valid() {
   claim State {}.is_valid()
   claim State {}.has_true_families()
+  claim State {}.has_no_gaps()
 }
 
 // Whether a trial still has all that it had, and anything new has a tick in `start + 1..=end`.
@@ -186,6 +200,14 @@ pub fn State.add_experiment(edit self, name: Name, step: Step, unit: Unit) {
 
 // This leaves `changed_at` alone, so a subscriber is sent only what it had already missed.
 pub fn State.require_trials(edit self, name: Name, count: TrialNumber) {
+  claim succeeds == ((old @experiments).row(name) is not none)
+  claim if (old @experiments).row(name) is some(was) {
+    @experiments.row(name) == Experiment { ..was, required_trials: count }
+  }
+
+  claim @experiments.differs_only_at(old @experiments, name)
+  claim identical(self, State { ..old self, experiments: @experiments })
+
   var experiment = @experiment(name)
   experiment.required_trials = count
   @experiments.put(name, experiment)
@@ -465,6 +487,11 @@ pub fn State.view(self, caller: Caller, experiment: Name, scope: Scope) -> View 
       == (@groups.accepts(caller) and @has_earned_results(badge.name, experiment))
   }
 
+  // Whatever number the teacher has set, a group that has committed nothing gets nothing.
+  claim if caller is :group(badge) and @has_no_gaps() and result is not :closed {
+    @trials.row((experiment, badge.name, 1)) is not none
+  }
+
   claim if caller is :teacher { result is :open(_) }
 
   // **Nobody sees unnoticed.** A group gets another's result only once that's on record.
@@ -476,6 +503,7 @@ pub fn State.view(self, caller: Caller, experiment: Name, scope: Scope) -> View 
   // **The board is true.** It has each of the experiment's trials once, and it knows just when each
   // group had seen a revealing result.
   claim if result is :open(board) { @has_just_these_trials(experiment, scope, board.rows) }
+  claim if result is :open(board) { board.rows.strictly_sorted((a, b) => a.is_before(b)) }
   claim if result is :open(board) {
     every group: Name, tick: Tick {
       (board.revealed_by(group, tick) is not none) == @had_seen_answer(group, experiment, tick)
@@ -535,6 +563,7 @@ fn State.is_first_sighting(self, group: Name, experiment: Name, scope: Scope) ->
 
 fn State.rows(self, experiment: Name, scope: Scope) -> List<Row> {
   claim @has_just_these_trials(experiment, scope, result)
+  claim result.strictly_sorted((a, b) => a.is_before(b))
 
   stored = @trials.all().under(experiment).to_list()
   var rows = stored.map((((_, group, number), trial)) => Row { group, number, trial })
