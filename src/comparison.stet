@@ -8,18 +8,78 @@ pub data Bench { group: Name, class: Summary, independent: Summary }
 pub data Comparison { benches: List<Bench>, class: Summary, independent: Summary }
 
 pub fn Board.compare(self, step: Step) -> Comparison {
-  rows_by_group = @rows.group_by(row => row.group)
-  groups = rows_by_group.keys().sorted()
-  latest = groups.map(group => rows_by_group[group].map(row => row.trial.latest_value()))
-  blind = groups.map(group => rows_by_group[group].filter_map(row => @independent_value(row)))
+  // **One vote each.** Every group on the board is listed and counted once, and no other is.
+  claim result.benches.strictly_sorted((a, b) => a.group < b.group)
+  claim every row in @rows { result.benches.any(bench => bench.group == row.group) }
+  claim every bench in result.benches { @rows.any(row => row.group == bench.group) }
+  claim result.class.count == result.benches.size
+
+  // One side has each trial's latest value, and the other has only independent ones.
+  claim every bench in result.benches {
+    bench.class == summary.summarize(@last_values_of(bench.group), step)
+      and bench.independent == summary.summarize(@blind_values_of(bench.group), step)
+  }
+
+  claim result.class
+    == summary.summarize_medians(result.benches.map(it => @last_values_of(it.group)), step)
+  claim result.independent
+    == summary.summarize_medians(result.benches.map(it => @blind_values_of(it.group)), step)
+
+  groups = @values_by_group()
+  benches = groups.map(it => Bench {
+    group: it.group,
+    class: summary.summarize(it.latest, step),
+    independent: summary.summarize(it.independent, step),
+  })
+
+  latest = groups.map(it => it.latest)
+  independent = groups.map(it => it.independent)
+  prove identical(latest, benches.map(it => @last_values_of(it.group)))
+  prove identical(independent, benches.map(it => @blind_values_of(it.group)))
 
   Comparison {
-    benches: List.filled_by(groups.size, i => Bench {
-      group: groups[i],
-      class: summary.summarize(latest[i], step),
-      independent: summary.summarize(blind[i], step),
-    }),
+    benches,
     class: summary.summarize_medians(latest, step),
-    independent: summary.summarize_medians(blind, step),
+    independent: summary.summarize_medians(independent, step),
   }
+}
+
+data GroupValues { group: Name, latest: List<Value>, independent: List<Value> }
+
+fn Board.values_by_group(self) -> List<GroupValues> {
+  claim result.strictly_sorted((a, b) => a.group < b.group)
+  claim every row in @rows { result.any(it => it.group == row.group) }
+  claim every it in result { @rows.any(row => row.group == it.group) }
+  claim every it in result {
+    identical(it.latest, @last_values_of(it.group))
+      and identical(it.independent, @blind_values_of(it.group))
+  }
+
+  var groups = @rows.map(row => row.group)
+  prove every i in 0..@rows.size { groups[i] == @rows[i].group }
+  groups.sort()
+  groups.dedup()
+  prove every row in @rows { groups.has(row.group) }
+  groups.map(group => @values_of(group))
+}
+
+fn Board.values_of(self, group: Name) -> GroupValues {
+  claim result.group == group
+  claim identical(result.latest, @last_values_of(group))
+  claim identical(result.independent, @blind_values_of(group))
+
+  own = @rows.filter(row => row.group == group)
+  GroupValues {
+    group,
+    latest: own.map(row => row.trial.latest_value()),
+    independent: own.filter_map(row => @independent_value(row)),
+  }
+}
+
+spec fn Board.last_values_of(self, group: Name) -> List<Value> {
+  @rows.filter(row => row.group == group).map(row => row.last_value())
+}
+
+spec fn Board.blind_values_of(self, group: Name) -> List<Value> {
+  @rows.filter(row => row.group == group).filter_map(row => @last_blind_value(row))
 }
