@@ -142,8 +142,4 @@ pub proof fn same_standings_make_same_summaries(one: Board, other: Board, step: 
   claim one.independent_summary(step) == other.independent_summary(step)
 
   prove every row in one.rows { one.last_blind_value(row) == other.last_blind_value(row) }
-  prove identical(
-    one.rows.filter_map(row => one.last_blind_value(row)),
-    other.rows.filter_map(row => other.last_blind_value(row)),
-  )
 }

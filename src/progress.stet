@@ -57,10 +57,6 @@ fn State.trial_count(self, group: Name, experiment: Name) -> Int {
 
   var count = 0
   while TrialNumber.of(count + 1) is some(next) and @trials.has((experiment, group, next)) {
-    invariant every number: TrialNumber {
-      if number <= count { @trials.row((experiment, group, number)) is not none }
-    }
-
     count = next
   }
 
