@@ -38,6 +38,7 @@ None.
 - A correction to the value that a trial already has is accepted, and records nothing. But an old correction that's sent again after a newer one counts as new.
 - After a `LINK` or an `UNLINK`, an experiment's subscribers get every result again, with its present standing, exactly when its `linked=` list has changed. So does a client that subscribes again. If the experiment has no results yet and that list has ever changed, the teacher gets two summaries with `n=0`.
 - In a data folder from a broker that didn't store single links, each pair that was linked counts as one link. Those are saved as the broker first starts, so that start needs room on the disk, and the earlier broker refuses a folder that has any.
+- A broker from before `REQUIRE` refuses a folder in which an experiment needs more than one trial.
 - Subscriptions end with their connection. What a group has seen belongs to the group.
 - A bad first line, a line that's too long, a replaced token or a failed save (`ERR down`) closes the connection. Any other mistake leaves it open. A client that's in the middle of a long batch when its token is replaced may first get up to 2,500 more results, but it no longer counts toward its group's 16 connections.
 - A client has a minute to sign in, and may then be silent for as long as it likes, even in the middle of a line. One that stops reading is dropped once a write to it has been stuck for a minute.

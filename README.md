@@ -1,6 +1,6 @@
 # Share Before You See
 
-A TCP broker for a chemistry class. A lab group that subscribes to an experiment hears nothing until it publishes its own measurement. It then gets everyone's results as they come, with the median and the spread. The broker remembers who has seen what, so it can also give an *independent* summary, of just the measurements that were made before their authors saw a revealing result.
+A TCP broker for a chemistry class. A lab group that subscribes to an experiment hears nothing until it publishes its own measurement, or as many trials as the teacher requires. It then gets everyone's results as they come, with the median and the spread. The broker remembers who has seen what, so it can also give an *independent* summary, of just the measurements that were made before their authors saw a revealing result.
 
 ## Running it
 
@@ -46,7 +46,50 @@ Ann's group sees that only after publishing its own. Nudging its value afterward
     SUMMARY titre class n=2 median=24.15 spread=0.10 mL
     SUMMARY titre independent n=2 median=24.50 spread=0.80 mL
 
-To keep several trials independent, publish them all before subscribing.
+## A lesson with several trials
+If one trial opens the results, a subscriber's later trials aren't independent. So in another class, the teacher asks for three, before the groups begin:
+
+    > REQUIRE titre 3
+    OK
+
+Bo's group publishes 24.80, 24.10 and 24.20, and Cy's 25.00. Ann's hears nothing until its third trial:
+
+    > SUBSCRIBE titre
+    OK
+    > PUBLISH titre 1 24.90
+    OK
+    > PUBLISH titre 2 24.00
+    OK
+    > PROGRESS titre
+    PROGRESS titre ann trials=2/3 closed independent
+    OK
+    > PUBLISH titre 3 24.10
+    OK
+    RESULT titre bo 1 24.80 mL independent
+    RESULT titre bo 2 24.10 mL independent
+    RESULT titre bo 3 24.20 mL independent
+    RESULT titre cy 1 25.00 mL independent
+    RESULT titre ann 1 24.90 mL independent
+    RESULT titre ann 2 24.00 mL independent
+    RESULT titre ann 3 24.10 mL independent
+    SUMMARY titre class n=7 median=24.20 spread=0.80 mL
+    SUMMARY titre independent n=7 median=24.20 spread=0.80 mL
+
+The teacher sees who's behind, and compares the groups that have finished, with one vote each:
+
+    > PROGRESS titre
+    PROGRESS titre ann trials=3/3 open after=titre
+    PROGRESS titre bo trials=3/3 open independent
+    PROGRESS titre cy trials=1/3 closed independent
+    OK
+    > COMPARE titre
+    BENCH titre ann n=3 median=24.10 independent_n=3 independent_median=24.10 mL
+    BENCH titre bo n=3 median=24.20 independent_n=3 independent_median=24.20 mL
+    OVERALL titre class groups=2 median=24.15 spread=0.10 mL
+    OVERALL titre independent groups=2 median=24.15 spread=0.10 mL
+    OK
+
+The number can change at any time. Raising it never shuts out a group that has already seen another's result there.
 
 ## The protocol
 A request is one line of UTF-8. Its reply ends with a line that starts with `OK`, or is `ERR word explanation` (src/rejection.stet lists the usual words). A write is on disk before its `OK`.
@@ -77,14 +120,20 @@ NOTES.md has the rules that the spec doesn't give.
 
 ## What's proved
 **Share before you see**
-- An experiment's results are closed to a signed-in group exactly until it has committed its first trial there. They then open, at the latest once its sighting is recorded.
-- Nothing that another group publishes, corrects or sees changes whether a group can sign in or subscribe, the reply to its `EXPERIMENTS`, or the `OK` or refusal for its `PUBLISH` or `CORRECT`. Nor does it open a closed experiment, or give one news.
-- The results that are opened to a group include another group's only once that sighting is on record. A sighting is recorded only for a group that has committed, when there's another group's result to see.
+- An experiment is open to a signed-in group, for results and comparisons alike, exactly when the group has the required number of trials there, or a recorded sighting there. It's never open to one that has committed nothing there. An open experiment can be read, at the latest once the sighting is recorded.
+- Nothing that another group publishes, corrects or sees changes whether a group can sign in or subscribe, the reply to its `EXPERIMENTS`, or the `OK` or refusal for its `PUBLISH` or `CORRECT`. Nor does it open a closed experiment, give one news, or change the numbers in the group's `PROGRESS` or whether that says `open` and `independent`.
+- The results that are opened to a group include another group's only once that sighting is on record. A sighting is recorded only for a group that has the required trials, when there's another group's result to see. For a comparison, that other group needs the required trials too.
 
 **Independence**
 - A value is independent exactly if, when it was committed, its group had no recorded sighting in that experiment, or in one that a chain of the present links reaches. Nothing that a group does later changes that.
 - The independent summary takes each trial's last independent value, and nothing from a trial that has none. The class summary takes each trial's latest value.
 - The entries from which results and the teacher's record are written are values that were really committed, in order and with none left out, and each has its true standing.
+
+**Several trials**
+- A new experiment needs one trial. `REQUIRE` is accepted exactly if its experiment exists, and changes just that experiment's number. It changes neither summary, nor which values are independent.
+- `PROGRESS` covers every enrolled group in order of name for the teacher, and just its own for a group. It has the true numbers of trials, and says truly whether the experiment is open and whether the group's next value would be independent.
+- The results that are read for a comparison are all the trials of just the groups that have the required number. A comparison lists each of its groups once, in order of name, and counts each once in `OVERALL class`.
+- A group's two medians are of its share of the class summary's values and of the independent summary's. Each `OVERALL` summarizes the exact medians of one kind, leaving out a group that has none.
 
 **Links**
 - Two experiments reveal each other's answers exactly when a chain of the present links joins them. A new experiment has no links.
@@ -96,32 +145,34 @@ NOTES.md has the rules that the spec doesn't give.
 
 **The record**
 - A `PUBLISH` is accepted exactly if the token is current, the experiment exists, and it's the group's next trial or a repeat. A `CORRECT` is accepted exactly if the token is current, the experiment and the trial exist, and it's one of the first nine or a repeat. Each touches only that trial of the group's own, and a refusal or a repeat changes no trial.
-- No request changes or removes a committed value or a sighting, or puts a new one before an earlier one. None removes an experiment, changes its step or unit, or gives a sighting to a group that hasn't committed. These are also checked before every save.
+- No request changes or removes a committed value or a sighting, or puts a new one before an earlier one. None removes an experiment, changes its step or unit, or gives a new sighting to a group that lacks the last required trial. These are also checked before every save.
 
 **Summaries**
 - A median or a spread is worked out from the values as they were committed, and is the multiple of the step that's nearest to the exact one. A tie goes to the even step, and a spread is never negative.
 
 **Who may do what**
 - Nobody signs in without a token that passed its check, and a connection reads results and runs commands only as whoever signed in on it.
-- Only the teacher's commands enroll groups, replace tokens, add experiments or change links, and a group can't run them.
+- Only the teacher's commands enroll groups, replace tokens, add experiments, set the required trials or change links, and a group can't run them.
 - A group that isn't enrolled is never accepted. Enrolling one, or replacing its token, lets in just the tokens with that hash, and changes nothing for the others.
 - The limit on a group's connections never refuses a token that has none open, so a thief can't use it to shut out a new token.
 
 **Where the proofs stop**
 - They cover calls that return, and take the libraries' word for how the store's tables behave and how the teacher's token is checked. "Accepted" means that the broker doesn't refuse, and the save can still fail.
 - They begin after a line is parsed, and end before a reply's text is written and sent. The exception is that the reply to `EXPERIMENTS` is compared as text.
-- Handing a request's value to the proved code is only tested. So is choosing which entries a subscriber is sent next, and the step that they're rounded to.
+- Handing a request's value to the proved code is only tested. So is choosing which entries a subscriber is sent next, asking for just the finished groups in `COMPARE` and for all of them elsewhere, and the step that numbers are rounded to.
 - The proof that nothing leaks (src/promises.stet) takes one action by another group at a time. It covers the ways of reading the store that are listed there by hand, and says nothing about how long a reply takes.
 - That a standing is settled at commit, and what's said of chains, undoing a link and sending results again, rest on nothing in the store being dated ahead of its clock, and on the stored families of experiments matching the links. Both are proved of a new class and kept by every change, and the upgrade makes the families match. Neither is checked when a data folder is opened.
+- What's said of how many trials a group has rests on trials being numbered without gaps, and on each sighting having a trial. That too is proved of a new class and kept by every change, but isn't checked when a folder is opened.
 
 ## What's only tested
-- That results are sent only once the sighting is on disk, and a write is confirmed only once it is.
-- That each subscriber gets each line once, and again after a change of links, even in a batch of several pages.
+- That results and comparisons are sent only once the sighting is on disk, and a write is confirmed only once it is.
+- That each subscriber gets each line once, and again after a change of links, even in a batch of several pages, or when an experiment closes and opens again.
 - That an earlier broker's data folder is upgraded before anyone connects (test/old_class has its journal), and that the summaries and `after=` marks are as before once a new link is removed.
+- That a data folder from before `REQUIRE` reads as it did, and needs one trial in each experiment (test/one_trial_class has its journal).
 - Parsing, the text of each line, the order of `LINKS`, which experiment `after=` names, how tokens are made and hashed, the time limits, and that a group gets exactly 16 connections.
-- That confirmed trials, corrections, sightings and changes of links survive crashes, power failures and disk faults, and that clients can act at the same time. These run in a simulation.
-- Whole random lessons, with second laptops, reconnections, restarts and new tokens. Every result and summary that anyone is sent, and the teacher's record, is compared with a plain model that goes only by what each group really received.
-- That all that a group is sent before it commits is the same whatever the others do, and that a linked experiment's lines don't depend on the values that it may not see.
-- The fullest experiment, on the built program (test/full_class.py). Sending its 50,000 values to 100 groups at once took about 10 seconds and 70 MB, even with readers that stall. With all 4,950 links, `UNLINK` and `LINKS` each took about 10 ms.
+- That confirmed trials, corrections, sightings, required numbers and changes of links survive crashes, power failures and disk faults, and that clients can act at the same time. These run in a simulation.
+- Whole random lessons, with second laptops, reconnections, restarts and new tokens. Every result, summary, comparison and `PROGRESS` line that anyone is sent, and the teacher's record, is compared with a plain model that goes only by what each group really received.
+- That all that a group is sent before it commits is the same whatever the others do, and that nothing it's sent with too few trials, or in a linked experiment, depends on the values that it may not see.
+- The fullest experiment, on the built program (test/full_class.py). Sending its 50,000 values to 100 groups at once took about 10 seconds and 70 MB, even with readers that stall. With all 4,950 links, `UNLINK` and `LINKS` each took about 10 ms, and so did a `COMPARE` of its 5,000 trials.
 
 The broker can't know what's said across the bench, or whether a first value was really measured. A made-up one opens the results, but it stays on record and in the independent summary.
