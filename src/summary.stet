@@ -1,4 +1,4 @@
-// The median and the spread of some values. Both are worked out exactly, and rounded once.
+// Medians, spreads and differences between medians. Each is worked out exactly, and rounded once.
 import ./quantity { Number, Step, Value }
 
 // A median needs one value, and a spread needs two.
@@ -15,6 +15,28 @@ pub fn summarize_medians(lists: [List<Value>], step: Step) -> Summary {
   claim result.describes(twice_medians(lists), 2, step)
 
   summarize_scaled(twice_medians(lists), 2, step)
+}
+
+// How far each list's median is above the median of `all`. If either has no values, that's none.
+pub fn median_offsets(lists: [List<Value>], all: [Value], step: Step) -> List<Number?> {
+  claim result.size == lists.size
+  claim every i in 0..lists.size { is_offset(result[i], lists[i], all, step) }
+
+  if all.is_empty() { return List.filled(lists.size, none) }
+  twice_center = twice_median(all)
+  lists.map(values => {
+    if values.is_empty() { return none }
+    quantity.round_quotient(twice_median(values) - twice_center, 2, step)
+  })
+}
+
+// Whether `offset` is the step nearest to the exact median of `values` less that of `all`.
+pub spec fn is_offset(offset: Number?, values: [Value], all: [Value], step: Step) -> Bool {
+  (offset is not none) == (values.size > 0 and all.size > 0)
+    and if offset is some(rounded) {
+      twice_offset = twice_rank(values, values.size - 1) - twice_rank(all, all.size - 1)
+      quantity.is_nearest(rounded, twice_offset, 2, step)
+    }
 }
 
 fn twice_medians(lists: [List<Value>]) -> List<Number> {

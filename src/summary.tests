@@ -54,3 +54,35 @@ test "the medians of single values have the same summary as the values" (
   expect summarize_medians(values.map(value => List.filled(1, value)), step)
     == summarize(values, step)
 }
+
+test "an offset is rounded once, from the exact medians, and a tie goes to the even step" {
+  expect median_offsets([[2, 3], [3], [7], [4.5], [1.5]], [7, 2, 4.5, 3, 3], 1) == [0, 0, 4, 2, -2]
+
+  // Rounding the medians first would give 1, and then 0.
+  expect median_offsets([[0.6]], [0.4], 1) == [0]
+  expect median_offsets([[1.4]], [0.6], 1) == [1]
+
+  // Each of these medians needs a tenth decimal place.
+  expect median_offsets([[0.000000001, 0.000000002]], [0, 0.000000001], 0.000000001)
+    == [0.000000001]
+}
+
+test "there's no offset without values" {
+  expect median_offsets([[], [2]], [1], 1) == [none, 1]
+  expect median_offsets([[], [2]], [], 1) == [none, none]
+}
+
+test "the widest offsets fit" {
+  step: Step = each(0.000000001, 1_000_000_000)
+  expect median_offsets([[-1_000_000_000]], [1_000_000_000], step) == [-2_000_000_000]
+  expect median_offsets([[1_000_000_000]], [-1_000_000_000], step) == [2_000_000_000]
+}
+
+test "reading high is shown just as reading low is" (
+  one: List<Value>,
+  other: List<Value>,
+  step: Step,
+) {
+  expect median_offsets([one], other, step)[0]
+    == median_offsets([other], one, step)[0].map(offset => -offset)
+}
