@@ -2,7 +2,7 @@
 part comparison
 
 import ./names { Name, Reason }
-import ./quantity { Step, Value }
+import ./quantity { Number, Step, Value }
 import ./summary { Summary }
 import ./trials { Reading, Tick, Trial, TrialNumber }
 
@@ -112,6 +112,20 @@ pub fn Board.independent_summary(self, step: Step) -> Summary {
   claim result == summary.summarize(@rows.filter_map(row => @last_blind_value(row)), step)
 
   summary.summarize(@rows.filter_map(row => @independent_value(row)), step)
+}
+
+// How far each of these groups' medians is above the class summary's.
+pub fn Board.offsets(self, groups: [Name], step: Step) -> List<Number?> {
+  claim result.size == groups.size
+  claim every i in 0..groups.size { @has_offset(groups[i], result[i], step) }
+
+  shares = groups.map(group => @values_of(group).latest)
+  summary.median_offsets(shares, @rows.map(row => row.trial.latest_value()), step)
+}
+
+// Whether this is the median of the group's latest values less that of every trial's, rounded once.
+pub spec fn Board.has_offset(self, group: Name, offset: Number?, step: Step) -> Bool {
+  summary.is_offset(offset, @last_values_of(group), @rows.map(row => row.last_value()), step)
 }
 
 spec fn Row.last_value(self) -> Value {

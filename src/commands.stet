@@ -26,7 +26,7 @@ pub fn run(caller: Caller, edit feed: Feed, request: Request) -> Text {
       feed.unsubscribe(name)
       "OK\n"
     }
-    :show_progress(name) => "{report.progress(name, database.state().progress(caller, name))}OK\n"
+    :show_progress(name) => show_progress(caller, name)
     :compare(name) => compare(caller, name)
     :group(command) => {
       :group(badge) = caller else fail Rejection.groups_only
@@ -37,6 +37,16 @@ pub fn run(caller: Caller, edit feed: Feed, request: Request) -> Text {
       run_for_teacher(command)
     }
   }
+}
+
+// This reads the whole board, so callers take turns, as they do for a comparison.
+fn show_progress(caller: Caller, name: Name) -> Text {
+  slots.run_when_free("progress", () => 1, forever, () => {
+    store.read_state(database.state(), saved => {
+      shown = saved.progress(caller, name)
+      "{report.progress(name, saved.experiment(name), shown)}OK\n"
+    })
+  }) else fail listener.EndReason.aborted
 }
 
 fn compare(caller: Caller, name: Name) -> Text {

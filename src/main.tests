@@ -995,12 +995,13 @@ test "the required number and each group's progress survive a restart" {
       """
 
     expect send("laptop", "HELLO ann {tokens["ann"]}") == "OK"
-    expect send("laptop", "PROGRESS conc") == "PROGRESS conc ann trials=0/1 closed after=titre\nOK"
+    expect send("laptop", "PROGRESS conc")
+      == "PROGRESS conc ann trials=0/1 closed after=titre off=none mM\nOK"
     expect send("teacher", "PROGRESS titre") == """
-      PROGRESS titre ann trials=4/3 open after=titre
-      PROGRESS titre bo trials=3/3 open independent
-      PROGRESS titre cy trials=1/3 closed independent
-      PROGRESS titre di trials=0/3 closed independent
+      PROGRESS titre ann trials=4/3 open after=titre off=-0.05 mL
+      PROGRESS titre bo trials=3/3 open independent off=0.00 mL
+      PROGRESS titre cy trials=1/3 closed independent off=0.80 mL
+      PROGRESS titre di trials=0/3 closed independent off=none mL
       OK
       """
   })
@@ -1009,7 +1010,8 @@ test "the required number and each group's progress survive a restart" {
 test "a group's PROGRESS has only its own line, and isn't a sighting" {
   with_titration(_ => {
     expect refusal(each("teacher", "bo"), "PROGRESS nope") == "no_experiment"
-    expect send("bo", "PROGRESS titre") == "PROGRESS titre bo trials=3/3 open independent\nOK"
+    expect send("bo", "PROGRESS titre")
+      == "PROGRESS titre bo trials=3/3 open independent off=none mL\nOK"
     expect send("bo", "PUBLISH titre 4 24") == "OK"
     expect record_of("titre").last() == "bo 4 24 mL independent"
   })
@@ -1026,10 +1028,10 @@ test "lowering the number opens the results at once, and they stay open to a gro
 
     expect send("teacher", "REQUIRE titre 4") == "OK"
     expect send("teacher", "PROGRESS titre") == """
-      PROGRESS titre ann trials=2/4 open after=titre
-      PROGRESS titre bo trials=3/4 closed independent
-      PROGRESS titre cy trials=1/4 closed independent
-      PROGRESS titre di trials=0/4 closed independent
+      PROGRESS titre ann trials=2/4 open after=titre off=-0.05 mL
+      PROGRESS titre bo trials=3/4 closed independent off=-0.30 mL
+      PROGRESS titre cy trials=1/4 closed independent off=0.50 mL
+      PROGRESS titre di trials=0/4 closed independent off=none mL
       OK
       """
 
@@ -1267,13 +1269,110 @@ test "when groups look just as the number rises, exactly those that saw a result
         () => send("teacher", "REQUIRE titre 4"),
       ),
     )
-    for (group, has_seen) in [
-      ("bo", compared.contains("BENCH")),
-      ("cy", pushed.contains("RESULT")),
+    for (group, has_seen, off) in [
+      ("bo", compared.contains("BENCH"), "-0.15"),
+      ("cy", pushed.contains("RESULT"), "0.05"),
     ] {
-      standing = if has_seen { "open after=titre" } else { "closed independent" }
-      expect send(group, "PROGRESS titre") == "PROGRESS titre {group} trials=3/4 {standing}\nOK"
+      ending = if has_seen { "open after=titre off={off}" } else { "closed independent off=none" }
+      expect send(group, "PROGRESS titre") == "PROGRESS titre {group} trials=3/4 {ending} mL\nOK"
     }
+  })
+}
+
+// ## How far a group is from the class
+
+// Starts the class of `with_titration`, but with no link, and with ann having seen the results.
+fn with_titres_seen(scenario: fn(Map<Text, Text>)) {
+  with_titration(tokens => {
+    expect send("teacher", "UNLINK titre conc") == "OK"
+    expect send("ann", "PUBLISH titre 3 24.10").contains("class n=7 median=24.20")
+    scenario(tokens)
+  })
+}
+
+const first_offsets = """
+  PROGRESS titre ann trials=3/3 open after=titre off=-0.10 mL
+  PROGRESS titre bo trials=3/3 open independent off=0.00 mL
+  PROGRESS titre cy trials=1/3 closed independent off=0.80 mL
+  PROGRESS titre di trials=0/3 closed independent off=none mL
+  OK
+  """
+
+const corrected_offsets = """
+  PROGRESS titre ann trials=3/3 open after=titre off=0.00 mL
+  PROGRESS titre bo trials=3/3 open independent off=0.10 mL
+  PROGRESS titre cy trials=1/3 closed independent off=-0.10 mL
+  PROGRESS titre di trials=0/3 closed independent off=none mL
+  OK
+  """
+
+// Returns the end of each line of a reply to PROGRESS, from just after "off=".
+fn offsets(connection: Str, experiment: Str) -> List<Text> {
+  reply = send(connection, "PROGRESS {experiment}")
+  lines = reply.strip_suffix("OK") else panic("no progress in {reply}")
+  lines.lines().map(line => Text(line.cut_text(" off=").1 else panic("no offset in {line}")))
+}
+
+test "the teacher gets every group's offset, finished or not, and ann gets its own" {
+  with_titres_seen(_ => {
+    expect send("teacher", "PROGRESS titre") == first_offsets
+    expect send("ann", "PROGRESS titre")
+      == "PROGRESS titre ann trials=3/3 open after=titre off=-0.10 mL\nOK"
+  })
+}
+
+test "every offset follows a correction, and is the same after a restart" {
+  with_titres_seen(tokens => {
+    expect send("cy", "CORRECT titre 1 24.00 misread") == "OK"
+    expect receive("ann").starts_with("CORRECTION titre cy")
+    own = "PROGRESS titre ann trials=3/3 open after=titre off=0.00 mL\nOK"
+    expect send("teacher", "PROGRESS titre") == corrected_offsets
+    expect send("ann", "PROGRESS titre") == own
+
+    restart()
+    expect send("teacher", "PROGRESS titre") == corrected_offsets
+    expect send("laptop", "HELLO ann {tokens["ann"]}\nPROGRESS titre") == "OK\n{own}"
+  })
+}
+
+test "an experiment with no trials has no offsets" {
+  with_titres_seen(_ => {
+    expect send("teacher", "PROGRESS conc") == """
+      PROGRESS conc ann trials=0/1 closed independent off=none mM
+      PROGRESS conc bo trials=0/1 closed independent off=none mM
+      PROGRESS conc cy trials=0/1 closed independent off=none mM
+      PROGRESS conc di trials=0/1 closed independent off=none mM
+      OK
+      """
+
+    expect refusal("teacher", "PROGRESS nope") == "no_experiment"
+  })
+}
+
+test "an offset that's a tie goes to the even step, and zero has no sign" {
+  with_titres_seen(_ => {
+    expect send("teacher", "EXPERIMENT mass 1 g") == "OK"
+    for (group, trial) in [
+      ("ann", "1 2"),
+      ("ann", "2 3"),
+      ("bo", "1 3"),
+      ("cy", "1 7"),
+      ("di", "1 4.5"),
+    ] {
+      expect send(group, "PUBLISH mass {trial}") == "OK"
+    }
+
+    expect offsets("teacher", "mass") == ["0 g", "0 g", "4 g", "2 g"]
+  })
+}
+
+test "an offset can be wider than any value" {
+  with_titres_seen(_ => {
+    expect send("teacher", "EXPERIMENT wide 1 g") == "OK"
+    expect send("ann", "PUBLISH wide 1 -1000000000") == "OK"
+    expect offsets("teacher", "wide") == ["0 g", "none g", "none g", "none g"]
+    for trial in [1, 2] { expect send("bo", "PUBLISH wide {trial} 1000000000") == "OK" }
+    expect offsets("teacher", "wide") == ["-2000000000 g", "0 g", "none g", "none g"]
   })
 }
 
@@ -1476,7 +1575,8 @@ fn Lesson.require_trials(edit self, experiment: Str, count: Int) {
 
 fn Lesson.check_progress(self, client: Client, experiment: Str) {
   shown = @tokens.keys().filter(group => client.group is none or client.group == group)
-  expect send(client.connection, "PROGRESS {experiment}") == @class.progress(experiment, shown)
+  expect send(client.connection, "PROGRESS {experiment}")
+    == @class.progress(experiment, shown, client.group)
 }
 
 fn Lesson.compare(edit self, client: Client, experiment: Str) {

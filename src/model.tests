@@ -221,18 +221,33 @@ pub fn Model.link_listing(self) -> Text {
   "{lines}OK"
 }
 
-// The reply to PROGRESS, for a client that may know of these groups.
-pub fn Model.progress(self, experiment: Str, groups: [Text]) -> Text {
+// The reply to PROGRESS, for a client that may know of these groups. The teacher's has no `asker`.
+pub fn Model.progress(self, experiment: Str, groups: [Text], asker: Str?) -> Text {
+  is_withheld = asker is some(name) and not @may_know_median(experiment, name)
   lines = groups.sorted().map(group => {
     count = @trial_count(experiment, group)
     trial = TrialId { experiment, group, number: count + 1 }
     next = Committed { trial, value: 0, reason: none, seen: @seen.get(group) else [] }
     trials = "trials={count}/{@required_in(experiment)}"
     access = if @is_open(experiment, group) { "open" } else { "closed" }
-    "PROGRESS {experiment} {group} {trials} {access} {@standing(next)}\n"
+    off = if is_withheld { "none" } else { @off(experiment, group) }
+    unit = @experiment(experiment).unit
+    "PROGRESS {experiment} {group} {trials} {access} {@standing(next)} off={off} {unit}\n"
   })
 
   "{lines.join("")}OK"
+}
+
+fn Model.may_know_median(self, experiment: Str, group: Str) -> Bool {
+  if @seen.get(group) is some(seen) and seen.has(experiment) { return true }
+  @is_open(experiment, group) and @trials(experiment).all(trial => trial.group == group)
+}
+
+fn Model.off(self, experiment: Str, group: Str) -> Text {
+  class = @latest_values(@trials(experiment))
+  own = @latest_values(@trials(experiment).filter(trial => trial.group == group))
+  if own.is_empty() { return "none" }
+  @experiment(experiment).shown(2 * (twice_median(own.sorted()) - twice_median(class.sorted())))
 }
 
 // The lines of the teacher's record, from just after their times.

@@ -1,14 +1,16 @@
-// How far each group has got in an experiment. Nothing here reads a value.
+// How far each group has got in an experiment, and how far it is from the class.
 part of state
 
 // `after` is the experiment that would mark the group's next value, or none if that would be
-// independent.
+// independent. `offset` is the group's median less the class's, or none if the group has no trials
+// or the caller may not know it.
 pub data GroupProgress {
   group: Name,
   trials: Int,
   required_trials: TrialNumber,
   is_open: Bool,
   after: Name?,
+  offset: Number?,
 }
 
 // The teacher gets every group's, in order of name, and a group gets just its own.
@@ -31,19 +33,27 @@ pub fn State.progress(self, caller: Caller, experiment: Name) -> List<GroupProgr
   }
 
   @groups.check(caller)
-  required_trials = @experiment(experiment).required_trials
+  Experiment { step, required_trials, .. } = @experiment(experiment)
   exposures = @exposures(experiment)
   shown: List<Name> = match caller {
     :teacher => @groups.names()
     :group(badge) => [badge.name]
   }
 
-  shown.map(group => GroupProgress {
-    group,
-    trials: @trial_count(group, experiment),
+  // With its own values, a group's offset tells it the class's median. So it's withheld whenever
+  // the results are, and asking for it records no sighting.
+  offsets: List<Number?> = match @view(caller, experiment, :all_groups) {
+    :open(board) => board.offsets(shown, step)
+    :closed | :unrecorded => List.filled(shown.size, none)
+  }
+
+  List.filled_by(shown.size, i => GroupProgress {
+    group: shown[i],
+    trials: @trial_count(shown[i], experiment),
     required_trials,
-    is_open: @is_open_to_group(group, experiment),
-    after: exposures.get(group)?.source,
+    is_open: @is_open_to_group(shown[i], experiment),
+    after: exposures.get(shown[i])?.source,
+    offset: offsets[i],
   })
 }
 

@@ -52,12 +52,13 @@ pub fn comparison(name: Name, experiment: Experiment, board: Board) -> Text {
     + overall_line(name, experiment, "independent", compared.independent)
 }
 
-pub fn progress(name: Name, groups: [GroupProgress]) -> Text {
+pub fn progress(name: Name, experiment: Experiment, groups: [GroupProgress]) -> Text {
   var lines = ""
-  for GroupProgress { group, trials, required_trials, is_open, after } in groups {
+  for GroupProgress { group, trials, required_trials, is_open, after, offset } in groups {
     count = "trials={trials}/{required_trials}"
     access = if is_open { "open" } else { "closed" }
-    lines.add("PROGRESS {name} {group} {count} {access} {standing(after)}\n")
+    off = "off={statistic(offset, experiment)} {experiment.unit}"
+    lines.add("PROGRESS {name} {group} {count} {access} {standing(after)} {off}\n")
   }
 
   lines

@@ -7,7 +7,7 @@ import ./board { Board, Exposure, Row }
 import ./groups { Badge, Caller, Groups }
 import ./links { is_same_pair, Links }
 import ./names { Name, Reason, Unit }
-import ./quantity { Step, Value }
+import ./quantity { Number, Step, Value }
 import ./rejection { Rejection }
 import ./trials { Correction, Reading, Tick, Trial, TrialNumber }
 

@@ -114,7 +114,7 @@ def compare_half(teacher):
     timed("compare for half", lambda: for_each_group(lambda i: i % 2 and compare(groups[i])))
     standings = ["independent", f"after={FULL}"]
     assert timed("show progress", lambda: reply_lines(teacher, f"PROGRESS {FULL}")) == [
-        f"PROGRESS {FULL} {name} trials=50/50 open {standings[i % 2]}"
+        f"PROGRESS {FULL} {name} trials=50/50 open {standings[i % 2]} off={i - 49.5} {UNIT}"
         for i, name in enumerate(GROUP_NAMES)
     ]
 
