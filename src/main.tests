@@ -1376,6 +1376,96 @@ test "an offset can be wider than any value" {
   })
 }
 
+test "a group gets no offset while the experiment is closed, even if it's alone there" {
+  with_titres_seen(_ => {
+    expect send("cy", "PROGRESS titre")
+      == "PROGRESS titre cy trials=1/3 closed independent off=none mL\nOK"
+
+    expect send("di", "PUBLISH conc 1 5") == "OK"
+    expect offsets("di", "conc") == ["0.00 mM"]
+    expect send("teacher", "REQUIRE conc 2") == "OK"
+    expect offsets("di", "conc") == ["none mM"]
+  })
+}
+
+test "a group that has finished gets its offset only once it has seen a result there" {
+  with_titres_seen(_ => {
+    expect offsets("bo", "titre") == ["none mL"]
+    expect send("teacher", "PROGRESS titre") == first_offsets
+
+    expect send("bo", each("SUBSCRIBE titre", "COMPARE titre")).contains("titre ann")
+    expect send("teacher", "REQUIRE titre {each(3, 4)}") == "OK"
+    expect offsets("bo", "titre") == ["0.00 mL"]
+  })
+}
+
+// If it did, removing the link would leave ann independent in conc, though it knew the median.
+test "a sighting in a linked experiment gives a group no offset" {
+  with_titres_seen(_ => {
+    expect send("teacher", "LINK titre conc") == "OK"
+    expect receive("ann").starts_with("RESULT titre")
+    expect send("di", "PUBLISH conc 1 5") == "OK"
+    expect send("ann", "PUBLISH conc 1 6\nPROGRESS conc")
+      == "OK\nPROGRESS conc ann trials=1/1 open after=titre off=none mM\nOK"
+  })
+}
+
+test "a group gets no offset while its sighting is still being saved" {
+  with_titres_seen(tokens => {
+    expect send("laptop", "HELLO bo {tokens["bo"]}") == "OK"
+    set_disk_fault(:slow(30s))
+    expect send("bo", "COMPARE titre") == ""
+    expect offsets("laptop", "titre") == ["none mL"]
+
+    set_disk_fault(:ok)
+    scenarios.wait(2m)
+    expect offsets("laptop", "titre") == ["0.00 mL"]
+  })
+}
+
+test "whatever fails, the offsets follow a confirmed correction, and never go back" {
+  with_titres_seen(_ => {
+    (reply, shown) = simulate(() => {
+      (send("cy", "CORRECT titre 1 24.00 misread"), send("teacher", "PROGRESS titre"))
+    })
+
+    restart()
+    now = send("teacher", "PROGRESS titre")
+    expect now == corrected_offsets
+      or (reply != "OK" and shown != corrected_offsets and now == first_offsets)
+  })
+}
+
+test "when a correction races with PROGRESS, each reply is wholly from before it or after it" {
+  with_titres_seen(_ => {
+    expect send("desk", "TEACHER {teacher_token}") == "OK"
+    (corrected, first, second, blind) = simulate(
+      only: [],
+      () => tasks.all(
+        () => send("cy", "CORRECT titre 1 24.00 misread"),
+        () => send("teacher", "PROGRESS titre"),
+        () => send("desk", "PROGRESS titre"),
+        () => offsets("bo", "titre"),
+      ),
+    )
+    expect corrected == "OK" and blind == ["none mL"]
+    for reply in [first, second] { expect reply == first_offsets or reply == corrected_offsets }
+  })
+}
+
+test "until a group has seen a result, its PROGRESS doesn't depend on the others' values" (
+  value: Value,
+) {
+  with_titres_seen(_ => {
+    before = ["bo", "cy", "di"].map(group => send(group, "PROGRESS titre"))
+    for trial in 1..=3 {
+      expect send("ann", "CORRECT titre {trial} {value} misread").starts_with("OK")
+    }
+
+    expect ["bo", "cy", "di"].map(group => send(group, "PROGRESS titre")) == before
+  })
+}
+
 // ## Batches of more than a page
 
 // Has new groups commit the masses from 0 up to `count`, and returns the lines that report them.
@@ -1712,7 +1802,7 @@ test "however the number rises and falls, each group is sent and marked as the m
         else => lesson.commit_random_value(client, experiment)
       }
 
-      lesson.check_progress(lesson_clients[0], experiment)
+      for asker in [lesson_clients[0], client] { lesson.check_progress(asker, experiment) }
     }
 
     lesson.audit()

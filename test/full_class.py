@@ -118,6 +118,15 @@ def compare_half(teacher):
         for i, name in enumerate(GROUP_NAMES)
     ]
 
+    # Only the groups that have seen a result are told how far off they are.
+    def show_own(i):
+        off = i - 49.5 if i % 2 else "none"
+        assert reply_lines(groups[i], f"PROGRESS {FULL}") == [
+            f"PROGRESS {FULL} {GROUP_NAMES[i]} trials=50/50 open {standings[i % 2]} off={off} {UNIT}"
+        ]
+
+    timed("show each group its own", lambda: for_each_group(show_own))
+
 
 def expect_families(teacher, *families):
     expected = []
