@@ -118,6 +118,9 @@ pub fn Board.independent_summary(self, step: Step) -> Summary {
 pub fn Board.offsets(self, groups: [Name], step: Step) -> List<Number?> {
   claim result.size == groups.size
   claim every i in 0..groups.size { @has_offset(groups[i], result[i], step) }
+  claim every i in 0..groups.size {
+    (result[i] is not none) == @rows.any(row => row.group == groups[i])
+  }
 
   shares = groups.map(group => @values_of(group).latest)
   summary.median_offsets(shares, @rows.map(row => row.trial.latest_value()), step)

@@ -32,6 +32,32 @@ pub fn State.progress(self, caller: Caller, experiment: Name) -> List<GroupProgr
     }
   }
 
+  // Each offset is the right one, unless the results aren't open to the caller.
+  claim if succeeds and @experiments.row(experiment) is some(row) {
+    every it in result {
+      match @view(caller, experiment, :all_groups) {
+        :open(board) => board.has_offset(it.group, it.offset, row.step)
+        :closed | :unrecorded => it.offset is none
+      }
+    }
+  }
+
+  // **No peeking by PROGRESS.** A group gets an offset only in an experiment that's open to it, and
+  // only if its sighting there is on record or every trial there is its own.
+  claim if succeeds and caller is :group(badge) and result[0].offset is not none {
+    @has_earned_results(badge.name, experiment) and @has_nothing_unseen(badge.name, experiment)
+  }
+
+  // Nobody else goes without.
+  claim if succeeds {
+    every it in result {
+      if it.trials > 0
+          and (caller is :teacher or (it.is_open and @has_nothing_unseen(it.group, experiment))) {
+        it.offset is not none
+      }
+    }
+  }
+
   @groups.check(caller)
   Experiment { step, required_trials, .. } = @experiment(experiment)
   exposures = @exposures(experiment)
@@ -57,8 +83,16 @@ pub fn State.progress(self, caller: Caller, experiment: Name) -> List<GroupProgr
   })
 }
 
+// Whether a group has a sighting on record in this very experiment, or no other has a trial there.
+spec fn State.has_nothing_unseen(self, group: Name, experiment: Name) -> Bool {
+  @sighting(group, experiment) is not none or every key: TrialKey {
+    if key.0 == experiment and @trials.row(key) is not none { key.1 == group }
+  }
+}
+
 fn State.trial_count(self, group: Name, experiment: Name) -> Int {
   claim 0 <= result <= 50
+  claim (result > 0) == (@trials.row((experiment, group, 1)) is not none)
   claim every number: TrialNumber {
     if number <= result + 1 or @has_no_gaps() {
       (@trials.row((experiment, group, number)) is not none) == (number <= result)

@@ -90,7 +90,8 @@ fn refusal_to_subscribe(state: State, experiment: Name) -> Rejection? {
   none
 }
 
-// Whatever another group does, a group's PROGRESS is the same. The name in `after=` is only tested.
+// Whatever another group does, a group's PROGRESS is the same, apart from the offset in an open
+// experiment. The name in `after=` is only tested.
 pub fn others_change_no_progress(
   edit state: State,
   asker: Badge,
@@ -111,8 +112,9 @@ pub fn others_change_no_progress(
   second = after.first() else return false
   prove second.trials == first.trials
   prove second.is_open == first.is_open
-  second == GroupProgress { ..first, after: second.after }
+  second == GroupProgress { ..first, after: second.after, offset: second.offset }
     and (second.after is none) == (first.after is none)
+    and (first.is_open or second.offset == first.offset)
 }
 
 // ## Nudging doesn't work

@@ -493,6 +493,9 @@ pub fn State.view(self, caller: Caller, experiment: Name, scope: Scope) -> View 
   }
 
   claim if caller is :teacher { result is :open(_) }
+  claim if caller is :group(badge) and result is :unrecorded {
+    not @has_nothing_unseen(badge.name, experiment)
+  }
 
   // **Nobody sees unnoticed.** A group gets another's result only once that's on record.
   claim if caller is :group(badge) and result is :open(board) {
