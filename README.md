@@ -61,7 +61,7 @@ Bo's group publishes 24.80, 24.10 and 24.20, and Cy's 25.00. Ann's hears nothing
     > PUBLISH titre 2 24.00
     OK
     > PROGRESS titre
-    PROGRESS titre ann trials=2/3 closed independent
+    PROGRESS titre ann trials=2/3 closed independent off=none mL
     OK
     > PUBLISH titre 3 24.10
     OK
@@ -74,13 +74,16 @@ Bo's group publishes 24.80, 24.10 and 24.20, and Cy's 25.00. Ann's hears nothing
     RESULT titre ann 3 24.10 mL independent
     SUMMARY titre class n=7 median=24.20 spread=0.80 mL
     SUMMARY titre independent n=7 median=24.20 spread=0.80 mL
+    > PROGRESS titre
+    PROGRESS titre ann trials=3/3 open after=titre off=-0.10 mL
+    OK
 
-The teacher sees who's behind, and compares the groups that have finished, with one vote each:
+`off` is the group's median less the class's. That would give the class's median away, so Ann's line has `off=none` until Ann has seen the results. The teacher sees who's behind and that Cy is reading high, and compares the groups that have finished, with one vote each:
 
     > PROGRESS titre
-    PROGRESS titre ann trials=3/3 open after=titre
-    PROGRESS titre bo trials=3/3 open independent
-    PROGRESS titre cy trials=1/3 closed independent
+    PROGRESS titre ann trials=3/3 open after=titre off=-0.10 mL
+    PROGRESS titre bo trials=3/3 open independent off=0.00 mL
+    PROGRESS titre cy trials=1/3 closed independent off=0.80 mL
     OK
     > COMPARE titre
     BENCH titre ann n=3 median=24.10 independent_n=3 independent_median=24.10 mL
@@ -99,7 +102,7 @@ A request is one line of UTF-8. Its reply ends with a line that starts with `OK`
 | Anyone | `TEACHER token`, `HELLO group token` | Signs in. This has to be the first line. |
 | Both | `EXPERIMENTS` | Lists each experiment's step and unit, its `trials=n` if that's above 1, and all that a chain of links reaches from it. |
 | Both | `SUBSCRIBE experiment`, `UNSUBSCRIBE experiment` | Starts or stops its results on this connection. The teacher needn't publish first. |
-| Both | `PROGRESS experiment` | Gives a group's trials and the number required, whether the experiment is `open` or `closed` to it, and the standing that its next value would get. The teacher gets a line for every group, and a group just its own. |
+| Both | `PROGRESS experiment` | Gives a group's trials and the number required, whether the experiment is `open` or `closed` to it, the standing that its next value would get, and `off`, its median less the class's. The teacher gets a line for every group, and a group just its own. `off` is `none` for a group with no trials. A group's own line also has `none` while the experiment is closed to it, or has others' results and it has seen none of them. |
 | Both | `COMPARE experiment` | Lists the medians of each group that has the required trials, and then the median and spread of those. It's `ERR not_open` while the experiment is closed to the group that asks. A reply that lists another group counts as seeing its result. |
 | A group | `PUBLISH experiment trial value` | Commits trial 1, 2, 3 and so on. It's safe to send twice. |
 | A group | `CORRECT experiment trial value reason…` | Gives a trial a new value, and keeps the earlier ones. |
@@ -121,8 +124,9 @@ NOTES.md has the rules that the spec doesn't give.
 ## What's proved
 **Share before you see**
 - An experiment is open to a signed-in group, for results and comparisons alike, exactly when the group has the required number of trials there, or a recorded sighting there. It's never open to one that has committed nothing there. An open experiment can be read, at the latest once the sighting is recorded.
-- Nothing that another group publishes, corrects or sees changes whether a group can sign in or subscribe, the reply to its `EXPERIMENTS`, or the `OK` or refusal for its `PUBLISH` or `CORRECT`. Nor does it open a closed experiment, give one news, or change the numbers in the group's `PROGRESS` or whether that says `open` and `independent`.
+- Nothing that another group publishes, corrects or sees changes whether a group can sign in or subscribe, the reply to its `EXPERIMENTS`, or the `OK` or refusal for its `PUBLISH` or `CORRECT`. Nor does it open a closed experiment, give one news, or change the numbers of trials in the group's `PROGRESS`, whether that says `open` and `independent`, or its `off` in a closed experiment.
 - The results that are opened to a group include another group's only once that sighting is on record. A sighting is recorded only for a group that has the required trials, when there's another group's result to see. For a comparison, that other group needs the required trials too.
+- A group gets a figure for `off` only if the experiment is open to it, and either its sighting in that very experiment is on record or every trial there is its own. In those cases, and always for the teacher, a group that has a trial has a figure.
 
 **Independence**
 - A value is independent exactly if, when it was committed, its group had no recorded sighting in that experiment, or in one that a chain of the present links reaches. Nothing that a group does later changes that.
@@ -149,6 +153,7 @@ NOTES.md has the rules that the spec doesn't give.
 
 **Summaries**
 - A median or a spread is worked out from the values as they were committed, and is the multiple of the step that's nearest to the exact one. A tie goes to the even step, and a spread is never negative.
+- A figure for `off` is the multiple of the experiment's step that's nearest to the exact median of the group's latest values less that of every trial's, with a tie going to the even step. A group with no trials has none.
 
 **Who may do what**
 - Nobody signs in without a token that passed its check, and a connection reads results and runs commands only as whoever signed in on it.
@@ -159,20 +164,21 @@ NOTES.md has the rules that the spec doesn't give.
 **Where the proofs stop**
 - They cover calls that return, and take the libraries' word for how the store's tables behave and how the teacher's token is checked. "Accepted" means that the broker doesn't refuse, and the save can still fail.
 - They begin after a line is parsed, and end before a reply's text is written and sent. The exception is that the reply to `EXPERIMENTS` is compared as text.
-- Handing a request's value to the proved code is only tested. So is choosing which entries a subscriber is sent next, asking for just the finished groups in `COMPARE` and for all of them elsewhere, and the step that numbers are rounded to.
+- Handing a request's value to the proved code is only tested. So is choosing which entries a subscriber is sent next, asking for just the finished groups in `COMPARE` and for all of them elsewhere, and the step that numbers other than `off` are rounded to.
 - The proof that nothing leaks (src/promises.stet) takes one action by another group at a time. It covers the ways of reading the store that are listed there by hand, and says nothing about how long a reply takes.
 - That a standing is settled at commit, and what's said of chains, undoing a link and sending results again, rest on nothing in the store being dated ahead of its clock, and on the stored families of experiments matching the links. Both are proved of a new class and kept by every change, and the upgrade makes the families match. Neither is checked when a data folder is opened.
 - What's said of how many trials a group has rests on trials being numbered without gaps, and on each sighting having a trial. That too is proved of a new class and kept by every change, but isn't checked when a folder is opened.
 
 ## What's only tested
-- That results and comparisons are sent only once the sighting is on disk, and a write is confirmed only once it is.
+- That results, comparisons and a group's `off` are sent only once the sighting is on disk, and a write is confirmed only once it is.
 - That each subscriber gets each line once, and again after a change of links, even in a batch of several pages, or when an experiment closes and opens again.
+- That `off` follows each confirmed trial and correction, and is the same after a restart.
 - That an earlier broker's data folder is upgraded before anyone connects (test/old_class has its journal), and that the summaries and `after=` marks are as before once a new link is removed.
 - That a data folder from before `REQUIRE` reads as it did, and needs one trial in each experiment (test/one_trial_class has its journal).
 - Parsing, the text of each line, the order of `LINKS`, which experiment `after=` names, how tokens are made and hashed, the time limits, and that a group gets exactly 16 connections.
 - That confirmed trials, corrections, sightings, required numbers and changes of links survive crashes, power failures and disk faults, and that clients can act at the same time. These run in a simulation.
 - Whole random lessons, with second laptops, reconnections, restarts and new tokens. Every result, summary, comparison and `PROGRESS` line that anyone is sent, and the teacher's record, is compared with a plain model that goes only by what each group really received.
 - That all that a group is sent before it commits is the same whatever the others do, and that nothing it's sent with too few trials, or in a linked experiment, depends on the values that it may not see.
-- The fullest experiment, on the built program (test/full_class.py). Sending its 50,000 values to 100 groups at once took about 10 seconds and 70 MB, even with readers that stall. With all 4,950 links, `UNLINK` and `LINKS` each took about 10 ms, and so did a `COMPARE` of its 5,000 trials.
+- The fullest experiment, on the built program (test/full_class.py). Sending its 50,000 values to 100 groups at once took about 10 seconds and 70 MB, even with readers that stall. With all 4,950 links, `UNLINK` and `LINKS` each took about 10 ms, and so did a `COMPARE` of its 5,000 trials and the teacher's `PROGRESS`.
 
 The broker can't know what's said across the bench, or whether a first value was really measured. A made-up one opens the results, but it stays on record and in the independent summary.
