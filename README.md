@@ -122,52 +122,61 @@ The limits are 100 groups, 100 experiments, 50 trials for a group in an experime
 NOTES.md has the rules that the spec doesn't give.
 
 ## What's proved
+A *sighting* is the broker's record that a group has seen another group's result in an experiment. A value's *standing* is whether it's independent. "Where the proofs stop", below, applies to every rule here.
+
 **Share before you see**
-- An experiment is open to a signed-in group, for results and comparisons alike, exactly when the group has the required number of trials there, or a recorded sighting there. It's never open to one that has committed nothing there. An open experiment can be read, at the latest once the sighting is recorded.
-- Nothing that another group publishes, corrects or sees changes whether a group can sign in or subscribe, the reply to its `EXPERIMENTS`, or the `OK` or refusal for its `PUBLISH` or `CORRECT`. Nor does it open a closed experiment, give one news, or change the numbers of trials in the group's `PROGRESS`, whether that says `open` and `independent`, or its `off` in a closed experiment.
-- The results that are opened to a group include another group's only once that sighting is on record. A sighting is recorded only for a group that has the required trials, when there's another group's result to see. For a comparison, that other group needs the required trials too.
-- A group gets a figure for `off` only if the experiment is open to it, and either its sighting in that very experiment is on record or every trial there is its own. In those cases, and always for the teacher, a group that has a trial has a figure.
+- An experiment is open to a signed-in group exactly when the group has the required number of trials there, or a sighting there. So it's never open to one that has committed nothing there. This holds for results and comparisons alike.
+- A group can read an experiment that's open to it, but gets another group's result only once its sighting is recorded.
+- Looking at an experiment records a sighting only if the group has the required trials, and there's another group's result to see. For a comparison, that other group needs the required trials too.
+- Nothing that another group publishes, corrects or sees can open a closed experiment to your group, or give its subscription there anything to send. Nor can it change:
+  - whether your group may sign in or subscribe, or the reply to its `EXPERIMENTS`;
+  - the `OK` or refusal for its `PUBLISH` or `CORRECT`;
+  - its `PROGRESS`, apart from `off` in an open experiment. The name in `after=` is only tested.
+- A group that has a trial gets a figure for `off` exactly if the experiment is open to it, and either it has a sighting in that very experiment or no other group has a trial there. The teacher gets the figure for every group that has a trial.
 
 **Independence**
-- A value is independent exactly if, when it was committed, its group had no recorded sighting in that experiment, or in one that a chain of the present links reaches. Nothing that a group does later changes that.
+- A value is independent exactly if, when it was committed, its group had no sighting in that experiment, or in one that a chain of the present links reaches. Nothing that a group does later changes that.
 - The independent summary takes each trial's last independent value, and nothing from a trial that has none. The class summary takes each trial's latest value.
-- The entries from which results and the teacher's record are written are values that were really committed, in order and with none left out, and each has its true standing.
+- Each value in a batch of results or in `RECORD` was really committed, and has its true standing. They're in the order they were committed, and none from the period covered is left out.
 
 **Several trials**
 - A new experiment needs one trial. `REQUIRE` is accepted exactly if its experiment exists, and changes just that experiment's number. It changes neither summary, nor which values are independent.
 - `PROGRESS` covers every enrolled group in order of name for the teacher, and just its own for a group. It has the true numbers of trials, and says truly whether the experiment is open and whether the group's next value would be independent.
-- The results that are read for a comparison are all the trials of just the groups that have the required number. A comparison lists each of its groups once, in order of name, and counts each once in `OVERALL class`.
-- A group's two medians are of its share of the class summary's values and of the independent summary's. Each `OVERALL` summarizes the exact medians of one kind, leaving out a group that has none.
+- A comparison covers all the trials of the groups that have the required number, and no others. It lists each of those groups once, in order of name, and counts each once in `OVERALL class`.
+- A group's `median` is of its trials' latest values, and its `independent_median` is of their last independent ones. Each `OVERALL` line summarizes the groups' exact medians of that kind, leaving out a group that has none.
 
 **Links**
 - Two experiments reveal each other's answers exactly when a chain of the present links joins them. A new experiment has no links.
-- `LINK a b` adds just that link, and none if `a` is `b`. `UNLINK a b` removes just that one, and `UNLINK a` just those that name `a`. Each is accepted exactly if its experiments exist and, for `UNLINK a b`, so does the link. The list from which `LINKS` is written has every link and no other.
+- `LINK a b` adds just that link, and none if `a` is `b`. `UNLINK a b` removes just that one, and `UNLINK a` just those that name `a`. Each is accepted exactly if its experiments exist and, for `UNLINK a b`, so does the link. `LINKS` has every link and no other.
 - Making a new link and then removing it leaves every link as it was, and the same values independent.
 - No change of links touches a value or a sighting, or opens or closes anyone's results.
-- A change of links marks an experiment to be sent again exactly if the experiments that it's joined to have changed.
+- A change of links marks an experiment's results to be sent again exactly if it changes which experiments that one is joined to.
 - Upgrading an earlier broker's data makes one link of each pair that it had as linked, and changes nothing else. It changes nothing at all in this broker's data.
 
 **The record**
-- A `PUBLISH` is accepted exactly if the token is current, the experiment exists, and it's the group's next trial or a repeat. A `CORRECT` is accepted exactly if the token is current, the experiment and the trial exist, and it's one of the first nine or a repeat. Each touches only that trial of the group's own, and a refusal or a repeat changes no trial.
-- No request changes or removes a committed value or a sighting, or puts a new one before an earlier one. None removes an experiment, changes its step or unit, or gives a new sighting to a group that lacks the last required trial. These are also checked before every save.
+- A `PUBLISH` is accepted exactly if the token is current, the experiment exists, and it's the group's next trial or repeats a trial's original value.
+- A `CORRECT` is accepted exactly if the token is current, the experiment and the trial exist, and it's one of the trial's first nine or repeats its latest value.
+- Neither changes any trial but that one of the group's own, and a refusal or a repeat changes none.
+- No request changes or removes a committed value or a sighting, or puts a new one before an earlier one. None removes an experiment, changes its step or unit, or gives a new sighting to a group that lacks the required trials. These are also checked before every save.
 
 **Summaries**
 - A median or a spread is worked out from the values as they were committed, and is the multiple of the step that's nearest to the exact one. A tie goes to the even step, and a spread is never negative.
-- A figure for `off` is the multiple of the experiment's step that's nearest to the exact median of the group's latest values less that of every trial's, with a tie going to the even step. A group with no trials has none.
+- `off` is the group's exact median less the class's, both of the latest values, rounded to the nearest multiple of the experiment's step. A tie goes to the even step. A group with no trials has no figure.
 
 **Who may do what**
 - Nobody signs in without a token that passed its check, and a connection reads results and runs commands only as whoever signed in on it.
 - Only the teacher's commands enroll groups, replace tokens, add experiments, set the required trials or change links, and a group can't run them.
 - A group that isn't enrolled is never accepted. Enrolling one, or replacing its token, lets in just the tokens with that hash, and changes nothing for the others.
-- The limit on a group's connections never refuses a token that has none open, so a thief can't use it to shut out a new token.
+- The limit on a group's connections never refuses a new token's first connection, however many a thief holds open with the old one.
 
 **Where the proofs stop**
-- They cover calls that return, and take the libraries' word for how the store's tables behave and how the teacher's token is checked. "Accepted" means that the broker doesn't refuse, and the save can still fail.
-- They begin after a line is parsed, and end before a reply's text is written and sent. The exception is that the reply to `EXPERIMENTS` is compared as text.
-- Handing a request's value to the proved code is only tested. So is choosing which entries a subscriber is sent next, asking for just the finished groups in `COMPARE` and for all of them elsewhere, and the step that numbers other than `off` are rounded to.
+- The proofs don't rule out a crash or a hang, and they trust the libraries that store the data and check the teacher's token. "Accepted" means that the broker doesn't refuse, and the save can still fail.
+- They cover what each operation on the class's records does, and who may call it. The way from a request to its operation is only tested: parsing the line, picking the operation, and handing it the right names and numbers. So is the way back: writing the reply's text and sending it.
+- A few choices along that way are only tested too: which period a batch or `RECORD` covers, that `COMPARE` asks for just the finished groups and everything else for all of them, and which step is used for numbers other than `off`.
+- Independence is proved in terms of sightings. That a group gets a sighting only when it's about to be sent another's result, and so never from `PROGRESS`, is only tested.
+- Each experiment opens by itself. A group that has opened one may learn a linked one's answer before committing there. Its later values there are marked `after=`.
 - The proof that nothing leaks (src/promises.stet) takes one action by another group at a time. It covers the ways of reading the store that are listed there by hand, and says nothing about how long a reply takes.
-- That a standing is settled at commit, and what's said of chains, undoing a link and sending results again, rest on nothing in the store being dated ahead of its clock, and on the stored families of experiments matching the links. Both are proved of a new class and kept by every change, and the upgrade makes the families match. Neither is checked when a data folder is opened.
-- What's said of how many trials a group has rests on trials being numbered without gaps, and on each sighting having a trial. That too is proved of a new class and kept by every change, but isn't checked when a folder is opened.
+- The rules on opening, standings, links and numbers of trials assume that the stored data is consistent: nothing is dated after the latest event, the `linked=` lists match the links, trials are numbered without gaps, and each sighting has a trial. That's proved of a new class and kept by every change, and upgrading makes an earlier broker's `linked=` lists match. It isn't checked when a data folder is opened.
 
 ## What's only tested
 - That results, comparisons and a group's `off` are sent only once the sighting is on disk, and a write is confirmed only once it is.
@@ -175,7 +184,7 @@ NOTES.md has the rules that the spec doesn't give.
 - That `off` follows each confirmed trial and correction, and is the same after a restart.
 - That an earlier broker's data folder is upgraded before anyone connects (test/old_class has its journal), and that the summaries and `after=` marks are as before once a new link is removed.
 - That a data folder from before `REQUIRE` reads as it did, and needs one trial in each experiment (test/one_trial_class has its journal).
-- Parsing, the text of each line, the order of `LINKS`, which experiment `after=` names, how tokens are made and hashed, the time limits, and that a group gets exactly 16 connections.
+- Parsing, the text of each line, the order of `LINKS`, which experiment `after=` names, how tokens are made and hashed, the time limits, that a group gets exactly 16 connections, and that closing one makes room for another.
 - That confirmed trials, corrections, sightings, required numbers and changes of links survive crashes, power failures and disk faults, and that clients can act at the same time. These run in a simulation.
 - Whole random lessons, with second laptops, reconnections, restarts and new tokens. Every result, summary, comparison and `PROGRESS` line that anyone is sent, and the teacher's record, is compared with a plain model that goes only by what each group really received.
 - That all that a group is sent before it commits is the same whatever the others do, and that nothing it's sent with too few trials, or in a linked experiment, depends on the values that it may not see.
