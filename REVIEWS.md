@@ -23,3 +23,22 @@ None of these breaks a written rule, but each could hurt a class. I saw each one
 8. **A new token doesn't undo a thief's work.** With Di's token, a thief publishes trial 1, corrects it nine times and sends `COMPARE`. After `TOKEN di`, Di can neither publish nor correct that trial, and none of its later trials there can be independent.
 9. **Guesses at the teacher's token aren't slowed.** One local client made 14,000 a second. That's harmless with a random token, but any 16 bytes are accepted as one.
 10. **A journal that's cut short after a crash still opens.** After a kill, I cut its last 300 bytes. The broker started without two confirmed trials and a sighting, and logged only that it had removed 4 bytes. This takes outside damage, such as a bad copy. After a clean stop, the same cut is refused.
+
+## 2027-01-08, second review, at 402c547
+**No bug found.** I looked where the review above didn't, and its ten gaps are still open.
+
+### What I tried, on the built broker
+- **Subscribers that only listen.** 150 lessons in which six groups raced two teachers' `LINK`, `UNLINK` and `REQUIRE`, with names that begin alike (`a`, `a-`, `a-b`). Each of 46,000 batches had the right summaries for the lines sent so far, and every open subscription ended equal to `RECORD` without asking.
+- **Connections.** Pushes and a new token in mid-line, a byte at a time, a half-closed connection, replies queued ahead of a line that's too long, 20 odd teacher's tokens, and IPv6. A slow reader got all 50,000 values in 138 s, and 16 stalled connections gave up a place after 61 s. With only 256 file descriptors, 400 strangers kept no group out.
+- **A crowd, and a long day.** 1,600 connections signed in, published, compared, asked for `PROGRESS` and corrected at once. The slowest round was `COMPARE`, at 7 s. After that, 330,000 requests and 15,000 reset connections left memory and open files level.
+- **Stops and disks.** SIGTERM, SIGINT and SIGHUP while 30 groups sent trials lost nothing that was confirmed or seen. With each sync taking 6 s, results waited for their sighting, and a trial sent meanwhile was marked `after=`. A data folder that held other files, and another class's folder, left the files alone and the classes apart.
+- **Going back to an earlier broker.** I built three earlier brokers, and took 60 folders to one and back, after a stop or a kill. Each was read rightly or refused, and came back unchanged. A broker from before `REQUIRE` still refuses a folder once the number is back at 1.
+
+### For the owner to decide
+None of these breaks a written rule. I saw each one, and the likeliest come first.
+
+1. **A space in a corrected number silently gives another value.** `CORRECT r 2 2.4 x 10^-3 misread` gets `OK`, and commits 2.4 with the reason `x 10^-3 misread`. `CORRECT r 1 1 250 misread` commits 1. `PUBLISH` refuses extra words, but `CORRECT` takes them as the reason, and a group that isn't getting results never sees what was stored. Should the `OK` repeat the value?
+2. **Two real trials can count as one.** Two of Ann's laptops each send a trial 1, of 24.10 and 24.1. Both get `OK`, and the group has one trial, since the second looks like a repeat. Equal readings are common on a burette. Should a repeat's `OK` say that it is one?
+3. **A mistyped `REQUIRE` can't be taken back.** `p` needs 10 trials, Ann and Bo have one each, and Ann is subscribed. The teacher sends `REQUIRE p 1`, and at once `REQUIRE p 12`. Ann has by then been sent Bo's result, so `p` stays open to Ann, and none of Ann's further trials is independent. Should lowering the number need confirming?
+4. **A wrong data folder starts an empty class.** With a mistyped `--data`, the broker starts, lists no experiments, and tells a group `ERR bad_token`. The default folder is relative, so it also depends on where the broker is started. The old records are safe, and the log warns and suggests `DATA_THERE=1`, which README.md doesn't mention.
+5. **A subscriber's pasted trials are slow in a very large class.** With 4,900 trials in the experiment, one subscribed group sent its 50 in one write. That took 5 s with 99 other subscribers, 19 s with 297, and 79 s with 1,485. With 30 groups on three laptops each and 20 trials, it took 0.7 s, so I don't count it as a bug.
