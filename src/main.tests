@@ -1544,6 +1544,70 @@ test "a new token lets its group in, even if the old one's connections have stop
   })
 }
 
+// ## Trials that are sent together
+
+// Starts a class with the experiment "titre", and the groups ann and bo. Bo has published 24.10,
+// and is also signed in on "laptop". The scenario gets each group's token.
+fn with_bos_titre(scenario: fn(Map<Text, Text>)) {
+  with_broker(() => {
+    expect send("teacher", "EXPERIMENT titre 0.05 mL") == "OK"
+    tokens = Map.of(class_groups[..2], group => (group, enroll(group)))
+    expect send("bo", "PUBLISH titre 1 24.10") == "OK"
+    expect send("laptop", "HELLO bo {tokens["bo"]}") == "OK"
+    scenario(tokens)
+  })
+}
+
+test "trials that are sent together are all answered before the first batch, and are independent" {
+  with_bos_titre(_ => {
+    trials = "PUBLISH titre 1 24.20\nPUBLISH titre 2 24.30\nPUBLISH titre 3 24.40"
+    expect send("ann", "SUBSCRIBE titre\n{trials}") == """
+      OK
+      OK
+      OK
+      OK
+      RESULT titre bo 1 24.10 mL independent
+      RESULT titre ann 1 24.20 mL independent
+      RESULT titre ann 2 24.30 mL independent
+      RESULT titre ann 3 24.40 mL independent
+      SUMMARY titre class n=4 median=24.25 spread=0.20 mL
+      SUMMARY titre independent n=4 median=24.25 spread=0.20 mL
+      """
+
+    expect send("ann", "PUBLISH titre 4 24.10")
+      .starts_with("OK\nRESULT titre ann 4 24.10 mL after=titre\n")
+  })
+}
+
+const anns_first_batch = """
+  RESULT titre bo 1 24.10 mL independent
+  RESULT titre ann 1 24.20 mL independent
+  SUMMARY titre class n=2 median=24.15 spread=0.10 mL
+  SUMMARY titre independent n=2 median=24.15 spread=0.10 mL
+  """
+
+test "half a line holds no batch back" {
+  with_bos_titre(_ => {
+    typed = "SUBSCRIBE titre\nPUBLISH titre 1 24.20\nPUBLISH titre 2 24"
+    expect write_bytes("ann", typed, 10s).bytes() == "OK\nOK\n{anns_first_batch}\n"
+    expect send("ann", ".30").starts_with("OK\nRESULT titre ann 2 24.30 mL after=titre\n")
+  })
+}
+
+test "a comparison keeps its turn between two trials" {
+  with_bos_titre(_ => {
+    expect send("ann", "PUBLISH titre 1 24.20\nCOMPARE titre\nPUBLISH titre 2 24.30") == """
+      OK
+      BENCH titre ann n=1 median=24.20 independent_n=1 independent_median=24.20 mL
+      BENCH titre bo n=1 median=24.10 independent_n=1 independent_median=24.10 mL
+      {both_overall("titre", "groups=2 median=24.15 spread=0.10 mL")}
+      OK
+      """
+
+    expect record_of("titre")[1..] == ["ann 1 24.2 mL independent", "ann 2 24.3 mL after=titre"]
+  })
+}
+
 // ## A whole lesson
 
 const lesson_experiments: List<Experiment> = [
