@@ -1680,11 +1680,17 @@ fn Lesson.replace_token(edit self, group: Text) {
   }
 }
 
+// Cuts a rejection down to its name, and leaves any other line as it is.
+fn without_explanation(line: Str) -> Text {
+  rest = line.strip_prefix("ERR ") else return line
+  rest.cut(' ').0
+}
+
 // Sends a line, and expects `outcome`, which is "OK" or the name of a rejection. Then it expects
 // every client to be pushed just the lines that the model owes it.
 fn Lesson.request(edit self, sender: Str, line: Str, outcome: Str) {
   (reply, rest) = send(sender, line).cut('\n')
-  expect reply.trim_prefix("ERR ").cut(' ').0 == outcome
+  expect without_explanation(reply) == outcome
 
   for client in lesson_clients {
     text = if client.connection == sender { Text(rest else "") } else { receive(client.connection) }
@@ -1772,6 +1778,12 @@ fn Lesson.change_random_link(edit self) {
 
 fn Lesson.commit_random_value(edit self, client: Client, experiment: Str) {
   group = client.group else panic("only a group commits")
+  (line, outcome) = @draw_commit(group, experiment)
+  @request(client.connection, line, outcome)
+}
+
+// Gives the model a PUBLISH or a CORRECT, and returns its line and its outcome.
+fn Lesson.draw_commit(edit self, group: Str, experiment: Str) -> (Text, Text) {
   published = @class.trial_count(experiment, group)
   is_correction = published > 0 and @rng.below(7) < 3
   number = if @rng.below(5) == 0 {
@@ -1788,11 +1800,9 @@ fn Lesson.commit_random_value(edit self, client: Client, experiment: Str) {
   value = @pick([measured, measured] + @class.values(trial))
   fields = "{experiment} {number} {model.decimal(value)}"
   if is_correction {
-    outcome = @class.correct(trial, value, "a typo")
-    @request(client.connection, "CORRECT {fields} a typo", outcome)
+    ("CORRECT {fields} a typo", @class.correct(trial, value, "a typo"))
   } else {
-    outcome = @class.publish(trial, value)
-    @request(client.connection, "PUBLISH {fields}", outcome)
+    ("PUBLISH {fields}", @class.publish(trial, value))
   }
 }
 
@@ -1870,6 +1880,157 @@ test "however the number rises and falls, each group is sent and marked as the m
     }
 
     lesson.audit()
+  })
+}
+
+// ## Requests that don't wait for their replies
+
+// Has the model send a group any batch that it's owed, and returns the lines.
+fn Lesson.push_news(edit self, group: Str) -> List<Text> {
+  lines = @class.take_news(group, group)
+  @class.hear(group, lines)
+  lines
+}
+
+// Gives the model a group's next line, and returns that line and all that the group is owed up to
+// the end of its reply. Any batch comes first, unless it's a PUBLISH, a CORRECT or a blank line.
+fn Lesson.draw_line(edit self, group: Str) -> (Text, List<Text>) {
+  match @rng.below(14) {
+    0..=5 => {
+      (line, outcome) = @draw_commit(group, @pick(["a", "a", "b"]))
+      (@pick([line, line.lower_ascii(), " \t{line}\r"]), [outcome])
+    }
+    6 => @pick([
+      (Text("PUBLISH"), [Text("unknown")]),
+      (Text("PUBLISH a 1 2 g"), [Text("unknown")]),
+      (Text("PUBLISH a 1 two"), [Text("bad_value")]),
+      (Text("CORRECT a 1 2"), [Text("bad_reason")]),
+    ])
+    7 | 8 => (@pick([Text(""), " \r", "{" ".repeat(999)}\n".repeat(20)]), [])
+    else => {
+      batch = @push_news(group)
+      (line, reply) = @draw_other_request(group)
+      (line, batch + reply.lines().map(it => Text(it)))
+    }
+  }
+}
+
+fn Lesson.draw_other_request(edit self, group: Str) -> (Text, Text) {
+  match @rng.below(6) {
+    0..=2 => {
+      @class.subscribe(group, "a")
+      ("SUBSCRIBE a", "OK")
+    }
+    3 => {
+      @class.unsubscribe(group, "a")
+      ("UNSUBSCRIBE a", "OK")
+    }
+    4 => ("PROGRESS a", @class.progress("a", [group], group))
+    else => (@pick(["PUBLISHED a 1 2", "a PUBLISH"]), "unknown")
+  }
+}
+
+// Sends several lines in one write, which may end with part of another.
+fn Lesson.send_burst(edit self, group: Str) {
+  var typed = "", owed = List<Text>()
+  for _ in 0..=@rng.below(8) {
+    (line, answer) = @draw_line(group)
+    typed.add("{line}\n")
+    owed += answer
+  }
+
+  owed += @push_news(group)
+  last = "PUBLISH a 1 two\n"
+  cut = @rng.below(last.size)
+  heard = write_bytes(group, typed + last[..cut], 1s).bytes().utf8_lossy()
+  expect heard.lines().map(line => without_explanation(line)) == owed
+  expect refusal(group, last[cut..].trim_suffix("\n")) == "bad_value"
+}
+
+test "whatever is sent in one write, each reply and batch comes in its turn" {
+  set_time_limit(120s)
+  with_lesson(lesson_experiments[..2], each(0..40), (edit lesson) => {
+    lesson.class.link("a", "b")
+    lesson.request("teacher", "LINK a b", "OK")
+    lesson.require_trials("a", lesson.pick([1, 1, 2]))
+
+    // Only the sender is subscribed, since the others' batches could be split anywhere.
+    for _ in 0..6 {
+      group = lesson.pick(class_groups)
+      lesson.subscribe(group, "a")
+      lesson.send_burst(group)
+      lesson.class.unsubscribe(group, "a")
+      lesson.request(group, "UNSUBSCRIBE a", "OK")
+    }
+
+    lesson.audit()
+  })
+}
+
+// Returns the first two words of each line that's sent to ann once a slow disk has caught up.
+fn outline_after_slow_disk() -> List<Text> {
+  set_disk_fault(:ok)
+  scenarios.wait(5m)
+  receive("ann").lines().map(line => line.words().list().first_items(2).join(" "))
+}
+
+fn batch_outline(experiment: Str, results: Size) -> List<Text> {
+  List.filled(results, "RESULT {experiment}") + List.filled(2, "SUMMARY {experiment}")
+}
+
+test "wherever a write is split, what arrives while a trial is being saved goes before the batch" {
+  set_time_limit(120s)
+  later = "PUBLISH titre 2 24.30\n\nPUBLISH titre 3 24.40\n"
+  at = each(0..later.size)
+  with_bos_titre(_ => {
+    expect send("ann", "SUBSCRIBE titre") == "OK"
+    set_disk_fault(:slow(30s))
+    for part in ["PUBLISH titre 1 24.20\n{later[..at]}", later[at..]] {
+      expect write_bytes("ann", part, 1s).bytes().is_empty()
+    }
+
+    expect outline_after_slow_disk() == List.filled(3, Text("OK")) + batch_outline("titre", 4)
+    expect record_of("titre").all(entry => entry.ends_with("independent"))
+  })
+}
+
+test "a trial that arrives once a batch has begun follows that batch, but goes before the next" {
+  with_bos_titre(_ => {
+    expect send("teacher", "EXPERIMENT conc 0.05 mM") == "OK"
+    expect send("bo", "PUBLISH conc 1 5") == "OK"
+    expect send("ann", "SUBSCRIBE titre\nSUBSCRIBE conc") == "OK\nOK"
+
+    set_disk_fault(:slow(20s))
+    expect write_bytes("ann", "PUBLISH titre 1 24.20\nPUBLISH conc 1 6\n", 5m).bytes() == "OK\nOK\n"
+
+    // Titre's batch has now begun, and its sighting is being saved.
+    expect send("ann", "PUBLISH titre 2 24.30\nPUBLISH conc 2 7") == ""
+    outline = outline_after_slow_disk()
+    expect outline.first_items(6) == batch_outline("titre", 2) + List.filled(2, Text("OK"))
+    expect record_of("titre").last() == "ann 2 24.3 mL after=titre"
+    expect record_of("conc").last() == "ann 2 7 mM independent"
+  })
+}
+
+test "a trial that can't even be read is still answered before a batch begins" {
+  (value, reply): (List<u8>, Text) =
+    each(([0xff], "unknown"), (List.filled(9_000, u8('1')), "too_long"))
+  with_bos_titre(_ => {
+    typed = concat(["SUBSCRIBE titre\nPUBLISH titre 1 24.20\nPUBLISH titre 2 ", value, "\n"])
+    heard = write_bytes("ann", typed, 10s).bytes().utf8_lossy()
+    expect heard.lines().first_items(3).map(line => without_explanation(line))
+      == ["OK", "OK", reply]
+  })
+}
+
+test "when two groups paste their trials at once, every trial is independent" {
+  with_class(() => {
+    typed = "SUBSCRIBE mass\nPUBLISH mass 1 2\nPUBLISH mass 2 2\nCORRECT mass 2 3 typo"
+    heard = simulate(only: [], () => {
+      tasks.map(class_groups[..2], group => "{send(group, typed)}\n{receive(group)}")
+    })
+
+    for text in heard { expect text.count(" g independent") == 6 }
   })
 }
 

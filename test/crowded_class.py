@@ -86,5 +86,22 @@ try:
     everything = summary_of((OTHER_GROUPS + 1) * TRIALS)
     assert ann.read_through("SUMMARY titre independent") == everything
     for_each(subscribers, lambda client: client.read_through(everything))
+
+    # A batch hasn't begun while it's waiting its turn. This link sends everyone every result again,
+    # so Ann's second trial arrives a second or more before the batch that the first one opens.
+    teacher.run("EXPERIMENT conc 1 mM", "EXPERIMENT spare 1 g")
+    subscribers[0].run("PUBLISH conc 1 5")
+    ann.run("UNSUBSCRIBE titre", "SUBSCRIBE conc")
+    teacher.run("LINK titre spare")
+    ann.run("PUBLISH conc 1 5")
+    time.sleep(0.05)
+    ann.run("PUBLISH conc 2 5")
+    summary = ann.read_through("SUMMARY conc independent")
+    assert summary == "SUMMARY conc independent n=3 median=5 spread=0 mM", summary
+
+    # A client that has finished sending still gets its batch.
+    ann.socket.sendall(b"PUBLISH conc 3 5\n\nPUBLISH conc 4")
+    ann.socket.shutdown(socket.SHUT_WR)
+    assert ann.read_through("RESULT") == "RESULT conc ann 3 5 mM after=conc"
 finally:
     broker.kill()
