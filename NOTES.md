@@ -16,12 +16,14 @@
 10. Each listed group counts once in `OVERALL class`, however many trials it has. Only independent values enter `OVERALL independent`.
 11. `off` follows every confirmed trial and correction, and is the same after a restart.
 12. `off` is the step nearest to the exact difference, and shows no more precision than the instruments have.
+13. A trial that's next in turn on my connection is never made late by a batch that hadn't begun there.
 
 ## Other rules that a user would notice
 - A measurement counts as made when it's committed. One that was written down early and sent late counts as late.
 - An experiment is open to a group exactly when the group has at least the required number of trials there, or has seen another group's result in that very experiment. Corrections and repeats aren't further trials.
 - The required number starts at 1, in an earlier broker's data folder too. The teacher may change it at any time, so lowering it can open an experiment at once, and raising it can close one.
 - A subscription stays, but is silent, while its experiment is closed. On opening, it gets one batch of what it has missed, or of every result if `linked=` changed meanwhile, even if it changed back. If it has missed nothing, it gets nothing. `REQUIRE` sends nobody anything else.
+- A batch begins when the broker starts to save its sighting, or if it needs none, to send it. Until then it gives way to any `PUBLISH` or `CORRECT` that's next in turn, so a client that never stops sending those gets no batch. One that's already too long counts, even without its end.
 - A batch or a reply that's already on its way when a `REQUIRE` closes the experiment still arrives, and has only the group's own values. If an experiment opens and closes again before the broker has begun a subscriber's batch, that group is sent nothing and has seen nothing.
 - A group has seen a result as soon as the broker is about to send it another group's, or a `COMPARE` reply that lists another group, whether or not anyone reads it. A group's own results reveal nothing, and nor does `PROGRESS` or a `COMPARE` reply that lists no other group.
 - `off` in `PROGRESS` is the median of a group's latest values less that of the class summary, whether or not the group has finished. Both medians are exact, and the difference is rounded once, with a tie going to the even step. It has a sign only if it's still below zero then. It's `none` for a group with no trials.

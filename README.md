@@ -47,7 +47,7 @@ Ann's group sees that only after publishing its own. Nudging its value afterward
     SUMMARY titre independent n=2 median=24.50 spread=0.80 mL
 
 ## A lesson with several trials
-If one trial opens the results, a subscriber's later trials aren't independent. So in another class, the teacher asks for three, before the groups begin:
+If one trial opens the results, a subscriber's later trials aren't independent, unless they're sent together with it. So in another class, the teacher asks for three, before the groups begin:
 
     > REQUIRE titre 3
     OK
@@ -117,6 +117,8 @@ A request is one line of UTF-8. Its reply ends with a line that starts with `OK`
 
 A subscriber gets batches of `RESULT` and `CORRECTION` lines between replies, and each batch ends with the two `SUMMARY` lines. A value is marked `independent`, or `after=` the experiment whose results first gave the answer away. The class summary uses each trial's latest value, and the independent one its last independent value. The spread is the interquartile range. Numbers are rounded to the step.
 
+Before it begins a batch on a connection, the broker answers the whole `PUBLISH` and `CORRECT` lines that have already reached it there and are next in turn, even ones that it refuses. So trials that are sent together don't make each other late. Blank lines don't matter, half a line holds nothing back, and every other request keeps its turn. A trial can still be late if it arrives a moment later, or if another of the group's laptops is sent results first, so `REQUIRE` is the sure way.
+
 The limits are 100 groups, 100 experiments, 50 trials for a group in an experiment, 9 corrections to a trial, 16 connections for a group, and 1,024 bytes in a line. A value is within ±1e9 and has up to 9 decimal places, so choose a unit to suit, such as `1e23/mol`.
 
 NOTES.md has the rules that the spec doesn't give.
@@ -181,6 +183,7 @@ A *sighting* is the broker's record that a group has seen another group's result
 ## What's only tested
 - That results, comparisons and a group's `off` are sent only once the sighting is on disk, and a write is confirmed only once it is.
 - That each subscriber gets each line once, and again after a change of links, even in a batch of several pages, or when an experiment closes and opens again.
+- That a batch gives way to the trials and corrections that are next in turn, and to nothing else. On the built program, with 4,950 trials and 297 other subscribers, a subscribed group's 50 trials were confirmed in about half a second (test/crowded_class.py).
 - That `off` follows each confirmed trial and correction, and is the same after a restart.
 - That an earlier broker's data folder is upgraded before anyone connects (test/old_class has its journal), and that the summaries and `after=` marks are as before once a new link is removed.
 - That a data folder from before `REQUIRE` reads as it did, and needs one trial in each experiment (test/one_trial_class has its journal).

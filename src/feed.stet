@@ -6,6 +6,7 @@ import server/slots
 import server/store
 import ./groups { Caller }
 import ./names { Name }
+import ./protocol { max_line_size }
 import ./report
 import ./state { database, State }
 import ./trials { Tick }
@@ -42,31 +43,69 @@ pub fn Feed.has_news(self, state: State) -> Bool {
   @subscriptions.any((name, progress) => state.has_news(@caller, name, progress.sent_through))
 }
 
+// A batch doesn't begin while a trial or a correction is next in turn, since it could make that
+// value late. It stays due, so call this again after each reply.
 pub fn Feed.send_news(edit self, edit connection: listener.Connection) {
   for name in @subscriptions.keys() {
-    while @take_page(name) is some(page) {
+    var has_begun = false
+    while @take_page(edit connection, name, has_begun) is some(page) {
+      has_begun = true
       for piece in page.lines.bytes.chunks(max_write_size) { connection.send(piece) }
       if page.ends_batch { break }
     }
   }
 }
 
-fn Feed.take_page(edit self, name: Name) -> Page? {
+fn Feed.take_page(
+  edit self,
+  edit connection: listener.Connection,
+  name: Name,
+  has_begun: Bool,
+) -> Page? {
   progress = @subscriptions[name]
+  var gives_way = not has_begun
   loop {
     // This is the state that's on disk, so no crash can lose a sighting after its results are sent.
     state = database.state()
     if not state.has_news(@caller, name, progress.sent_through) { return none }
 
-    if build_page(state, @caller, name, progress) is some(page) {
+    // A page can wait seconds for its turn. A trial shouldn't wait too, and one may come meanwhile.
+    if gives_way and is_commit_next(edit connection) { return none }
+    built = build_page(state, @caller, name, progress)
+    if gives_way and is_commit_next(edit connection) { return none }
+
+    if built is some(page) {
       @subscriptions[name] = page.progress
       return page
     }
 
-    database.change(
-      rules.no_caller(),
-      (draft, _) => draft.record_sighting(@caller, name, :all_groups),
-    )
+    // The batch begins with its sighting, unless a REQUIRE has just closed the experiment.
+    gives_way = database.change(rules.no_caller(), (draft, _) => {
+      draft.record_sighting(@caller, name, :all_groups)
+      not draft.has_news(@caller, name, progress.sent_through)
+    })
+  }
+}
+
+// Whether the next request is a PUBLISH or a CORRECT that can be answered without waiting for the
+// client. Blank lines ahead of it are dropped.
+fn is_commit_next(edit connection: listener.Connection) -> Bool {
+  loop {
+    (line, rest) = connection.buffered().cut('\n')
+
+    // A line that's too long is refused without waiting for its end.
+    if (line.strip_suffix("\r") else line).size > max_line_size { return protocol.is_commit(line) }
+
+    if rest is none {
+      if Net.peek(connection.socket) is not :has_input { return false }
+
+      // A client that has finished sending is still owed its batch.
+      connection.fill_buffer() catch :closed { return false }
+    } else if line.trim().is_empty() {
+      connection.skip(line.size + 1)
+    } else {
+      return protocol.is_commit(line)
+    }
   }
 }
 

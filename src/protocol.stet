@@ -4,6 +4,8 @@ import ./quantity { Number, Step, Value }
 import ./rejection { Rejection }
 import ./trials { TrialNumber }
 
+pub const max_line_size = 1_024
+
 // A connection's first line.
 pub type SignIn = teacher(token: Text) | group(name: Name, token: Text)
 
@@ -70,6 +72,12 @@ pub fn parse_request(line: [u8]) -> Request {
     ["TOKEN", group] => :teacher(:replace_token(parse_name(group)))
     else => fail Rejection.unknown
   }
+}
+
+// Whether a line is a PUBLISH or a CORRECT, even one that can't be parsed.
+pub fn is_commit(line: [u8]) -> Bool {
+  command = line.words().first() else return false
+  command.equals_no_case_ascii("PUBLISH") or command.equals_no_case_ascii("CORRECT")
 }
 
 // People type these lines, so the command may be in either case.

@@ -9,13 +9,12 @@ import server/listener
 import ./commands
 import ./feed { Feed }
 import ./groups { Badge, Caller, Groups }
-import ./protocol
+import ./protocol { max_line_size }
 import ./rejection { Rejection }
 import ./report
 import ./seats
 import ./state { database, State }
 
-const max_line_size = 1_024
 const sign_in_time = 1m
 
 pub const options: listener.Options = listener.Options {
