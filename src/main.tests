@@ -1608,6 +1608,32 @@ test "a comparison keeps its turn between two trials" {
   })
 }
 
+// ## Recording what a group meant
+
+test "a correction whose number has a space in it is refused" {
+  with_bos_titre(_ => {
+    for number in ["2.4 x 10^1", "2.4 × 10", "2.4 e1", "24 .15", "1 250"] {
+      expect refusal("bo", "CORRECT titre 1 {number} misread") == "bad_reason"
+    }
+
+    expect send("bo", "CORRECT titre 1 1 250 misread")
+      .contains("a value is one word, such as 2.4e-3")
+    expect record_of("titre") == ["bo 1 24.1 mL independent"]
+    expect send("bo", "CORRECT titre 1 2.415e1 misread by 1 mark") == "OK"
+    expect record_of("titre")[1..] == ["bo 1 24.15 mL independent reason=misread by 1 mark"]
+  })
+}
+
+// A broker that took "CORRECT titre 1 1 250 misread" from bo saved this.
+const split_number_journal: [u8] = embed "../test/split_number_class/state.1"
+
+test "a reason that an earlier broker took stays on record, though it would now be refused" {
+  with_broker([("data/state.1", split_number_journal)], () => {
+    expect record_of("titre")
+      == ["bo 1 24.1 mL independent", "bo 1 1 mL independent reason=250 misread"]
+  })
+}
+
 // ## A whole lesson
 
 const lesson_experiments: List<Experiment> = [
