@@ -41,6 +41,7 @@
 - Values are stored as they were given. A summary is worked out from those and rounded once, with a tie going to the even step, so it may differ by a step from one worked out from the rounded results. So is each number in a comparison: `OVERALL` uses the groups' exact medians, and not those that `BENCH` shows.
 - With an odd number of values, the middle one is in neither half for the quartiles. A median of no values, or a spread of fewer than two, is `none`.
 - Only the teacher sees a correction's reason, since free text could give away another experiment's answer.
+- A reason that an earlier broker took stays on record, even if its first word would now be refused. Sending that correction again is `ERR bad_reason`.
 - A correction to the value that a trial already has is accepted, and records nothing. But an old correction that's sent again after a newer one counts as new.
 - After a `LINK` or an `UNLINK`, an experiment's subscribers get every result again, with its present standing, exactly when its `linked=` list has changed. So does a client that subscribes again. If the experiment has no results yet and that list has ever changed, the teacher gets two summaries with `n=0`.
 - In a data folder from a broker that didn't store single links, each pair that was linked counts as one link. Those are saved as the broker first starts, so that start needs room on the disk, and the earlier broker refuses a folder that has any.

@@ -119,6 +119,8 @@ A subscriber gets batches of `RESULT` and `CORRECTION` lines between replies, an
 
 Before it begins a batch on a connection, the broker answers the whole `PUBLISH` and `CORRECT` lines that have already reached it there and are next in turn, even ones that it refuses. So trials that are sent together don't make each other late. Blank lines don't matter, half a line holds nothing back, and every other request keeps its turn. A trial can still be late if it arrives a moment later, or if another of the group's laptops is sent results first, so `REQUIRE` is the sure way.
 
+A value is one word, such as `2.4e-3`. So that a space in one can't commit another number, a correction is `ERR bad_reason` if the first word of its reason has any of the digits 0 to 9, or is just `x`, `X`, `×` or `*`. Anything else after the value, even a unit, is read as the reason.
+
 The limits are 100 groups, 100 experiments, 50 trials for a group in an experiment, 9 corrections to a trial, 16 connections for a group, and 1,024 bytes in a line. A value is within ±1e9 and has up to 9 decimal places, so choose a unit to suit, such as `1e23/mol`.
 
 NOTES.md has the rules that the spec doesn't give.
@@ -187,6 +189,7 @@ A *sighting* is the broker's record that a group has seen another group's result
 - That `off` follows each confirmed trial and correction, and is the same after a restart.
 - That an earlier broker's data folder is upgraded before anyone connects (test/old_class has its journal), and that the summaries and `after=` marks are as before once a new link is removed.
 - That a data folder from before `REQUIRE` reads as it did, and needs one trial in each experiment (test/one_trial_class has its journal).
+- That a correction is refused if its reason begins like the rest of a number, and that a reason from before that rule stays on record (test/split_number_class has its journal).
 - Parsing, the text of each line, the order of `LINKS`, which experiment `after=` names, how tokens are made and hashed, the time limits, that a group gets exactly 16 connections, and that closing one makes room for another.
 - That confirmed trials, corrections, sightings, required numbers and changes of links survive crashes, power failures and disk faults, and that clients can act at the same time. These run in a simulation.
 - Whole random lessons, with second laptops, reconnections, restarts and new tokens. Every result, summary, comparison and `PROGRESS` line that anyone is sent, and the teacher's record, is compared with a plain model that goes only by what each group really received.

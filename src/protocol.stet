@@ -92,8 +92,15 @@ fn parse_name(word: Str) -> Name { Name.of(word) else fail Rejection.bad_name }
 
 fn parse_unit(word: Str) -> Unit { Unit.of(word) else fail Rejection.bad_unit }
 
+// The rule on the first word isn't part of the type Reason, since earlier brokers saved any word.
 fn parse_reason(words: [Text]) -> Reason {
+  if words.first() is some(word) and may_continue_number(word) { fail Rejection.bad_reason }
   Reason.of(words.join(" ")) else fail Rejection.bad_reason
+}
+
+// Whether a word could be the rest of a number with a space in it, such as 1 250 or 2.4 x 10^-3.
+fn may_continue_number(word: Str) -> Bool {
+  word is "x" | "X" | "×" | "*" or word.bytes.any(byte => byte.is_digit())
 }
 
 fn parse_step(word: Str) -> Step {

@@ -9,7 +9,7 @@ pub table Rejection | explanation: Str {
   bad_unit          | "a unit is one printable word of up to 32 bytes"
   bad_step          | "a step is above 0 and at most 1e9, with up to 9 decimal places"
   bad_value         | "a value is from -1e9 to 1e9, with up to 9 decimal places"
-  bad_reason        | "a correction needs a printable reason of up to 200 bytes"
+  bad_reason        | "a value is one word, such as 2.4e-3, and then comes a printable reason of up to 200 bytes, whose first word has no digit and isn't a times sign"
   bad_trial         | "a trial's number is from 1 to 50"
   groups_only       | "only a group may do that"
   teacher_only      | "only the teacher may do that"
