@@ -1634,6 +1634,39 @@ test "a reason that an earlier broker took stays on record, though it would now 
   })
 }
 
+test "a correction that's sent again doesn't undo a newer one, even after a restart" {
+  with_bos_titre(tokens => {
+    expect send("bo", "CORRECT titre 1 24.00 misread") == "OK"
+    expect send("laptop", "CORRECT titre 1 24.20 read again") == "OK"
+    expect refusal("bo", "CORRECT titre 1 24.0 misread") == "superseded"
+
+    restart()
+    expect send("phone", "HELLO bo {tokens["bo"]}") == "OK"
+    expect send("phone", "CORRECT titre 1 24.0 misread")
+      == "ERR superseded that correction has been replaced, and going back on purpose takes a new reason"
+    expect record_of("titre")[1..]
+      == ["bo 1 24 mL independent reason=misread", "bo 1 24.2 mL independent reason=read again"]
+
+    expect send("phone", "CORRECT titre 1 24.00 right the first time") == "OK"
+    expect record_of("titre")[3..] == ["bo 1 24 mL independent reason=right the first time"]
+  })
+}
+
+test "a correction is superseded only by its own trial's record, even if that's full" {
+  with_bos_titre(_ => {
+    for value in 1..=9 {
+      expect send("bo", "CORRECT titre 1 {value} read again") == "OK"
+    }
+
+    expect refusal("bo", "CORRECT titre 1 1  read \t again ") == "superseded"
+    expect refusal("bo", "CORRECT titre 1 1 misread") == "too_many"
+
+    expect send("bo", "PUBLISH titre 2 24.10\nCORRECT titre 2 1 read again") == "OK\nOK"
+    expect send("bo", "CORRECT titre 2 24.10 read again") == "OK"
+    expect send("ann", "PUBLISH titre 1 24.10\nCORRECT titre 1 1 read again") == "OK\nOK"
+  })
+}
+
 // ## A whole lesson
 
 const lesson_experiments: List<Experiment> = [
