@@ -1859,7 +1859,8 @@ fn Lesson.draw_commit(edit self, group: Str, experiment: Str) -> (Text, Text) {
   value = @pick([measured, measured] + @class.values(trial))
   fields = "{experiment} {number} {model.decimal(value)}"
   if is_correction {
-    ("CORRECT {fields} a typo", @class.correct(trial, value, "a typo"))
+    reason = @pick(["a typo", "a typo", "misread"])
+    ("CORRECT {fields} {reason}", @class.correct(trial, value, reason))
   } else {
     ("PUBLISH {fields}", @class.publish(trial, value))
   }

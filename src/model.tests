@@ -65,6 +65,7 @@ pub fn Model.correct(edit self, trial: TrialId, value: Int, reason: Str) -> Text
   history = @history(trial)
   latest = history.last() else return "no_trial"
   if latest.value == value { return "OK" }
+  if history.any(it => it.value == value and it.reason == reason) { return "superseded" }
   if history.size == 10 { return "too_many" }
   @commit(trial, value, Text(reason))
   "OK"

@@ -117,6 +117,33 @@ pub fn others_change_no_progress(
     and (first.is_open or second.offset == first.offset)
 }
 
+// ## It's safe to send a value again
+
+spec fn is_on_record(state: State, group: Name, command: GroupCommand) -> Bool {
+  match command {
+    :publish(experiment, number, value) =>
+      state.trial((experiment, group, number)) is some(trial) and trial.original.value == value
+    :correct(experiment, number, value, reason) => state.trial((experiment, group, number))
+        is some(trial)
+      and any it in trial.corrections { it.reading.value == value and it.reason == reason }
+  }
+}
+
+// Sending a recorded trial or correction again changes nothing. That holds however much later it's
+// sent, since `State.rules` lets nothing leave the record.
+pub fn resending_changes_nothing(
+  edit state: State,
+  badge: Badge,
+  command: GroupCommand,
+  time: Moment,
+) -> ProofOnly<Bool> fails nothing {
+  claim result
+
+  spec before = state
+  _ = act(edit state, badge, :commit(command, time))
+  proof_only(not is_on_record(before, badge.name, command) or identical(state, before))
+}
+
 // ## Nudging doesn't work
 
 // A new value is independent exactly if its group didn't know the answer when it committed it. And

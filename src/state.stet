@@ -377,6 +377,8 @@ pub spec fn State.sighting(self, group: Name, experiment: Name) -> Tick? {
   @sightings.row((experiment, group))
 }
 
+pub spec fn State.trial(self, key: TrialKey) -> Trial? { @trials.row(key) }
+
 spec fn State.had_seen_answer(self, group: Name, experiment: Name, tick: Tick) -> Bool {
   any source: Name {
     @reveals(source, experiment) and @sightings.row((source, group)) is some(seen) and seen <= tick
