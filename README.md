@@ -105,7 +105,7 @@ A request is one line of UTF-8. Its reply ends with a line that starts with `OK`
 | Both | `PROGRESS experiment` | Gives a group's trials and the number required, whether the experiment is `open` or `closed` to it, the standing that its next value would get, and `off`, its median less the class's. The teacher gets a line for every group, and a group just its own. `off` is `none` for a group with no trials. A group's own line also has `none` while the experiment is closed to it, or has others' results and it has seen none of them. |
 | Both | `COMPARE experiment` | Lists the medians of each group that has the required trials, and then the median and spread of those. It's `ERR not_open` while the experiment is closed to the group that asks. A reply that lists another group counts as seeing its result. |
 | A group | `PUBLISH experiment trial value` | Commits trial 1, 2, 3 and so on. It's safe to send twice. |
-| A group | `CORRECT experiment trial value reason…` | Gives a trial a new value, and keeps the earlier ones. |
+| A group | `CORRECT experiment trial value reason…` | Gives a trial a new value, and keeps the earlier ones. It's `ERR superseded` if that value and reason are on the trial's record and its latest value is another, so going back on purpose takes a new reason. |
 | The teacher | `EXPERIMENT name step unit` | Adds an experiment, whose instruments read to `step`. |
 | The teacher | `REQUIRE experiment n` | Sets how many trials a group needs before the experiment opens to it, from 1 to 50. It starts at 1. |
 | The teacher | `LINK a b` | Says that two experiments reveal each other's answers. So do any two that a chain of links joins. |
@@ -159,7 +159,8 @@ A *sighting* is the broker's record that a group has seen another group's result
 
 **The record**
 - A `PUBLISH` is accepted exactly if the token is current, the experiment exists, and it's the group's next trial or repeats a trial's original value.
-- A `CORRECT` is accepted exactly if the token is current, the experiment and the trial exist, and it's one of the trial's first nine or repeats its latest value.
+- A `CORRECT` is accepted exactly if the token is current, the experiment and the trial exist, and it either repeats the trial's latest value, or is one of its first nine and differs from each earlier correction in value or reason.
+- Sending a trial or a correction that's on record again changes nothing, whatever has happened since.
 - Neither changes any trial but that one of the group's own, and a refusal or a repeat changes none.
 - No request changes or removes a committed value or a sighting, or puts a new one before an earlier one. None removes an experiment, changes its step or unit, or gives a new sighting to a group that lacks the required trials. These are also checked before every save.
 

@@ -20,6 +20,7 @@ pub table Rejection | explanation: Str {
   not_open          | "your group needs more trials there first, and PROGRESS shows how many"
   out_of_order      | "number your trials 1, 2, 3 and so on"
   committed         | "that trial was committed with another value, so use CORRECT"
+  superseded        | "that correction has been replaced, and going back on purpose takes a new reason"
   too_many          | "a trial can be corrected 9 times"
   exists            | "that name is taken"
   full              | "the class has no room for another"

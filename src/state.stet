@@ -305,7 +305,8 @@ pub fn State.publish(
   @trials.insert(key, Trial(reading))
 }
 
-// A correction to the value that the trial already has changes nothing, so it's safe to retry.
+// A correction to the value that the trial already has changes nothing, and one that a newer one
+// has replaced is refused. So it's safe to retry.
 pub fn State.correct(
   edit self,
   badge: Badge,
@@ -315,11 +316,14 @@ pub fn State.correct(
   reason: Reason,
   time: Moment,
 ) {
-  // **A valid correction is accepted, and no other.** A trial of the group's own can have nine.
+  // **A valid correction is accepted, and no other.** A trial of the group's own can have nine, and
+  // none that it has had before.
   claim succeeds
     == ((old self).may_commit(badge, experiment)
       and (old @trials).row((experiment, badge.name, number)) is some(trial)
-      and (trial.corrections.size < 9 or trial.latest_value() == value))
+      and (trial.latest_value() == value
+        or (trial.corrections.size < 9
+          and every it in trial.corrections { it.reading.value != value or it.reason != reason })))
 
   claim if succeeds {
     @trials.row((experiment, badge.name, number)) is some(trial) and trial.latest_value() == value
@@ -347,6 +351,10 @@ pub fn State.correct(
   key: TrialKey = (experiment, badge.name, number)
   var trial = @trials.get(key) else fail Rejection.no_trial
   if trial.latest_value() == value { return }
+  if trial.corrections.any(it => it.reading.value == value and it.reason == reason) {
+    fail Rejection.superseded
+  }
+
   trial.correct(Correction { reading: @new_reading(experiment, value, time), reason })
   @trials.put(key, trial)
 }
