@@ -9,6 +9,7 @@ with scenarios
 
 const teacher_token = "the-teacher's-long-token"
 const class_groups: List<Text> = ["ann", "bo", "cy"]
+const ok_repeat = "OK repeat that trial already has that value on record, so nothing was added"
 
 // Starts the broker, and signs in on the connection named "teacher".
 fn with_broker(files: [(Str, [u8])] = [], scenario: fn()) {
@@ -1649,6 +1650,7 @@ test "a correction that's sent again doesn't undo a newer one, even after a rest
 
     expect send("phone", "CORRECT titre 1 24.00 right the first time") == "OK"
     expect record_of("titre")[3..] == ["bo 1 24 mL independent reason=right the first time"]
+    expect send("phone", "CORRECT titre 1 24.0 misread") == ok_repeat
   })
 }
 
@@ -1664,6 +1666,24 @@ test "a correction is superseded only by its own trial's record, even if that's 
     expect send("bo", "PUBLISH titre 2 24.10\nCORRECT titre 2 1 read again") == "OK\nOK"
     expect send("bo", "CORRECT titre 2 24.10 read again") == "OK"
     expect send("ann", "PUBLISH titre 1 24.10\nCORRECT titre 1 1 read again") == "OK\nOK"
+  })
+}
+
+test "a trial or a correction that records nothing is answered as a repeat" {
+  with_bos_titre(_ => {
+    expect send("laptop", "PUBLISH titre 1 24.1") == ok_repeat
+    expect send("laptop", "CORRECT titre 1 24.1 checked") == ok_repeat
+    expect send("laptop", "PROGRESS titre").contains(" trials=1/1 ")
+    expect send("laptop", "PUBLISH titre 2 24.1") == "OK"
+  })
+}
+
+test "when two laptops send the same new value at once, exactly one is told that it's a repeat" {
+  with_bos_titre(_ => {
+    line = each("PUBLISH titre 2 24.1", "CORRECT titre 1 24.2 misread")
+    replies = simulate(only: [], () => tasks.map(["bo", "laptop"], laptop => send(laptop, line)))
+    expect replies.sorted() == ["OK", ok_repeat]
+    expect record_of("titre").size == 2
   })
 }
 
