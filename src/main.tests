@@ -1687,6 +1687,25 @@ test "when two laptops send the same new value at once, exactly one is told that
   })
 }
 
+// This goes only by the teacher's record, and knows nothing of which lines are repeats.
+test "whatever two laptops send at once, the record gains one value for each bare OK" {
+  set_time_limit(120s)
+  with_bos_titre(_ => {
+    var rng = random.new(each(0..10))
+    for _ in 0..12 {
+      lines = List.filled_by(2, _ => {
+        fields = "titre {1 + rng.below(2)} 24.{rng.below(3)}"
+        reason = if rng.below(2) == 0 { "misread" } else { "read again" }
+        if rng.below(3) == 0 { "PUBLISH {fields}" } else { "CORRECT {fields} {reason}" }
+      })
+
+      before = record_of("titre").size
+      (first, second) = tasks.all(() => send("bo", lines[0]), () => send("laptop", lines[1]))
+      expect record_of("titre").size - before == [first, second].count(reply => reply == "OK")
+    }
+  })
+}
+
 // ## A whole lesson
 
 const lesson_experiments: List<Experiment> = [
@@ -1759,13 +1778,14 @@ fn Lesson.replace_token(edit self, group: Text) {
   }
 }
 
-// Cuts a rejection down to its name, and leaves any other line as it is.
+// Cuts a rejection down to its name, and a repeat to "OK repeat". Any other line is left as it is.
 fn without_explanation(line: Str) -> Text {
+  if line == ok_repeat { return "OK repeat" }
   rest = line.strip_prefix("ERR ") else return line
   rest.cut(' ').0
 }
 
-// Sends a line, and expects `outcome`, which is "OK" or the name of a rejection. Then it expects
+// Sends a line, and expects `outcome`, which is its reply without the explanation. Then it expects
 // every client to be pushed just the lines that the model owes it.
 fn Lesson.request(edit self, sender: Str, line: Str, outcome: Str) {
   (reply, rest) = send(sender, line).cut('\n')

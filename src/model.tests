@@ -50,10 +50,10 @@ pub fn Model.trial_count(self, experiment: Str, group: Str) -> Int {
   @trials(experiment).count(trial => trial.group == group)
 }
 
-// This and `correct` return "OK", or the name of the rejection.
+// This and `correct` return "OK", "OK repeat" or the name of the rejection.
 pub fn Model.publish(edit self, trial: TrialId, value: Int) -> Text {
   if @history(trial).first() is some(original) {
-    return if original.value == value { "OK" } else { "committed" }
+    return if original.value == value { "OK repeat" } else { "committed" }
   }
 
   if trial.number != @trial_count(trial.experiment, trial.group) + 1 { return "out_of_order" }
@@ -64,7 +64,7 @@ pub fn Model.publish(edit self, trial: TrialId, value: Int) -> Text {
 pub fn Model.correct(edit self, trial: TrialId, value: Int, reason: Str) -> Text {
   history = @history(trial)
   latest = history.last() else return "no_trial"
-  if latest.value == value { return "OK" }
+  if latest.value == value { return "OK repeat" }
   if history.any(it => it.value == value and it.reason == reason) { return "superseded" }
   if history.size == 10 { return "too_many" }
   @commit(trial, value, Text(reason))
