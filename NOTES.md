@@ -18,6 +18,7 @@
 12. `off` is the step nearest to the exact difference, and shows no more precision than the instruments have.
 13. A trial that's next in turn on my connection is never made late by a batch that hadn't begun there.
 14. Sending a recorded trial or correction again never changes the record, however much later it's sent.
+15. A bare `OK` for a trial or a correction means that exactly one value was added to the record.
 
 ## Other rules that a user would notice
 - A measurement counts as made when it's committed. One that was written down early and sent late counts as late.
@@ -43,7 +44,7 @@
 - With an odd number of values, the middle one is in neither half for the quartiles. A median of no values, or a spread of fewer than two, is `none`.
 - Only the teacher sees a correction's reason, since free text could give away another experiment's answer.
 - A reason that an earlier broker took stays on record, even if its first word would now be refused. Sending that correction again is `ERR bad_reason`.
-- A correction to the value that a trial already has is accepted, and records nothing, not even its reason. So if that line is sent again after a newer correction, it counts as new.
+- A correction to the value that a trial already has gets `OK repeat`, and records nothing, not even its reason. So if that line is sent again after a newer correction, it counts as new.
 - For `ERR superseded`, values are compared as numbers, and reasons word by word, where case matters. A trial's original has no reason, so any new reason will do for going back to it.
 - After a `LINK` or an `UNLINK`, an experiment's subscribers get every result again, with its present standing, exactly when its `linked=` list has changed. So does a client that subscribes again. If the experiment has no results yet and that list has ever changed, the teacher gets two summaries with `n=0`.
 - In a data folder from a broker that didn't store single links, each pair that was linked counts as one link. Those are saved as the broker first starts, so that start needs room on the disk, and the earlier broker refuses a folder that has any.

@@ -95,7 +95,7 @@ Bo's group publishes 24.80, 24.10 and 24.20, and Cy's 25.00. Ann's hears nothing
 The number can change at any time. Raising it never shuts out a group that has already seen another's result there.
 
 ## The protocol
-A request is one line of UTF-8. Its reply ends with a line that starts with `OK`, or is `ERR word explanation` (src/rejection.stet lists the usual words). A write is on disk before its `OK`.
+A request is one line of UTF-8. Its reply ends with a line that starts with `OK`, or is `ERR word explanation` (src/rejection.stet lists the usual words). A write is on disk before its `OK`. A `PUBLISH` or `CORRECT` gets just `OK` if it added a value to the record, and `OK repeat explanation` if it was accepted but added none.
 
 | Who | Request | What it does |
 |-|-|-|
@@ -104,8 +104,8 @@ A request is one line of UTF-8. Its reply ends with a line that starts with `OK`
 | Both | `SUBSCRIBE experiment`, `UNSUBSCRIBE experiment` | Starts or stops its results on this connection. The teacher needn't publish first. |
 | Both | `PROGRESS experiment` | Gives a group's trials and the number required, whether the experiment is `open` or `closed` to it, the standing that its next value would get, and `off`, its median less the class's. The teacher gets a line for every group, and a group just its own. `off` is `none` for a group with no trials. A group's own line also has `none` while the experiment is closed to it, or has others' results and it has seen none of them. |
 | Both | `COMPARE experiment` | Lists the medians of each group that has the required trials, and then the median and spread of those. It's `ERR not_open` while the experiment is closed to the group that asks. A reply that lists another group counts as seeing its result. |
-| A group | `PUBLISH experiment trial value` | Commits trial 1, 2, 3 and so on. It's safe to send twice. |
-| A group | `CORRECT experiment trial value reason…` | Gives a trial a new value, and keeps the earlier ones. It's `ERR superseded` if that value and reason are on the trial's record and its latest value is another, so going back on purpose takes a new reason. |
+| A group | `PUBLISH experiment trial value` | Commits trial 1, 2, 3 and so on. It's safe to send twice: the same trial with the same value is `OK repeat`, and counts once. |
+| A group | `CORRECT experiment trial value reason…` | Gives a trial a new value, and keeps the earlier ones. The value that it already has is `OK repeat`. It's `ERR superseded` if that value and reason are on the trial's record and its latest value is another, so going back on purpose takes a new reason. |
 | The teacher | `EXPERIMENT name step unit` | Adds an experiment, whose instruments read to `step`. |
 | The teacher | `REQUIRE experiment n` | Sets how many trials a group needs before the experiment opens to it, from 1 to 50. It starts at 1. |
 | The teacher | `LINK a b` | Says that two experiments reveal each other's answers. So do any two that a chain of links joins. |
@@ -134,7 +134,7 @@ A *sighting* is the broker's record that a group has seen another group's result
 - Looking at an experiment records a sighting only if the group has the required trials, and there's another group's result to see. For a comparison, that other group needs the required trials too.
 - Nothing that another group publishes, corrects or sees can open a closed experiment to your group, or give its subscription there anything to send. Nor can it change:
   - whether your group may sign in or subscribe, or the reply to its `EXPERIMENTS`;
-  - the `OK` or refusal for its `PUBLISH` or `CORRECT`;
+  - the `OK`, `OK repeat` or refusal for its `PUBLISH` or `CORRECT`;
   - its `PROGRESS`, apart from `off` in an open experiment. The name in `after=` is only tested.
 - A group that has a trial gets a figure for `off` exactly if the experiment is open to it, and either it has a sighting in that very experiment or no other group has a trial there. The teacher gets the figure for every group that has a trial.
 
@@ -161,6 +161,7 @@ A *sighting* is the broker's record that a group has seen another group's result
 - A `PUBLISH` is accepted exactly if the token is current, the experiment exists, and it's the group's next trial or repeats a trial's original value.
 - A `CORRECT` is accepted exactly if the token is current, the experiment and the trial exist, and it either repeats the trial's latest value, or is one of its first nine and differs from each earlier correction in value or reason.
 - Sending a trial or a correction that's on record again changes nothing, whatever has happened since.
+- An accepted `PUBLISH` or `CORRECT` gets a bare `OK` exactly if it added a value. That value is the one that was sent, and no other is added.
 - Neither changes any trial but that one of the group's own, and a refusal or a repeat changes none.
 - No request changes or removes a committed value or a sighting, or puts a new one before an earlier one. None removes an experiment, changes its step or unit, or gives a new sighting to a group that lacks the required trials. These are also checked before every save.
 

@@ -10,6 +10,7 @@ import ./protocol { GroupCommand, Request, TeacherCommand }
 import ./rejection { Rejection }
 import ./report
 import ./state { database, State }
+import ./trials { Outcome }
 
 pub fn run(caller: Caller, edit feed: Feed, request: Request) -> Text {
   // **Who may do what.** A group runs none of the teacher's commands, and commits only as itself.
@@ -75,12 +76,13 @@ fn comparison_reply(state: State, caller: Caller, name: Name) -> Text? {
 }
 
 fn run_for_group(badge: Badge, command: GroupCommand) -> Text {
-  database.change(rules.no_caller(), (state, tx) => apply(edit state, badge, command, tx.now))
-  "OK\n"
+  outcome =
+    database.change(rules.no_caller(), (state, tx) => apply(edit state, badge, command, tx.now))
+  report.confirmation(outcome)
 }
 
 // The proofs in promises.stet call this, so they cover any command that's added to it.
-pub fn apply(edit state: State, badge: Badge, command: GroupCommand, time: Moment) {
+pub fn apply(edit state: State, badge: Badge, command: GroupCommand, time: Moment) -> Outcome {
   match command {
     :publish(experiment, trial, value) => state.publish(badge, experiment, trial, value, time)
     :correct(experiment, trial, value, reason) =>

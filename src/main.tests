@@ -300,7 +300,7 @@ test "a group's connections are limited, and closing one makes room" {
 test "a trial can be sent again, but not with another value" {
   with_class(() => {
     expect send("ann", "PUBLISH mass 1 2.5") == "OK"
-    expect send("ann", "PUBLISH mass 1 2.50") == "OK"
+    expect send("ann", "PUBLISH mass 1 2.50") == ok_repeat
     expect refusal("ann", "PUBLISH mass 1 2.6") == "committed"
     expect send("bo", "PUBLISH mass 1 2.6") == "OK"
   })
@@ -498,12 +498,11 @@ test "whatever fails, a confirmed trial is kept, and what was seen is remembered
 
     power_loss()
     start([])
-    if heard.starts_with("OK") {
-      expect teacher_view("mass").has("RESULT mass di 1 3.0 g independent")
-    }
+    is_kept = teacher_view("mass").has("RESULT mass di 1 3.0 g independent")
+    if heard.starts_with("OK") { expect is_kept }
 
     expect send("laptop", "HELLO di {token}") == "OK"
-    expect send("laptop", "PUBLISH mass 1 3.0") == "OK"
+    expect send("laptop", "PUBLISH mass 1 3.0") == if is_kept { ok_repeat } else { "OK" }
     expect send("laptop", "PUBLISH mass 2 2.0") == "OK"
     view = teacher_view("mass")
     expect view.has("SUMMARY mass class n=3 median=2.0 spread=1.0 g")
@@ -844,9 +843,9 @@ test "a correction counts in the independent summary only if it came before the 
 
 test "the record has each exact value and reason once, even if a request is sent twice" {
   with_class(() => {
-    for _ in 0..2 {
-      expect send("ann", "PUBLISH mass 1 2.0417") == "OK"
-      expect send("ann", "CORRECT mass 1 2.4 forgot to tare") == "OK"
+    for reply in ["OK", ok_repeat] {
+      expect send("ann", "PUBLISH mass 1 2.0417") == reply
+      expect send("ann", "CORRECT mass 1 2.4 forgot to tare") == reply
     }
 
     [first, second, "OK"] = send("teacher", "RECORD mass").lines()[..] else panic("not two entries")
@@ -869,7 +868,8 @@ test "whatever fails, a correction is kept once, and its original stays on recor
     record = record_of("mass")
     expect record == both or (reply != "OK" and record == both[..1])
 
-    expect send("laptop", "HELLO di {token}\nCORRECT mass 1 3 typo") == "OK\nOK"
+    expect send("laptop", "HELLO di {token}") == "OK"
+    expect send("laptop", "CORRECT mass 1 3 typo") == if record == both { ok_repeat } else { "OK" }
     expect record_of("mass") == both
   })
 }
@@ -935,7 +935,7 @@ fn with_titration(scenario: fn(Map<Text, Text>)) {
 
 // Has ann repeat and correct its second trial, and then publish two more.
 fn finish_anns_titration() {
-  expect send("ann", "PUBLISH titre 2 24.00") == "OK"
+  expect send("ann", "PUBLISH titre 2 24.00") == ok_repeat
   expect send("ann", "CORRECT titre 2 24.05 misread") == "OK"
   expect refusal("ann", "COMPARE titre") == "not_open"
   expect send("ann", "PUBLISH titre 3 24.10") == """
@@ -2230,7 +2230,8 @@ fn heard_by_ann(cy_titre: Value, bo_titre: Value) -> List<Text> {
       ("bo", "CORRECT titre 1 {bo_titre} misread"),
       ("bo", "PUBLISH conc 1 6"),
     ] {
-      expect send(group, line).ends_with("OK")
+      is_repeat = line.starts_with("CORRECT") and bo_titre == 24.80
+      expect send(group, line).ends_with(if is_repeat { ok_repeat } else { "OK" })
       for name in ["titre", "conc"] {
         for command in ["COMPARE", "PROGRESS", "SUBSCRIBE"] {
           heard.push(send("ann", "{command} {name}"))

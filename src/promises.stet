@@ -8,26 +8,33 @@ import ./quantity { Step }
 import ./rejection { Rejection }
 import ./report
 import ./state { GroupProgress, same_links_make_same_families, Scope, State, TrialKey }
-import ./trials { Reading, Tick, TrialNumber }
+import ./trials { Outcome, Reading, Tick, TrialNumber }
 
 // Every way for a group to change the stored data.
 pub type Deed = commit(GroupCommand, Moment) | see(experiment: Name, scope: Scope)
 
-fn act(edit state: State, badge: Badge, deed: Deed) -> Rejection? {
-  match deed {
-    :commit(command, time) => commands.apply(edit state, badge, command, time) catch reason {
-      return reason
-    }
-    :see(experiment, scope) => state.record_sighting(:group(badge), experiment, scope)
-  }
+type Answer = accepted(Outcome) | refused(Rejection) | seen
 
-  none
+fn act(edit state: State, badge: Badge, deed: Deed) -> Answer {
+  match deed {
+    :commit(command, time) => {
+      outcome = commands.apply(edit state, badge, command, time) catch reason {
+        return :refused(reason)
+      }
+
+      :accepted(outcome)
+    }
+    :see(experiment, scope) => {
+      state.record_sighting(:group(badge), experiment, scope)
+      :seen
+    }
+  }
 }
 
 // ## Nothing leaks from a closed experiment
 // These cover each way that a group's connection reads the stored data. Add one for any new way.
 
-// Whatever another group does, a request gets the same OK or the same refusal.
+// Whatever another group does, a request gets the same OK, OK repeat or refusal.
 pub fn others_change_no_refusal(
   edit state: State,
   asker: Badge,
@@ -43,10 +50,10 @@ pub fn others_change_no_refusal(
   try_out(state, asker, request) == before
 }
 
-fn try_out(state: State, badge: Badge, deed: Deed) -> Rejection? {
+fn try_out(state: State, badge: Badge, deed: Deed) -> Answer {
   var draft = copy state
 
-  // allow(lost-edit): only the refusal matters.
+  // allow(lost-edit): only the answer matters.
   act(edit draft, badge, deed)
 }
 
@@ -117,7 +124,7 @@ pub fn others_change_no_progress(
     and (first.is_open or second.offset == first.offset)
 }
 
-// ## It's safe to send a value again
+// ## The record is what a group was told
 
 spec fn is_on_record(state: State, group: Name, command: GroupCommand) -> Bool {
   match command {
@@ -142,6 +149,35 @@ pub fn resending_changes_nothing(
   spec before = state
   _ = act(edit state, badge, :commit(command, time))
   proof_only(not is_on_record(before, badge.name, command) or identical(state, before))
+}
+
+spec fn value_count(state: State, key: TrialKey) -> Int {
+  trial = state.trial(key) else return 0
+  1 + trial.corrections.size
+}
+
+// A bare OK means that the value that was sent is now on record, and that it's the only new one.
+// Any other reply means that no trial has gained a value.
+pub fn a_bare_ok_adds_one_value(
+  edit state: State,
+  badge: Badge,
+  command: GroupCommand,
+  time: Moment,
+  key: TrialKey,
+) -> ProofOnly<Bool> fails nothing {
+  claim result
+
+  spec before = state
+  answer = act(edit state, badge, :commit(command, time))
+  is_bare = answer is :accepted(outcome) and report.confirmation(outcome) == "OK\n"
+  is_named = match command {
+    :publish(experiment, number, _) | :correct(experiment, number, _, _) =>
+      key == (experiment, badge.name, number)
+  }
+
+  spec added = value_count(state, key) - value_count(before, key)
+  spec is_kept = not is_bare or is_on_record(state, badge.name, command)
+  proof_only(is_kept and added == if is_bare and is_named { 1 } else { 0 })
 }
 
 // ## Nudging doesn't work

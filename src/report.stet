@@ -6,8 +6,14 @@ import ./quantity { Number, Value }
 import ./rejection { Rejection }
 import ./state { Experiment, GroupProgress, Listing }
 import ./summary { Summary }
+import ./trials { Outcome }
 
 pub fn rejection(reason: Rejection) -> Text { "ERR {reason.name} {reason.explanation}\n" }
+
+pub table confirmation(outcome: Outcome) -> Str {
+  :recorded => "OK\n"
+  :repeat   => "OK repeat that trial already has that value on record, so nothing was added\n"
+}
 
 pub fn experiments(listings: [Listing]) -> Text {
   var lines = ""

@@ -9,7 +9,7 @@ import ./links { is_same_pair, Links }
 import ./names { Name, Reason, Unit }
 import ./quantity { Number, Step, Value }
 import ./rejection { Rejection }
-import ./trials { Correction, Reading, Tick, Trial, TrialNumber }
+import ./trials { Correction, Outcome, Reading, Tick, Trial, TrialNumber }
 
 const max_experiments = 100
 
@@ -264,7 +264,7 @@ pub fn State.publish(
   number: TrialNumber,
   value: Value,
   time: Moment,
-) {
+) -> Outcome {
   // **A valid trial is accepted, and no other.** It's the group's next one, or a repeat.
   claim succeeds
     == ((old self).may_commit(badge, experiment)
@@ -294,7 +294,7 @@ pub fn State.publish(
   key: TrialKey = (experiment, badge.name, number)
   if @trials.get(key) is some(trial) {
     if trial.original.value != value { fail Rejection.committed }
-    return
+    return :repeat
   }
 
   if number > 1 and not @trials.has((experiment, badge.name, number - 1)) {
@@ -303,6 +303,7 @@ pub fn State.publish(
 
   reading = @new_reading(experiment, value, time)
   @trials.insert(key, Trial(reading))
+  :recorded
 }
 
 // A correction to the value that the trial already has changes nothing, and one that a newer one
@@ -315,7 +316,7 @@ pub fn State.correct(
   value: Value,
   reason: Reason,
   time: Moment,
-) {
+) -> Outcome {
   // **A valid correction is accepted, and no other.** A trial of the group's own can have nine, and
   // none that it has had before.
   claim succeeds
@@ -350,13 +351,14 @@ pub fn State.correct(
   _ = @experiment(experiment)
   key: TrialKey = (experiment, badge.name, number)
   var trial = @trials.get(key) else fail Rejection.no_trial
-  if trial.latest_value() == value { return }
+  if trial.latest_value() == value { return :repeat }
   if trial.corrections.any(it => it.reading.value == value and it.reason == reason) {
     fail Rejection.superseded
   }
 
   trial.correct(Correction { reading: @new_reading(experiment, value, time), reason })
   @trials.put(key, trial)
+  :recorded
 }
 
 // Gives a value its tick, and marks the experiment as having news.

@@ -9,8 +9,8 @@ fn is_allowed(make_edit: fn(edit State) fails Rejection) -> Bool {
   var before = State {}
   before.groups.add("ann", "ann's token")
   before.add_experiment("mass", 0.1, "g")
-  before.publish(ann(), "mass", 1, 25, Moment.epoch())
-  before.correct(ann(), "mass", 1, 2.5, "typo", Moment.epoch())
+  _ = before.publish(ann(), "mass", 1, 25, Moment.epoch())
+  _ = before.correct(ann(), "mass", 1, 2.5, "typo", Moment.epoch())
   tick = before.next_tick()
   before.sightings.insert(("mass", "ann"), tick)
 
@@ -25,8 +25,11 @@ fn trial_at(tick: Tick, value: Value) -> Trial {
 }
 
 test "values can be added, but not replaced, removed or backdated" {
-  expect is_allowed(state => state.correct(ann(), "mass", 1, 2.6, "again", Moment.epoch()))
-  expect is_allowed(state => state.publish(ann(), "mass", 2, 2.6, Moment.epoch()))
+  expect is_allowed(state => {
+    _ = state.correct(ann(), "mass", 1, 2.6, "again", Moment.epoch())
+  })
+
+  expect is_allowed(state => { _ = state.publish(ann(), "mass", 2, 2.6, Moment.epoch()) })
   expect not is_allowed(state => state.trials.remove(first_trial))
   expect not is_allowed(state => state.trials.put(first_trial, trial_at(2, 25)))
   expect not is_allowed(state => state.trials.put(("mass", "ann", 2), trial_at(3, 2.5)))

@@ -18,6 +18,9 @@ pub data Reading { value: Value, tick: Tick, time: Moment }
 
 pub data Correction { reading: Reading, reason: Reason }
 
+// What became of a trial or a correction that was accepted. A repeat adds nothing to the record.
+pub type Outcome = recorded | repeat
+
 // Every board has a copy of each trial, so the corrections and their long reasons are shared.
 pub type Trial {
   pub readonly original: Reading,
