@@ -1,7 +1,7 @@
 # Notes
 
 ## Open questions
-- **Should a group be able to give up its independence just by sending `PROGRESS`?** The ticket asks for `off` on every group's own line, but `off` and the group's own values give away the class's median. So rules 1 to 3 come first, and some groups get `off=none` where the teacher gets a figure. While the experiment is closed to a group, rule 1 leaves no choice. If it's open but the group hasn't yet seen another's result there, the broker could instead give the figure and record a sighting. It doesn't, since the ticket keeps the line's earlier words, and a group that only wanted to count its trials would lose `independent` for good.
+None.
 
 ## Rules that must always hold
 1. My group gets no result, summary or comparison of an experiment while it's closed to us, which it always is until we've committed a measurement there. Nothing that we're sent then depends on the values that others have published there.
@@ -29,7 +29,7 @@
 - A batch or a reply that's already on its way when a `REQUIRE` closes the experiment still arrives, and has only the group's own values. If an experiment opens and closes again before the broker has begun a subscriber's batch, that group is sent nothing and has seen nothing.
 - A group has seen a result as soon as the broker is about to send it another group's, or a `COMPARE` reply that lists another group, whether or not anyone reads it. A group's own results reveal nothing, and nor does `PROGRESS` or a `COMPARE` reply that lists no other group.
 - `off` in `PROGRESS` is the median of a group's latest values less that of the class summary, whether or not the group has finished. Both medians are exact, and the difference is rounded once, with a tie going to the even step. It has a sign only if it's still below zero then. It's `none` for a group with no trials.
-- The teacher gets every group's `off`. A group gets its own only if the experiment is open to it, and either it has seen another group's result in that very experiment or no other group has a trial there. Otherwise its line has `off=none`, even if it has seen results in a linked experiment.
+- The teacher gets every group's `off`. A group gets its own only if the experiment is open to it, and either it has seen another group's result in that very experiment or no other group has a trial there. Otherwise its line has `off=none`, even if it has seen results in a linked experiment. Counting its trials never costs a group its independence.
 - `COMPARE` lists just the groups that have the required trials, and the others affect neither `OVERALL` line. So a group that has seen results, but now has too few trials, gets a comparison without itself. Results, summaries and `RECORD` cover every group.
 - Two experiments reveal each other's answers exactly when a chain of links joins them, each of which the teacher made and hasn't removed. A link also applies to what was seen before it was made.
 - `LINK a b` and `LINK b a` are the same link. Making it again is `OK` and changes nothing, and so is `LINK a a`. A link between two that a chain already joins is a link of its own, and outlasts that chain.
