@@ -11,13 +11,47 @@ const teacher_token = "the-teacher's-long-token"
 const class_groups: List<Text> = ["ann", "bo", "cy"]
 const ok_repeat = "OK repeat that trial already has that value on record, so nothing was added"
 
+fn settings_with(token: Str) -> List<Text> {
+  ["--listen", "127.0.0.1:8090", "TEACHER_TOKEN={token}"]
+}
+
+// Gives the scenario a machine with these files, on which the broker hasn't been started.
+fn with_machine(files: [(Str, [u8])] = [], scenario: fn()) {
+  scenarios.run(main, autostart: false, files: files, scenario)
+}
+
+fn start_broker(token: Str = teacher_token) { start(settings_with(token)) }
+
 // Starts the broker, and signs in on the connection named "teacher".
 fn with_broker(files: [(Str, [u8])] = [], scenario: fn()) {
-  settings: [Str] = ["--listen", "127.0.0.1:8090", "TEACHER_TOKEN={teacher_token}"]
-  scenarios.run(main, settings: settings, files: files, () => {
-    expect send("teacher", "TEACHER {teacher_token}") == "OK"
+  scenarios.run(main, settings: settings_with(teacher_token), files: files, () => {
+    sign_in_teacher("teacher")
     scenario()
   })
+}
+
+type Stop = sigterm | kill | power_loss
+
+// Only the connection named "teacher" is signed in again.
+fn restart(stop: Stop = :power_loss) {
+  match stop {
+    :sigterm => send_sigterm()
+    :kill => scenarios.kill()
+    :power_loss => power_loss()
+  }
+
+  start([])
+  _ = receive("teacher")  // A connection can't be closed unless it has been used.
+  scenarios.close("teacher")
+  sign_in_teacher("teacher")
+}
+
+// Takes some steps while each save is held up, and then lets the disk catch up.
+fn on_slow_disk(delay: Duration = 30s, steps: fn()) {
+  set_disk_fault(:slow(delay))
+  steps()
+  set_disk_fault(:ok)
+  scenarios.wait(2m)
 }
 
 // Sends a line on the named connection, which stays open, and returns the lines that arrive.
@@ -30,12 +64,18 @@ fn receive(connection: Str) -> Text {
   write_bytes(connection, "", 1s).bytes().utf8_lossy().trim_end()
 }
 
-// Returns the name of the rejection that a line gets, or else the whole reply.
-fn refusal(connection: Str, line: Str) -> Text {
-  reply = send(connection, line)
+// Sends a line, and returns what arrives, without any explanation.
+fn outcome_of(connection: Str, line: Str) -> Text { without_explanation(send(connection, line)) }
+
+// Cuts a rejection down to its name, and a repeat to "OK repeat". Anything else is left whole, so
+// that no line can hide behind a rejection.
+fn without_explanation(reply: Str) -> Text {
+  if reply == ok_repeat { return "OK repeat" }
   rest = reply.strip_prefix("ERR ") else return reply
   if rest.has('\n') { reply } else { rest.cut(' ').0 }
 }
+
+fn sign_in_teacher(connection: Str) { expect send(connection, "TEACHER {teacher_token}") == "OK" }
 
 // Enrolls a group, signs it in on a connection of the same name, and returns its token.
 fn enroll(group: Str) -> Text {
@@ -79,9 +119,9 @@ test "a first line that doesn't sign in closes the connection, and later lines a
 
 test "the broker won't start with a teacher's token that's short enough to guess" {
   (size, exit_codes): (Size, List<Int>) = each((15, [2]), (16, []))
-  scenarios.run(main, autostart: false, () => {
+  with_machine(() => {
     since = checkpoint()
-    start(["--listen", "127.0.0.1:8090", "TEACHER_TOKEN={"x".repeat(size)}"])
+    start_broker("x".repeat(size))
     scenarios.wait(1s)
     expect since.exit_codes() == exit_codes
   })
@@ -89,9 +129,9 @@ test "the broker won't start with a teacher's token that's short enough to guess
 
 test "the broker won't start with a teacher's token that no line can carry" {
   token = each(Text("correct horse battery staple"), "x".repeat(1_017))
-  scenarios.run(main, autostart: false, () => {
+  with_machine(() => {
     since = checkpoint()
-    start(["--listen", "127.0.0.1:8090", "TEACHER_TOKEN={token}"])
+    start_broker(token)
     scenarios.wait(1s)
     expect since.exit_codes() == [2]
   })
@@ -102,9 +142,9 @@ test "if the broker starts, its teacher can sign in, and one word that fits a li
   middles: List<Text> =
     List.filled_by(255, i => "{Char(u8(i + 1))}") + List.filled_by(20, i => "x".repeat(990 + i))
   token = "teacher-{each(middles)}-a-token"
-  scenarios.run(main, autostart: false, () => {
+  with_machine(() => {
     since = checkpoint()
-    start(["--listen", "127.0.0.1:8090", "TEACHER_TOKEN={token}"])
+    start_broker(token)
     scenarios.wait(1s)
     if since.exit_codes().is_empty() {
       expect send("teacher", "TEACHER {token}") == "OK"
@@ -117,14 +157,16 @@ test "if the broker starts, its teacher can sign in, and one word that fits a li
 
 test "typing mistakes don't end a connection that has signed in" {
   with_broker(() => {
-    expect refusal("teacher", "EXPERIMNETS") == "unknown"
+    expect outcome_of("teacher", "EXPERIMNETS") == "unknown"
     expect write_bytes("teacher", [0xff, '\n'], 1s).bytes().starts_with("ERR unknown")
     expect send("teacher", "\r\n  experiments \r") == "OK"
   })
 }
 
 test "a line that's too long ends the connection" {
-  with_broker(() => { expect refusal("teacher", "x".repeat(1_025)) == "too_long" })
+  with_broker(() => {
+    expect outcome_of("teacher", "x".repeat(1_025)) == "too_long"
+  })
 }
 
 test "a group can stop in the middle of a line to read its instrument" {
@@ -176,21 +218,20 @@ test "the teacher's experiments survive a power failure" {
     expect send("teacher", "EXPERIMENT titre 0.05 mL") == "OK"
     expect send("teacher", "EXPERIMENT boiling 10 °C") == "OK"
 
-    power_loss()
-    start([])
-    expect send("later", "TEACHER {teacher_token}") == "OK"
-    expect send("later", "EXPERIMENTS") == "EXPERIMENT boiling 10 °C\nEXPERIMENT titre 0.05 mL\nOK"
+    restart()
+    expect send("teacher", "EXPERIMENTS")
+      == "EXPERIMENT boiling 10 °C\nEXPERIMENT titre 0.05 mL\nOK"
   })
 }
 
 test "an experiment needs a new name, a step and a printable unit" {
   with_broker(() => {
     expect send("teacher", "EXPERIMENT titre 0.05 mL") == "OK"
-    expect refusal("teacher", "EXPERIMENT titre 0.1 mL") == "exists"
-    expect refusal("teacher", "EXPERIMENT Mass 0.1 g") == "bad_name"
-    expect refusal("teacher", "EXPERIMENT mass 0.1 g\u{1b}[2J") == "bad_unit"
+    expect outcome_of("teacher", "EXPERIMENT titre 0.1 mL") == "exists"
+    expect outcome_of("teacher", "EXPERIMENT Mass 0.1 g") == "bad_name"
+    expect outcome_of("teacher", "EXPERIMENT mass 0.1 g\u{1b}[2J") == "bad_unit"
     for step in ["0", "-1", "1e-10", "2e9", "fine"] {
-      expect refusal("teacher", "EXPERIMENT mass {step} g") == "bad_step"
+      expect outcome_of("teacher", "EXPERIMENT mass {step} g") == "bad_step"
     }
   })
 }
@@ -202,8 +243,8 @@ test "a group's token signs in that group alone" {
     token = enroll("ann")
     expect token.size == 32  // Nothing throttles guesses at it.
     _ = enroll("bo")
-    expect refusal("first", "HELLO bo {token}") == "bad_token"
-    expect refusal("second", "TEACHER {token}") == "bad_token"
+    expect outcome_of("first", "HELLO bo {token}") == "bad_token"
+    expect outcome_of("second", "TEACHER {token}") == "bad_token"
     expect send("third", "HELLO ann {token}") == "OK"
   })
 }
@@ -217,7 +258,7 @@ test "every character of a group's token matters" {
     }
 
     for at, guess in guesses {
-      expect refusal("guesser-{at}", "HELLO ann {guess}") == "bad_token"
+      expect outcome_of("guesser-{at}", "HELLO ann {guess}") == "bad_token"
     }
   })
 }
@@ -236,7 +277,7 @@ test "a group can't run the teacher's commands" {
       "LINKS",
       "RECORD a",
     ] {
-      expect refusal("ann", line) == "teacher_only"
+      expect outcome_of("ann", line) == "teacher_only"
     }
   })
 }
@@ -247,9 +288,9 @@ test "a new token shuts out the old one, even on an open connection" {
     new_token = token_in(send("teacher", "TOKEN ann"))
     goodbye = write_bytes("ann", "", 1s)
     expect goodbye.bytes() == "ERR bad_token that token isn't valid\n" and goodbye.is_closed()
-    expect refusal("thief", "HELLO ann {old_token}") == "bad_token"
+    expect outcome_of("thief", "HELLO ann {old_token}") == "bad_token"
     expect send("owner", "HELLO ann {new_token}") == "OK"
-    expect refusal("teacher", "TOKEN nobody") == "no_group"
+    expect outcome_of("teacher", "TOKEN nobody") == "no_group"
   })
 }
 
@@ -258,12 +299,11 @@ test "a token that's being replaced can't commit a value behind the replacement"
     expect send("ann", "PUBLISH mass 1 2.5") == "OK"
 
     // Until the new token is on disk, the connection's own check still passes.
-    set_disk_fault(:slow(30s))
-    expect send("teacher", "TOKEN ann") == ""
-    expect send("ann", each("PUBLISH mass 2 9", "CORRECT mass 1 9 sabotage")) == ""
+    on_slow_disk(() => {
+      expect send("teacher", "TOKEN ann") == ""
+      expect send("ann", each("PUBLISH mass 2 9", "CORRECT mass 1 9 sabotage")) == ""
+    })
 
-    set_disk_fault(:ok)
-    scenarios.wait(2m)
     expect receive("teacher").starts_with("OK ")
     expect receive("ann").starts_with("ERR bad_token")
     expect record_of("mass") == ["ann 1 2.5 g independent"]
@@ -272,9 +312,9 @@ test "a token that's being replaced can't commit a value behind the replacement"
 
 test "when a name is enrolled twice at once, only one token is given out" {
   with_broker(() => {
-    expect send("assistant", "TEACHER {teacher_token}") == "OK"
+    sign_in_teacher("assistant")
     replies = simulate(only: [], () => {
-      tasks.map(["teacher", "assistant"], connection => refusal(connection, "GROUP ann"))
+      tasks.map(["teacher", "assistant"], connection => outcome_of(connection, "GROUP ann"))
     }).sorted()
 
     expect replies[1] == "exists"
@@ -285,7 +325,7 @@ test "when a name is enrolled twice at once, only one token is given out" {
 test "a group's connections are limited, and closing one makes room" {
   with_broker(() => {
     token = enroll("ann")
-    replies = tasks.map_index(16, i => refusal("laptop-{i}", "HELLO ann {token}"))
+    replies = tasks.map_index(16, i => outcome_of("laptop-{i}", "HELLO ann {token}"))
     expect replies.sorted() == List.filled(15, Text("OK")) + [Text("crowded")]
     _ = enroll("bo")
 
@@ -301,22 +341,22 @@ test "a trial can be sent again, but not with another value" {
   with_class(() => {
     expect send("ann", "PUBLISH mass 1 2.5") == "OK"
     expect send("ann", "PUBLISH mass 1 2.50") == ok_repeat
-    expect refusal("ann", "PUBLISH mass 1 2.6") == "committed"
+    expect outcome_of("ann", "PUBLISH mass 1 2.6") == "committed"
     expect send("bo", "PUBLISH mass 1 2.6") == "OK"
   })
 }
 
 test "a trial needs a group, an experiment, the next number and a value in range" {
   with_class(() => {
-    expect refusal("teacher", "PUBLISH mass 1 2.5") == "groups_only"
-    expect refusal("ann", "PUBLISH volume 1 2.5") == "no_experiment"
-    expect refusal("ann", "PUBLISH mass 2 2.5") == "out_of_order"
+    expect outcome_of("teacher", "PUBLISH mass 1 2.5") == "groups_only"
+    expect outcome_of("ann", "PUBLISH volume 1 2.5") == "no_experiment"
+    expect outcome_of("ann", "PUBLISH mass 2 2.5") == "out_of_order"
     for number in ["0", "51", "-1", "one"] {
-      expect refusal("ann", "PUBLISH mass {number} 2.5") == "bad_trial"
+      expect outcome_of("ann", "PUBLISH mass {number} 2.5") == "bad_trial"
     }
 
     for value in ["2,5", "NaN", "1000000000.1", "-2e9", "1e-10", "1e999"] {
-      expect refusal("ann", "PUBLISH mass 1 {value}") == "bad_value"
+      expect outcome_of("ann", "PUBLISH mass 1 {value}") == "bad_value"
     }
 
     expect send("ann", "PUBLISH mass 1 -1e9") == "OK"
@@ -330,8 +370,8 @@ test "when two laptops publish the same trial at once, only one value is kept" {
     (first, second) = simulate(
       only: [],
       () => tasks.all(
-        () => refusal("di", "PUBLISH mass 1 2.5"),
-        () => refusal("laptop", "PUBLISH mass 1 2.6"),
+        () => outcome_of("di", "PUBLISH mass 1 2.5"),
+        () => outcome_of("laptop", "PUBLISH mass 1 2.6"),
       ),
     )
     expect (first, second) is ("OK", "committed") | ("committed", "OK")
@@ -342,11 +382,10 @@ test "a repeat isn't confirmed, and opens nothing, while the first is still bein
   with_class(() => {
     expect send("laptop", "HELLO di {enroll("di")}\nSUBSCRIBE mass") == "OK\nOK"
     expect send("bo", "PUBLISH mass 1 2.0") == "OK"
-    set_disk_fault(:slow(30s))
-    for connection in ["di", "laptop"] { expect send(connection, "PUBLISH mass 1 2.5") == "" }
+    on_slow_disk(() => {
+      for connection in ["di", "laptop"] { expect send(connection, "PUBLISH mass 1 2.5") == "" }
+    })
 
-    set_disk_fault(:ok)
-    scenarios.wait(2m)
     for connection in ["di", "laptop"] { expect receive(connection).starts_with("OK") }
     expect record_of("mass") == ["bo 1 2 g independent", "di 1 2.5 g independent"]
   })
@@ -384,7 +423,7 @@ test "neither a rejected trial nor one in another experiment opens the results" 
     expect send("teacher", "EXPERIMENT mass-2 0.1 g") == "OK"
     expect send("bo", "PUBLISH mass 1 2.5") == "OK"
     expect send("ann", "SUBSCRIBE mass") == "OK"
-    expect refusal("ann", "PUBLISH mass 2 2.5") == "out_of_order"
+    expect outcome_of("ann", "PUBLISH mass 2 2.5") == "out_of_order"
     expect send("ann", "PUBLISH mass-2 1 2.5") == "OK"
     expect receive("ann") == ""
   })
@@ -392,7 +431,7 @@ test "neither a rejected trial nor one in another experiment opens the results" 
 
 test "the teacher sees results without publishing, until unsubscribing" {
   with_class(() => {
-    expect refusal("teacher", "SUBSCRIBE volume") == "no_experiment"
+    expect outcome_of("teacher", "SUBSCRIBE volume") == "no_experiment"
     expect send("teacher", "SUBSCRIBE mass") == "OK"
     expect send("ann", "PUBLISH mass 1 2.5") == "OK"
     expect receive("teacher").lines()[0] == "RESULT mass ann 1 2.5 g independent"
@@ -407,7 +446,7 @@ test "the teacher sees results without publishing, until unsubscribing" {
 
 // Returns all that there is to see of an experiment, on a connection of the teacher's own.
 fn teacher_view(experiment: Str) -> List<Text> {
-  expect send("viewer", "TEACHER {teacher_token}") == "OK"
+  sign_in_teacher("viewer")
   view = send("viewer", "SUBSCRIBE {experiment}")
   scenarios.close("viewer")
   view.lines().map(line => Text(line))
@@ -478,12 +517,11 @@ test "while one laptop's sighting is being saved, the group's other laptop is se
     expect send("laptop", "HELLO di {enroll("di")}") == "OK"
     expect send("bo", "PUBLISH mass 1 2.0") == "OK"
     expect send("di", "PUBLISH mass 1 3.0") == "OK"
-    set_disk_fault(:slow(30s))
-    for connection in ["di", "laptop"] { expect send(connection, "SUBSCRIBE mass") == "OK" }
-    expect receive("di") == "" and receive("laptop") == ""
+    on_slow_disk(() => {
+      for connection in ["di", "laptop"] { expect send(connection, "SUBSCRIBE mass") == "OK" }
+      expect receive("di") == "" and receive("laptop") == ""
+    })
 
-    set_disk_fault(:ok)
-    scenarios.wait(2m)
     for connection in ["di", "laptop"] { expect receive(connection).starts_with("RESULT mass bo") }
   })
 }
@@ -496,8 +534,7 @@ test "whatever fails, a confirmed trial is kept, and what was seen is remembered
     expect send("di", "SUBSCRIBE mass") == "OK"
     heard = simulate(() => "{send("di", "PUBLISH mass 1 3.0")}\n{receive("di")}")
 
-    power_loss()
-    start([])
+    restart()
     is_kept = teacher_view("mass").has("RESULT mass di 1 3.0 g independent")
     if heard.starts_with("OK") { expect is_kept }
 
@@ -571,8 +608,8 @@ test "a late link changes the standing of earlier trials, and unlinking changes 
 
 test "the list of experiments shows their links" {
   with_mass_seen(() => {
-    expect refusal("teacher", "LINK mass volume") == "no_experiment"
-    expect refusal("teacher", "UNLINK volume") == "no_experiment"
+    expect outcome_of("teacher", "LINK mass volume") == "no_experiment"
+    expect outcome_of("teacher", "UNLINK volume") == "no_experiment"
     for line in ["LINK mass moles", "LINK moles yield", "LINK mass mass"] {
       expect send("teacher", line) == "OK"
     }
@@ -658,15 +695,15 @@ test "removing a mistaken link restores each standing, and making it again undoe
 test "a refused UNLINK, or a LINK that isn't new, changes nothing" {
   with_mistaken_link(() => {
     for pair in ["titre mass", "titre titre"] {
-      expect refusal("teacher", "UNLINK {pair}") == "no_link"
+      expect outcome_of("teacher", "UNLINK {pair}") == "no_link"
     }
 
     for pair in ["titre nope", "nope titre", "nope nope"] {
-      expect refusal("teacher", "UNLINK {pair}") == "no_experiment"
-      expect refusal("teacher", "LINK {pair}") == "no_experiment"
+      expect outcome_of("teacher", "UNLINK {pair}") == "no_experiment"
+      expect outcome_of("teacher", "LINK {pair}") == "no_experiment"
     }
 
-    for line in ["UNLINK conc mass", "LINKS"] { expect refusal("ann", line) == "teacher_only" }
+    for line in ["UNLINK conc mass", "LINKS"] { expect outcome_of("ann", line) == "teacher_only" }
     for line in ["LINK mass conc", "LINK mass mass"] { expect send("teacher", line) == "OK" }
     expect receive("ann") == ""
     expect send("teacher", "LINKS") == mistaken_links
@@ -704,16 +741,14 @@ test "whatever fails, a link and the standings that it gave go together" {
 test "when a ring's links are removed at once, each goes once and the ring falls apart" {
   with_mistaken_link(() => {
     for line in ["UNSUBSCRIBE titre", "LINK titre yield"] { expect send("teacher", line) == "OK" }
-    for connection in ["desk", "phone"] {
-      expect send(connection, "TEACHER {teacher_token}") == "OK"
-    }
+    for connection in ["desk", "phone"] { sign_in_teacher(connection) }
 
     replies = simulate(
       only: [],
       () => tasks.all(
-        () => refusal("teacher", "UNLINK conc mass"),
-        () => refusal("desk", "UNLINK mass conc"),
-        () => refusal("phone", "UNLINK titre yield"),
+        () => outcome_of("teacher", "UNLINK conc mass"),
+        () => outcome_of("desk", "UNLINK mass conc"),
+        () => outcome_of("phone", "UNLINK titre yield"),
       ),
     )
     expect replies is ("OK", "no_link", "OK") | ("no_link", "OK", "OK")
@@ -754,13 +789,6 @@ const every_pair = """
   OK
   """
 
-fn restart() {
-  power_loss()
-  start([])
-  scenarios.close("teacher")
-  expect send("teacher", "TEACHER {teacher_token}") == "OK"
-}
-
 test "in an earlier broker's data, each pair that was linked counts as one link" {
   with_broker(old_class, () => {
     expect send("teacher", "EXPERIMENTS") == """
@@ -790,12 +818,11 @@ test "in an earlier broker's data, each pair that was linked counts as one link"
 }
 
 test "whatever fails as an earlier broker's data is first opened, no link is lost" {
-  scenarios.run(main, autostart: false, files: old_class, () => {
-    simulate(() => start(["--listen", "127.0.0.1:8090", "TEACHER_TOKEN={teacher_token}"]))
+  with_machine(old_class, () => {
+    simulate(() => start_broker())
 
-    power_loss()
-    start([])
-    expect send("teacher", "TEACHER {teacher_token}\nLINKS") == "OK\n{every_pair}"
+    restart()
+    expect send("teacher", "LINKS") == every_pair
     expect send("teacher", "UNLINK conc") == "OK"
     expect send("teacher", "EXPERIMENTS") == """
       EXPERIMENT conc 0.05 mM
@@ -860,10 +887,7 @@ test "whatever fails, a correction is kept once, and its original stays on recor
     expect send("di", "PUBLISH mass 1 30") == "OK"
     reply = simulate(() => send("di", "CORRECT mass 1 3 typo"))
 
-    power_loss()
-    start([])
-    scenarios.close("teacher")
-    expect send("teacher", "TEACHER {teacher_token}") == "OK"
+    restart()
     both: List<Text> = ["di 1 30 g independent", "di 1 3 g independent reason=typo"]
     record = record_of("mass")
     expect record == both or (reply != "OK" and record == both[..1])
@@ -881,8 +905,8 @@ test "when two laptops race for a trial's last correction, only one gets it" {
     replies = simulate(
       only: [],
       () => tasks.all(
-        () => refusal("di", "CORRECT mass 1 20 typo"),
-        () => refusal("laptop", "CORRECT mass 1 30 typo"),
+        () => outcome_of("di", "CORRECT mass 1 20 typo"),
+        () => outcome_of("laptop", "CORRECT mass 1 30 typo"),
       ),
     )
     expect replies is ("OK", "too_many") | ("too_many", "OK")
@@ -894,14 +918,14 @@ test "when two laptops race for a trial's last correction, only one gets it" {
 test "a correction needs a trial of the group's own and a reason, and there's a limit" {
   with_class(() => {
     expect send("ann", "PUBLISH mass 1 0") == "OK"
-    expect refusal("bo", "CORRECT mass 1 2 typo") == "no_trial"
-    expect refusal("ann", "CORRECT volume 1 2 typo") == "no_experiment"
+    expect outcome_of("bo", "CORRECT mass 1 2 typo") == "no_trial"
+    expect outcome_of("ann", "CORRECT volume 1 2 typo") == "no_experiment"
     for reason in ["", "x".repeat(201), "a\u{7}b"] {
-      expect refusal("ann", "CORRECT mass 1 2 {reason}") == "bad_reason"
+      expect outcome_of("ann", "CORRECT mass 1 2 {reason}") == "bad_reason"
     }
 
     for value in 1..=9 { expect send("ann", "CORRECT mass 1 {value} typo") == "OK" }
-    expect refusal("ann", "CORRECT mass 1 10 typo") == "too_many"
+    expect outcome_of("ann", "CORRECT mass 1 10 typo") == "too_many"
   })
 }
 
@@ -937,7 +961,7 @@ fn with_titration(scenario: fn(Map<Text, Text>)) {
 fn finish_anns_titration() {
   expect send("ann", "PUBLISH titre 2 24.00") == ok_repeat
   expect send("ann", "CORRECT titre 2 24.05 misread") == "OK"
-  expect refusal("ann", "COMPARE titre") == "not_open"
+  expect outcome_of("ann", "COMPARE titre") == "not_open"
   expect send("ann", "PUBLISH titre 3 24.10") == """
     OK
     {first_titres}
@@ -971,11 +995,11 @@ test "the last required trial opens the results, and a repeat or a correction do
 test "REQUIRE needs the teacher, an experiment and a number from 1 to 50" {
   with_titration(_ => {
     for count in ["0", "51", "two"] {
-      expect refusal("teacher", "REQUIRE titre {count}") == "bad_trial"
+      expect outcome_of("teacher", "REQUIRE titre {count}") == "bad_trial"
     }
 
-    expect refusal("teacher", "REQUIRE nope 2") == "no_experiment"
-    expect refusal("ann", "REQUIRE titre 1") == "teacher_only"
+    expect outcome_of("teacher", "REQUIRE nope 2") == "no_experiment"
+    expect outcome_of("ann", "REQUIRE titre 1") == "teacher_only"
     expect send("teacher", "REQUIRE titre 1\nREQUIRE conc 50") == "OK\nOK"
     expect send("di", "EXPERIMENTS") == """
       EXPERIMENT conc 0.05 mM trials=50 linked=titre
@@ -1010,7 +1034,7 @@ test "the required number and each group's progress survive a restart" {
 
 test "a group's PROGRESS has only its own line, and isn't a sighting" {
   with_titration(_ => {
-    expect refusal(each("teacher", "bo"), "PROGRESS nope") == "no_experiment"
+    expect outcome_of(each("teacher", "bo"), "PROGRESS nope") == "no_experiment"
     expect send("bo", "PROGRESS titre")
       == "PROGRESS titre bo trials=3/3 open independent off=none mL\nOK"
     expect send("bo", "PUBLISH titre 4 24") == "OK"
@@ -1036,7 +1060,7 @@ test "lowering the number opens the results at once, and they stay open to a gro
       OK
       """
 
-    expect refusal("bo", "COMPARE titre") == "not_open"
+    expect outcome_of("bo", "COMPARE titre") == "not_open"
     expect send("ann", "COMPARE titre")
       == both_overall("titre", "groups=0 median=none spread=none mL")
     expect send("bo", "SUBSCRIBE titre") == "OK"
@@ -1159,10 +1183,8 @@ test "a comparison is a sighting exactly if it lists another group, and that out
       {both_overall("titre", "groups=2 median=24.30 spread=0.20 mL")}
       """
 
-    scenarios.kill()
-    start([])
-    for connection in ["teacher", "bo"] { scenarios.close(connection) }
-    expect send("teacher", "TEACHER {teacher_token}") == "OK"
+    restart(:kill)
+    scenarios.close("bo")
     expect send("bo", "HELLO bo {tokens["bo"]}\nPUBLISH conc 2 5.10") == "OK\nOK"
     expect record_of("conc") == ["bo 1 5 mM independent", "bo 2 5.1 mM after=titre"]
   })
@@ -1186,7 +1208,7 @@ test "a group with no independent value is listed, but left out of OVERALL indep
 test "a comparison is rounded once, from the exact medians" {
   with_titration(_ => {
     zeros = each("", "0.00000000")
-    expect refusal(each("teacher", "ann"), "COMPARE mass") == "no_experiment"
+    expect outcome_of(each("teacher", "ann"), "COMPARE mass") == "no_experiment"
     expect send("teacher", "EXPERIMENT mass {zeros}1 g") == "OK"
     expect send("ann", "PUBLISH mass 1 {zeros}2\nPUBLISH mass 2 {zeros}3") == "OK\nOK"
     expect send("bo", "PUBLISH mass 1 {zeros}3") == "OK"
@@ -1202,7 +1224,7 @@ test "a comparison that lists another group isn't sent if its sighting can't be 
   with_titration(_ => {
     finish_cys_titration()
     set_disk_fault(:full)
-    expect refusal("bo", "COMPARE titre") == "down"
+    expect outcome_of("bo", "COMPARE titre") == "down"
     expect send("teacher", "COMPARE titre").starts_with(bos_bench)
   })
 }
@@ -1211,11 +1233,10 @@ test "while a comparison's sighting is being saved, neither of the group's lapto
   with_titration(tokens => {
     finish_cys_titration()
     expect send("laptop", "HELLO bo {tokens["bo"]}") == "OK"
-    set_disk_fault(:slow(30s))
-    for connection in ["bo", "laptop"] { expect send(connection, "COMPARE titre") == "" }
+    on_slow_disk(() => {
+      for connection in ["bo", "laptop"] { expect send(connection, "COMPARE titre") == "" }
+    })
 
-    set_disk_fault(:ok)
-    scenarios.wait(2m)
     for connection in ["bo", "laptop"] { expect receive(connection).contains("BENCH titre cy") }
   })
 }
@@ -1231,12 +1252,11 @@ test "a comparison that's overtaken by the teacher shows no other group, and mar
     )
 
     // Until the teacher's change is on disk, bo's comparison seems to list cy.
-    set_disk_fault(:slow(30s))
-    expect send("teacher", line) == ""
-    expect send("bo", "COMPARE titre") == ""
+    on_slow_disk(() => {
+      expect send("teacher", line) == ""
+      expect send("bo", "COMPARE titre") == ""
+    })
 
-    set_disk_fault(:ok)
-    scenarios.wait(2m)
     reply = receive("bo")
     expect reply.contains(expected) and not reply.contains("BENCH titre cy")
     expect receive("teacher").starts_with("OK")
@@ -1346,7 +1366,7 @@ test "an experiment with no trials has no offsets" {
       OK
       """
 
-    expect refusal("teacher", "PROGRESS nope") == "no_experiment"
+    expect outcome_of("teacher", "PROGRESS nope") == "no_experiment"
   })
 }
 
@@ -1414,12 +1434,11 @@ test "a sighting in a linked experiment gives a group no offset" {
 test "a group gets no offset while its sighting is still being saved" {
   with_titres_seen(tokens => {
     expect send("laptop", "HELLO bo {tokens["bo"]}") == "OK"
-    set_disk_fault(:slow(30s))
-    expect send("bo", "COMPARE titre") == ""
-    expect offsets("laptop", "titre") == ["none mL"]
+    on_slow_disk(() => {
+      expect send("bo", "COMPARE titre") == ""
+      expect offsets("laptop", "titre") == ["none mL"]
+    })
 
-    set_disk_fault(:ok)
-    scenarios.wait(2m)
     expect offsets("laptop", "titre") == ["0.00 mL"]
   })
 }
@@ -1439,7 +1458,7 @@ test "whatever fails, the offsets follow a confirmed correction, and never go ba
 
 test "when a correction races with PROGRESS, each reply is wholly from before it or after it" {
   with_titres_seen(_ => {
-    expect send("desk", "TEACHER {teacher_token}") == "OK"
+    sign_in_teacher("desk")
     (corrected, first, second, blind) = simulate(
       only: [],
       () => tasks.all(
@@ -1614,7 +1633,7 @@ test "a comparison keeps its turn between two trials" {
 test "a correction whose number has a space in it is refused" {
   with_bos_titre(_ => {
     for number in ["2.4 x 10^1", "2.4 × 10", "2.4 e1", "24 .15", "1 250"] {
-      expect refusal("bo", "CORRECT titre 1 {number} misread") == "bad_reason"
+      expect outcome_of("bo", "CORRECT titre 1 {number} misread") == "bad_reason"
     }
 
     expect send("bo", "CORRECT titre 1 1 250 misread")
@@ -1639,7 +1658,7 @@ test "a correction that's sent again doesn't undo a newer one, even after a rest
   with_bos_titre(tokens => {
     expect send("bo", "CORRECT titre 1 24.00 misread") == "OK"
     expect send("laptop", "CORRECT titre 1 24.20 read again") == "OK"
-    expect refusal("bo", "CORRECT titre 1 24.0 misread") == "superseded"
+    expect outcome_of("bo", "CORRECT titre 1 24.0 misread") == "superseded"
 
     restart()
     expect send("phone", "HELLO bo {tokens["bo"]}") == "OK"
@@ -1660,8 +1679,8 @@ test "a correction is superseded only by its own trial's record, even if that's 
       expect send("bo", "CORRECT titre 1 {value} read again") == "OK"
     }
 
-    expect refusal("bo", "CORRECT titre 1 1  read \t again ") == "superseded"
-    expect refusal("bo", "CORRECT titre 1 1 misread") == "too_many"
+    expect outcome_of("bo", "CORRECT titre 1 1  read \t again ") == "superseded"
+    expect outcome_of("bo", "CORRECT titre 1 1 misread") == "too_many"
 
     expect send("bo", "PUBLISH titre 2 24.10\nCORRECT titre 2 1 read again") == "OK\nOK"
     expect send("bo", "CORRECT titre 2 24.10 read again") == "OK"
@@ -1760,29 +1779,16 @@ fn Lesson.sign_in(self, client: Client) {
 }
 
 fn Lesson.restart(edit self) {
-  match @rng.below(3) {
-    0 => send_sigterm()
-    1 => scenarios.kill()
-    else => power_loss()
-  }
-
-  start([])
+  restart(@pick(Stop.all))
   for client in lesson_clients { @reconnect(client) }
 }
 
 fn Lesson.replace_token(edit self, group: Text) {
   @tokens[group] = token_in(send("teacher", "TOKEN {group}"))
   for client in lesson_clients.filter(it => it.group == group) {
-    expect refusal(client.connection, "") == "bad_token"
+    expect outcome_of(client.connection, "") == "bad_token"
     @reconnect(client)
   }
-}
-
-// Cuts a rejection down to its name, and a repeat to "OK repeat". Any other line is left as it is.
-fn without_explanation(line: Str) -> Text {
-  if line == ok_repeat { return "OK repeat" }
-  rest = line.strip_prefix("ERR ") else return line
-  rest.cut(' ').0
 }
 
 // Sends a line, and expects `outcome`, which is its reply without the explanation. Then it expects
@@ -1839,7 +1845,7 @@ fn Lesson.check_progress(self, client: Client, experiment: Str) {
 }
 
 fn Lesson.compare(edit self, client: Client, experiment: Str) {
-  reply = refusal(client.connection, "COMPARE {experiment}")
+  reply = outcome_of(client.connection, "COMPARE {experiment}")
   if client.group is some(group) and not @class.is_open(experiment, group) {
     expect reply == "not_open"
     return
@@ -2044,7 +2050,7 @@ fn Lesson.send_burst(edit self, group: Str) {
   cut = @rng.below(last.size)
   heard = write_bytes(group, typed + last[..cut], 1s).bytes().utf8_lossy()
   expect heard.lines().map(line => without_explanation(line)) == owed
-  expect refusal(group, last[cut..].trim_suffix("\n")) == "bad_value"
+  expect outcome_of(group, last[cut..].trim_suffix("\n")) == "bad_value"
 }
 
 test "whatever is sent in one write, each reply and batch comes in its turn" {
@@ -2067,11 +2073,9 @@ test "whatever is sent in one write, each reply and batch comes in its turn" {
   })
 }
 
-// Returns the first two words of each line that's sent to ann once a slow disk has caught up.
-fn outline_after_slow_disk() -> List<Text> {
-  set_disk_fault(:ok)
-  scenarios.wait(5m)
-  receive("ann").lines().map(line => line.words().list().first_items(2).join(" "))
+// Returns the first two words of each line that has been pushed to a connection.
+fn receive_outline(connection: Str) -> List<Text> {
+  receive(connection).lines().map(line => line.words().list().first_items(2).join(" "))
 }
 
 fn batch_outline(experiment: Str, results: Size) -> List<Text> {
@@ -2084,12 +2088,13 @@ test "wherever a write is split, what arrives while a trial is being saved goes 
   at = each(0..later.size)
   with_bos_titre(_ => {
     expect send("ann", "SUBSCRIBE titre") == "OK"
-    set_disk_fault(:slow(30s))
-    for part in ["PUBLISH titre 1 24.20\n{later[..at]}", later[at..]] {
-      expect write_bytes("ann", part, 1s).bytes().is_empty()
-    }
+    on_slow_disk(() => {
+      for part in ["PUBLISH titre 1 24.20\n{later[..at]}", later[at..]] {
+        expect write_bytes("ann", part, 1s).bytes().is_empty()
+      }
+    })
 
-    expect outline_after_slow_disk() == List.filled(3, Text("OK")) + batch_outline("titre", 4)
+    expect receive_outline("ann") == List.filled(3, Text("OK")) + batch_outline("titre", 4)
     expect record_of("titre").all(entry => entry.ends_with("independent"))
   })
 }
@@ -2100,12 +2105,15 @@ test "a trial that arrives once a batch has begun follows that batch, but goes b
     expect send("bo", "PUBLISH conc 1 5") == "OK"
     expect send("ann", "SUBSCRIBE titre\nSUBSCRIBE conc") == "OK\nOK"
 
-    set_disk_fault(:slow(20s))
-    expect write_bytes("ann", "PUBLISH titre 1 24.20\nPUBLISH conc 1 6\n", 5m).bytes() == "OK\nOK\n"
+    on_slow_disk(20s, () => {
+      expect write_bytes("ann", "PUBLISH titre 1 24.20\nPUBLISH conc 1 6\n", 5m).bytes()
+        == "OK\nOK\n"
 
-    // Titre's batch has now begun, and its sighting is being saved.
-    expect send("ann", "PUBLISH titre 2 24.30\nPUBLISH conc 2 7") == ""
-    outline = outline_after_slow_disk()
+      // Titre's batch has now begun, and its sighting is being saved.
+      expect send("ann", "PUBLISH titre 2 24.30\nPUBLISH conc 2 7") == ""
+    })
+
+    outline = receive_outline("ann")
     expect outline.first_items(6) == batch_outline("titre", 2) + List.filled(2, Text("OK"))
     expect record_of("titre").last() == "ann 2 24.3 mL after=titre"
     expect record_of("conc").last() == "ann 2 7 mM independent"
