@@ -1,106 +1,20 @@
 // These tests run the real main on a simulated network, disk and clock.
 import random
 import tasks
-import server/scenarios { checkpoint, power_loss, send_sigterm, set_disk_fault, start, write_bytes }
-import ./model { Experiment, Model, TrialId }
+import server/scenarios { checkpoint, send_sigterm, set_disk_fault, write_bytes }
 import ./quantity { Value }
+import ./model { Experiment, Model, TrialId }
+import ./scenes/helpers/broker {
+  enroll, ok_repeat, on_slow_disk, outcome_of, receive, record_of, restart, send, sign_in_teacher,
+  start_broker, Stop, teacher_token, teacher_view, token_in, with_broker, with_machine,
+  without_explanation,
+}
+import ./scenes/helpers/classes {
+  both_overall, class_groups, finish_anns_titration, first_titres, independent_titre, mass_results,
+  mistaken_links, titre_after_mass, with_bos_titre, with_class, with_mistaken_link, with_titration,
+}
 
 with scenarios
-
-const teacher_token = "the-teacher's-long-token"
-const class_groups: List<Text> = ["ann", "bo", "cy"]
-const ok_repeat = "OK repeat that trial already has that value on record, so nothing was added"
-
-fn settings_with(token: Str) -> List<Text> {
-  ["--listen", "127.0.0.1:8090", "TEACHER_TOKEN={token}"]
-}
-
-// Gives the scenario a machine with these files, on which the broker hasn't been started.
-fn with_machine(files: [(Str, [u8])] = [], scenario: fn()) {
-  scenarios.run(main, autostart: false, files: files, scenario)
-}
-
-fn start_broker(token: Str = teacher_token) { start(settings_with(token)) }
-
-// Starts the broker, and signs in on the connection named "teacher".
-fn with_broker(files: [(Str, [u8])] = [], scenario: fn()) {
-  scenarios.run(main, settings: settings_with(teacher_token), files: files, () => {
-    sign_in_teacher("teacher")
-    scenario()
-  })
-}
-
-type Stop = sigterm | kill | power_loss
-
-// Only the connection named "teacher" is signed in again.
-fn restart(stop: Stop = :power_loss) {
-  match stop {
-    :sigterm => send_sigterm()
-    :kill => scenarios.kill()
-    :power_loss => power_loss()
-  }
-
-  start([])
-  _ = receive("teacher")  // A connection can't be closed unless it has been used.
-  scenarios.close("teacher")
-  sign_in_teacher("teacher")
-}
-
-// Takes some steps while each save is held up, and then lets the disk catch up.
-fn on_slow_disk(delay: Duration = 30s, steps: fn()) {
-  set_disk_fault(:slow(delay))
-  steps()
-  set_disk_fault(:ok)
-  scenarios.wait(2m)
-}
-
-// Sends a line on the named connection, which stays open, and returns the lines that arrive.
-fn send(connection: Str, line: Str) -> Text {
-  write_bytes(connection, "{line}\n", 10s).bytes().utf8_lossy().trim_end()
-}
-
-// Returns the lines that have been pushed to a connection.
-fn receive(connection: Str) -> Text {
-  write_bytes(connection, "", 1s).bytes().utf8_lossy().trim_end()
-}
-
-// Sends a line, and returns what arrives, without any explanation.
-fn outcome_of(connection: Str, line: Str) -> Text { without_explanation(send(connection, line)) }
-
-// Cuts a rejection down to its name, and a repeat to "OK repeat". Anything else is left whole, so
-// that no line can hide behind a rejection.
-fn without_explanation(reply: Str) -> Text {
-  if reply == ok_repeat { return "OK repeat" }
-  rest = reply.strip_prefix("ERR ") else return reply
-  if rest.has('\n') { reply } else { rest.cut(' ').0 }
-}
-
-fn sign_in_teacher(connection: Str) { expect send(connection, "TEACHER {teacher_token}") == "OK" }
-
-// Enrolls a group, signs it in on a connection of the same name, and returns its token.
-fn enroll(group: Str) -> Text {
-  token = token_in(send("teacher", "GROUP {group}"))
-  expect send(group, "HELLO {group} {token}") == "OK"
-  token
-}
-
-fn token_in(reply: Str) -> Text { reply.strip_prefix("OK ") else panic("no token in {reply}") }
-
-// Returns the entries of an experiment's record, from just after their times.
-fn record_of(experiment: Str) -> List<Text> {
-  reply = send("teacher", "RECORD {experiment}")
-  entries = reply.strip_suffix("OK") else panic("no record in {reply}")
-  entries.lines().map(line => Text(line.cut_text("Z ").1 else panic("no time in {line}")))
-}
-
-// Starts a class with the experiment "mass", and the groups ann, bo and cy.
-fn with_class(scenario: fn()) {
-  with_broker(() => {
-    expect send("teacher", "EXPERIMENT mass 0.1 g") == "OK"
-    for group in class_groups { _ = enroll(group) }
-    scenario()
-  })
-}
 
 // ## Connections
 
@@ -444,14 +358,6 @@ test "the teacher sees results without publishing, until unsubscribing" {
 
 // ## Independence
 
-// Returns all that there is to see of an experiment, on a connection of the teacher's own.
-fn teacher_view(experiment: Str) -> List<Text> {
-  sign_in_teacher("viewer")
-  view = send("viewer", "SUBSCRIBE {experiment}")
-  scenarios.close("viewer")
-  view.lines().map(line => Text(line))
-}
-
 test "a trial that follows the sight of another group's result isn't independent" {
   with_class(() => {
     expect send("bo", "PUBLISH mass 1 2.0") == "OK"
@@ -632,55 +538,6 @@ test "the list of experiments shows their links" {
 }
 
 // ## Taking a link back
-
-// Starts a class in which "LINK conc mass" was a mistake. Ann has seen results in mass alone, the
-// teacher follows titre, and cy follows everything but has published nothing.
-fn with_mistaken_link(scenario: fn()) {
-  with_broker(() => {
-    for group in class_groups { _ = enroll(group) }
-    for (name, unit) in [("titre", "mL"), ("conc", "mM"), ("mass", "g"), ("yield", "%")] {
-      expect send("teacher", "EXPERIMENT {name} 0.05 {unit}") == "OK"
-      expect send("cy", "SUBSCRIBE {name}") == "OK"
-    }
-
-    for pair in ["titre conc", "mass yield", "conc mass"] {
-      expect send("teacher", "LINK {pair}") == "OK"
-    }
-
-    expect send("bo", "PUBLISH mass 1 2.50") == "OK"
-    expect send("ann", "PUBLISH mass 1 2.60") == "OK"
-    expect send("ann", "SUBSCRIBE mass") == "OK\n{mass_results}"
-    expect send("bo", "PUBLISH titre 1 24.10") == "OK"
-    expect send("ann", "PUBLISH titre 1 24.90") == "OK"
-    expect send("teacher", "SUBSCRIBE titre") == "OK\n{titre_after_mass}"
-
-    scenario()
-    expect receive("cy") == ""
-  })
-}
-
-const mass_results = """
-  RESULT mass bo 1 2.50 g independent
-  RESULT mass ann 1 2.60 g independent
-  SUMMARY mass class n=2 median=2.55 spread=0.10 g
-  SUMMARY mass independent n=2 median=2.55 spread=0.10 g
-  """
-
-const titre_after_mass = """
-  RESULT titre bo 1 24.10 mL independent
-  RESULT titre ann 1 24.90 mL after=mass
-  SUMMARY titre class n=2 median=24.50 spread=0.80 mL
-  SUMMARY titre independent n=1 median=24.10 spread=none mL
-  """
-
-const independent_titre = """
-  RESULT titre bo 1 24.10 mL independent
-  RESULT titre ann 1 24.90 mL independent
-  SUMMARY titre class n=2 median=24.50 spread=0.80 mL
-  SUMMARY titre independent n=2 median=24.50 spread=0.80 mL
-  """
-
-const mistaken_links = "LINK conc mass\nLINK conc titre\nLINK mass yield\nOK"
 
 test "removing a mistaken link restores each standing, and making it again undoes that" {
   with_mistaken_link(() => {
@@ -931,63 +788,6 @@ test "a correction needs a trial of the group's own and a reason, and there's a 
 
 // ## Several trials
 
-// Starts a class in which titre needs three trials, and is linked to conc. Bo has three, ann has
-// two and has subscribed, cy has one and di has none. The scenario gets each group's token.
-fn with_titration(scenario: fn(Map<Text, Text>)) {
-  with_broker(() => {
-    tokens = Map.of(class_groups + [Text("di")], group => (group, enroll(group)))
-    for (connection, line) in [
-      ("teacher", "EXPERIMENT titre 0.05 mL"),
-      ("teacher", "EXPERIMENT conc 0.05 mM"),
-      ("teacher", "LINK titre conc"),
-      ("teacher", "REQUIRE titre 3"),
-      ("bo", "PUBLISH titre 1 24.80"),
-      ("bo", "PUBLISH titre 2 24.10"),
-      ("bo", "PUBLISH titre 3 24.20"),
-      ("ann", "SUBSCRIBE titre"),
-      ("ann", "PUBLISH titre 1 24.90"),
-      ("ann", "PUBLISH titre 2 24.00"),
-      ("cy", "PUBLISH titre 1 25.00"),
-    ] {
-      expect send(connection, line) == "OK"
-    }
-
-    expect receive("ann") == ""
-    scenario(tokens)
-  })
-}
-
-// Has ann repeat and correct its second trial, and then publish two more.
-fn finish_anns_titration() {
-  expect send("ann", "PUBLISH titre 2 24.00") == ok_repeat
-  expect send("ann", "CORRECT titre 2 24.05 misread") == "OK"
-  expect outcome_of("ann", "COMPARE titre") == "not_open"
-  expect send("ann", "PUBLISH titre 3 24.10") == """
-    OK
-    {first_titres}
-    CORRECTION titre ann 2 24.05 mL independent original=24.00
-    RESULT titre ann 3 24.10 mL independent
-    SUMMARY titre class n=7 median=24.20 spread=0.80 mL
-    SUMMARY titre independent n=7 median=24.20 spread=0.80 mL
-    """
-
-  expect send("ann", "PUBLISH titre 4 24.20") == """
-    OK
-    RESULT titre ann 4 24.20 mL after=titre
-    SUMMARY titre class n=8 median=24.20 spread=0.75 mL
-    SUMMARY titre independent n=7 median=24.20 spread=0.80 mL
-    """
-}
-
-const first_titres = """
-  RESULT titre bo 1 24.80 mL independent
-  RESULT titre bo 2 24.10 mL independent
-  RESULT titre bo 3 24.20 mL independent
-  RESULT titre ann 1 24.90 mL independent
-  RESULT titre ann 2 24.00 mL independent
-  RESULT titre cy 1 25.00 mL independent
-  """
-
 test "the last required trial opens the results, and a repeat or a correction doesn't" {
   with_titration(_ => finish_anns_titration())
 }
@@ -1135,11 +935,6 @@ test "an earlier broker's data reads as it did, and one trial opens each experim
 }
 
 // ## Comparing groups
-
-// The end of a reply to COMPARE, if its two OVERALL lines agree.
-fn both_overall(experiment: Str, fields: Str) -> Text {
-  "OVERALL {experiment} class {fields}\nOVERALL {experiment} independent {fields}\nOK"
-}
 
 const bos_bench = "BENCH titre bo n=3 median=24.20 independent_n=3 independent_median=24.20 mL"
 
@@ -1565,18 +1360,6 @@ test "a new token lets its group in, even if the old one's connections have stop
 }
 
 // ## Trials that are sent together
-
-// Starts a class with the experiment "titre", and the groups ann and bo. Bo has published 24.10,
-// and is also signed in on "laptop". The scenario gets each group's token.
-fn with_bos_titre(scenario: fn(Map<Text, Text>)) {
-  with_broker(() => {
-    expect send("teacher", "EXPERIMENT titre 0.05 mL") == "OK"
-    tokens = Map.of(class_groups[..2], group => (group, enroll(group)))
-    expect send("bo", "PUBLISH titre 1 24.10") == "OK"
-    expect send("laptop", "HELLO bo {tokens["bo"]}") == "OK"
-    scenario(tokens)
-  })
-}
 
 test "trials that are sent together are all answered before the first batch, and are independent" {
   with_bos_titre(_ => {
