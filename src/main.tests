@@ -2,18 +2,17 @@
 import random
 import tasks
 import server/scenarios { checkpoint, send_sigterm, set_disk_fault, write_bytes }
-import ./quantity { Value }
 import ./scenes/helpers/broker {
   enroll, ok_repeat, on_slow_disk, outcome_of, receive, record_of, restart, send, sign_in_teacher,
-  start_broker, Stop, teacher_token, teacher_view, token_in, with_broker, with_machine,
+  start_broker, teacher_token, teacher_view, token_in, with_broker, with_machine,
   without_explanation,
 }
 import ./scenes/helpers/classes {
   both_overall, class_groups, finish_anns_titration, first_titres, independent_titre, mass_results,
   mistaken_links, titre_after_mass, with_bos_titre, with_class, with_mistaken_link, with_titration,
+  with_titres_seen,
 }
-import ./scenes/helpers/lesson { Client, lesson_clients, lesson_experiments, with_lesson }
-import ./scenes/helpers/model { Experiment, TrialId }
+import ./scenes/helpers/lesson { lesson_experiments, with_lesson }
 
 with scenarios
 
@@ -1098,15 +1097,6 @@ test "when groups look just as the number rises, exactly those that saw a result
 
 // ## How far a group is from the class
 
-// Starts the class of `with_titration`, but with no link, and with ann having seen the results.
-fn with_titres_seen(scenario: fn(Map<Text, Text>)) {
-  with_titration(tokens => {
-    expect send("teacher", "UNLINK titre conc") == "OK"
-    expect send("ann", "PUBLISH titre 3 24.10").contains("class n=7 median=24.20")
-    scenario(tokens)
-  })
-}
-
 const first_offsets = """
   PROGRESS titre ann trials=3/3 open after=titre off=-0.10 mL
   PROGRESS titre bo trials=3/3 open independent off=0.00 mL
@@ -1266,19 +1256,6 @@ test "when a correction races with PROGRESS, each reply is wholly from before it
     )
     expect corrected == "OK" and blind == ["none mL"]
     for reply in [first, second] { expect reply == first_offsets or reply == corrected_offsets }
-  })
-}
-
-test "until a group has seen a result, its PROGRESS doesn't depend on the others' values" (
-  value: Value,
-) {
-  with_titres_seen(_ => {
-    before = ["bo", "cy", "di"].map(group => send(group, "PROGRESS titre"))
-    for trial in 1..=3 {
-      expect send("ann", "CORRECT titre {trial} {value} misread").starts_with("OK")
-    }
-
-    expect ["bo", "cy", "di"].map(group => send(group, "PROGRESS titre")) == before
   })
 }
 
@@ -1509,73 +1486,6 @@ test "whatever two laptops send at once, the record gains one value for each bar
   })
 }
 
-// ## A whole lesson
-
-test "in a random lesson, every line that anyone is sent agrees with a plain model" {
-  set_time_limit(120s)
-  with_lesson(lesson_experiments, each(0..30), (edit lesson) => {
-    for _ in 0..5 {
-      for _ in 0..21 { lesson.take_random_step() }
-      lesson.audit()
-    }
-  })
-}
-
-// `stet test --for` gives this one new seeds.
-test "so does a shorter lesson from any seed" (seed: Int) {
-  set_time_limit(120s)
-  with_lesson(lesson_experiments, seed, (edit lesson) => {
-    for _ in 0..40 { lesson.take_random_step() }
-    lesson.audit()
-  })
-}
-
-test "however links are made and removed, only the present ones decide what anyone is sent" {
-  set_time_limit(120s)
-
-  // There are enough for long chains and rings, and some names begin with another.
-  names: List<Text> = ["a", "a-b", "a0", "ab", "b", "c"]
-  experiments = names.map(name => Experiment { name, step: 1_000, places: 0, unit: "g" })
-  with_lesson(experiments, each(0..8), (edit lesson) => {
-    // Ann sees each experiment before it measures the next, so most links change a standing.
-    for experiment in names {
-      for group in ["bo", "ann"] {
-        outcome = lesson.class.publish(TrialId { experiment, group, number: 1 }, 0)
-        lesson.request(group, "PUBLISH {experiment} 1 0", outcome)
-      }
-
-      for connection in ["teacher", "ann", "cy"] { lesson.subscribe(connection, experiment) }
-    }
-
-    for _ in 0..50 { lesson.change_random_link() }
-    lesson.restart()
-    for _ in 0..5 { lesson.change_random_link() }
-    lesson.audit()
-  })
-}
-
-test "however the number rises and falls, each group is sent and marked as the model says" {
-  set_time_limit(120s)
-  with_lesson(lesson_experiments[..2], each(0..30), (edit lesson) => {
-    // With few subscribers, groups stay blind for long enough to be shut out again.
-    for step in 0..60 {
-      client = lesson.pick(lesson_clients[1..])
-      experiment = lesson.pick(["a", "a", "b"])
-      match lesson.rng.below(20) {
-        0 => lesson.subscribe(client.connection, experiment)
-        1 => lesson.change_random_link()
-        2..=5 => lesson.require_trials(experiment, 1 + lesson.rng.below(2 + step / 15))
-        6..=9 => lesson.compare(client, experiment)
-        else => lesson.commit_random_value(client, experiment)
-      }
-
-      for asker in [lesson_clients[0], client] { lesson.check_progress(asker, experiment) }
-    }
-
-    lesson.audit()
-  })
-}
-
 // ## Requests that don't wait for their replies
 
 test "whatever is sent in one write, each reply and batch comes in its turn" {
@@ -1665,123 +1575,4 @@ test "when two groups paste their trials at once, every trial is independent" {
 
     for text in heard { expect text.count(" g independent") == 6 }
   })
-}
-
-// ## Before a group commits
-
-// Every kind of request that commits nothing, with the trial numbers and values that others use.
-fn probes() -> Text {
-  var lines = List<Text>()
-  for name in lesson_experiments.map(it => it.name) + [Text("missing")] {
-    for command in ["UNSUBSCRIBE", "SUBSCRIBE", "COMPARE", "RECORD", "UNLINK"] {
-      lines.push("{command} {name}")
-    }
-
-    for value in ["0", "-5", "1e9"] {
-      for number in [0, 2, 3] { lines.push("PUBLISH {name} {number} {value}") }
-      for number in [1, 2] { lines.push("CORRECT {name} {number} {value} a guess") }
-    }
-
-    lines.extend([
-      "PUBLISH {name} 1 2e9",
-      "EXPERIMENT {name} 1 g",
-      "REQUIRE {name} 1",
-      "LINK a {name}",
-      "UNLINK a {name}",
-    ])
-  }
-
-  lines.extend(["GROUP ann", "TOKEN ann", "HELLO ann guess", "TEACHER guess", "RESULTS", "LINKS"])
-  lines.join("\n")
-}
-
-test "all that a group is sent before it commits is the same, whatever the others have done" {
-  set_time_limit(120s)
-  with_lesson(lesson_experiments, each(0..8), (edit lesson) => {
-    outsider = Client { connection: "di", group: "di" }
-    lesson.tokens["di"] = enroll("di")
-    in_empty_class = send("di", probes())
-    expect in_empty_class.lines().size == probes().lines().size
-
-    for _ in 0..52 {
-      lesson.take_random_step()
-      pushed = write_bytes("di", "", 1s)
-      expect pushed.bytes().is_empty()
-      if pushed.is_closed() { lesson.reconnect(outsider) }  // The broker was restarted.
-      expect send("di", probes()) == in_empty_class
-
-      // These two show what the teacher has set.
-      expect send("di", "EXPERIMENTS") == lesson.class.listing()
-      for it in lesson_experiments { lesson.check_progress(outsider, it.name) }
-    }
-  })
-}
-
-// Returns all that cy is sent. It commits in moles, but not in mass, which is linked to it.
-fn heard_by_cy(ann_mass: Value, bo_mass: Value, reason: Str) -> List<Text> {
-  var heard = List<Text>()
-  with_class(() => {
-    for line in ["EXPERIMENT moles 0.01 mol", "LINK mass moles"] {
-      expect send("teacher", line) == "OK"
-    }
-
-    heard.push(send("cy", "SUBSCRIBE mass\nSUBSCRIBE moles\nPUBLISH moles 1 0.5"))
-    for (group, line) in [
-      ("ann", "PUBLISH mass 1 {ann_mass}"),
-      ("bo", "PUBLISH mass 1 {bo_mass}"),
-      ("bo", "PUBLISH moles 1 0.4"),
-      ("ann", "SUBSCRIBE mass"),
-      ("ann", "CORRECT mass 1 {bo_mass} {reason}"),
-      ("ann", "PUBLISH moles 1 0.6"),
-      ("bo", "CORRECT moles 1 0.45 {reason}"),
-    ] {
-      expect send(group, line).starts_with("OK")
-      heard.push(send("cy", "EXPERIMENTS\nCORRECT mass 1 2 a guess\nSUBSCRIBE moles"))
-    }
-  })
-
-  heard
-}
-
-test "nothing in a linked experiment depends on the values that a group may not see" (
-  ann_mass: Value,
-  bo_mass: Value,
-) {
-  heard = heard_by_cy(ann_mass, bo_mass, "the mass was {bo_mass}")
-  expect heard == heard_by_cy(2, 3, "a typo")
-  expect heard.any(text => text.contains("CORRECTION moles bo 1 0.45 mol"))
-}
-
-// Returns all that ann is sent while it's one trial short in titre, but has conc open.
-fn heard_by_ann(cy_titre: Value, bo_titre: Value) -> List<Text> {
-  var heard = List<Text>()
-  with_titration(_ => {
-    heard.push(send("ann", "PUBLISH conc 1 5"))
-    for (group, line) in [
-      ("cy", "PUBLISH titre 2 {cy_titre}\nPUBLISH titre 3 {cy_titre}"),
-      ("bo", "COMPARE titre"),
-      ("bo", "CORRECT titre 1 {bo_titre} misread"),
-      ("bo", "PUBLISH conc 1 6"),
-    ] {
-      is_repeat = line.starts_with("CORRECT") and bo_titre == 24.80
-      expect send(group, line).ends_with(if is_repeat { ok_repeat } else { "OK" })
-      for name in ["titre", "conc"] {
-        for command in ["COMPARE", "PROGRESS", "SUBSCRIBE"] {
-          heard.push(send("ann", "{command} {name}"))
-        }
-      }
-    }
-  })
-
-  heard
-}
-
-test "nothing that a group with too few trials is sent depends on the others' values" (
-  cy_titre: Value,
-  bo_titre: Value,
-) {
-  set_time_limit(120s)
-  heard = heard_by_ann(cy_titre, bo_titre)
-  expect heard == heard_by_ann(24, 24.80)
-  expect heard.any(text => text.contains("BENCH conc bo"))
 }

@@ -57,6 +57,15 @@ pub fn with_titration(scenario: fn(Map<Text, Text>)) {
   })
 }
 
+// Starts the class of `with_titration`, but with no link, and with ann having seen the results.
+pub fn with_titres_seen(scenario: fn(Map<Text, Text>)) {
+  with_titration(tokens => {
+    expect send("teacher", "UNLINK titre conc") == "OK"
+    expect send("ann", "PUBLISH titre 3 24.10").contains("class n=7 median=24.20")
+    scenario(tokens)
+  })
+}
+
 // Has ann repeat and correct its second trial, and then publish two more.
 pub fn finish_anns_titration() {
   expect send("ann", "PUBLISH titre 2 24.00") == ok_repeat
