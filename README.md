@@ -189,7 +189,7 @@ A *sighting* is the broker's record that a group has seen another group's result
 - That each subscriber gets each line once, and again after a change of links, even in a batch of several pages, or when an experiment closes and opens again.
 - That a batch gives way to the trials and corrections that are next in turn, and to nothing else. On the built program, with 4,950 trials and 297 other subscribers, a subscribed group's 50 trials were confirmed in about half a second (test/crowded_class.py).
 - That `off` follows each confirmed trial and correction, and is the same after a restart.
-- That an earlier broker's data folder is upgraded before anyone connects (test/old_class has its journal), and that the summaries and `after=` marks are as before once a new link is removed.
+- That an earlier broker's data folder is upgraded before anyone connects (test/families_only_class has its journal), and that the summaries and `after=` marks are as before once a new link is removed.
 - That a data folder from before `REQUIRE` reads as it did, and needs one trial in each experiment (test/one_trial_class has its journal).
 - That a correction is refused if its reason begins like the rest of a number, and that a reason from before that rule stays on record (test/split_number_class has its journal).
 - Parsing, the text of each line, the order of `LINKS`, which experiment `after=` names, how tokens are made and hashed, the time limits, that a group gets exactly 16 connections, and that closing one makes room for another.

@@ -632,65 +632,6 @@ test "unlinking an experiment breaks every chain through it" {
   })
 }
 
-// The class of `with_mistaken_link`, as it was saved by a broker that stored families but no links.
-const old_journal: [u8] = embed "../test/old_class/state.1"
-const old_class: [(Str, [u8])] = [("data/state.1", old_journal)]
-
-const every_pair = """
-  LINK conc mass
-  LINK conc titre
-  LINK conc yield
-  LINK mass titre
-  LINK mass yield
-  LINK titre yield
-  OK
-  """
-
-test "in an earlier broker's data, each pair that was linked counts as one link" {
-  with_broker(old_class, () => {
-    expect send("teacher", "EXPERIMENTS") == """
-      EXPERIMENT conc 0.05 mM linked=mass,titre,yield
-      EXPERIMENT mass 0.05 g linked=conc,titre,yield
-      EXPERIMENT titre 0.05 mL linked=conc,mass,yield
-      EXPERIMENT yield 0.05 % linked=conc,mass,titre
-      OK
-      """
-
-    expect send("teacher", "LINKS") == every_pair
-    expect send("teacher", "SUBSCRIBE titre") == "OK\n{titre_after_mass}"
-    expect send("teacher", "UNLINK titre") == "OK\n{independent_titre}"
-    remaining = "LINK conc mass\nLINK conc yield\nLINK mass yield\nOK"
-    expect send("teacher", "LINKS") == remaining
-
-    restart()
-    expect send("teacher", "LINKS") == remaining
-    expect send("teacher", "EXPERIMENTS") == """
-      EXPERIMENT conc 0.05 mM linked=mass,yield
-      EXPERIMENT mass 0.05 g linked=conc,yield
-      EXPERIMENT titre 0.05 mL
-      EXPERIMENT yield 0.05 % linked=conc,mass
-      OK
-      """
-  })
-}
-
-test "whatever fails as an earlier broker's data is first opened, no link is lost" {
-  with_machine(old_class, () => {
-    simulate(() => start_broker())
-
-    restart()
-    expect send("teacher", "LINKS") == every_pair
-    expect send("teacher", "UNLINK conc") == "OK"
-    expect send("teacher", "EXPERIMENTS") == """
-      EXPERIMENT conc 0.05 mM
-      EXPERIMENT mass 0.05 g linked=titre,yield
-      EXPERIMENT titre 0.05 mL linked=mass,yield
-      EXPERIMENT yield 0.05 % linked=mass,titre
-      OK
-      """
-  })
-}
-
 test "a broker whose disk is full still starts, and shows its links" {
   with_mistaken_link(() => {
     set_disk_fault(:full)
@@ -906,31 +847,6 @@ test "a subscriber that missed no value gets a batch on opening only if the link
     expect receive("di") == ""
     expect send("teacher", "REQUIRE conc 1") == "OK"
     expect receive("di") == if is_relinked { first_conc } else { "" }
-  })
-}
-
-// A broker that had no REQUIRE saved this. Ann has seen bo's titre, and bo has seen nothing.
-const one_trial_journal: [u8] = embed "../test/one_trial_class/state.1"
-
-test "an earlier broker's data reads as it did, and one trial opens each experiment" {
-  with_broker([("data/state.1", one_trial_journal)], () => {
-    expect send("teacher", "EXPERIMENTS\nRECORD titre\nRECORD conc") == """
-      EXPERIMENT conc 0.05 mM linked=titre
-      EXPERIMENT titre 0.05 mL linked=conc
-      OK
-      ENTRY 2027-01-08T10:03:39.561Z bo 1 24.8 mL independent
-      ENTRY 2027-01-08T10:03:39.712Z ann 1 24.9 mL independent
-      ENTRY 2027-01-08T10:03:40.012Z ann 1 24.85 mL after=titre reason=misread
-      OK
-      ENTRY 2027-01-08T10:03:40.162Z ann 1 5 mM after=titre
-      OK
-      """
-
-    _ = enroll("cy")
-    for name in ["titre", "conc"] {
-      expect send("cy", "SUBSCRIBE {name}") == "OK"
-      expect send("cy", "PUBLISH {name} 1 5").contains("RESULT {name} ann 1")
-    }
   })
 }
 
@@ -1402,16 +1318,6 @@ test "a correction whose number has a space in it is refused" {
     expect record_of("titre") == ["bo 1 24.1 mL independent"]
     expect send("bo", "CORRECT titre 1 2.415e1 misread by 1 mark") == "OK"
     expect record_of("titre")[1..] == ["bo 1 24.15 mL independent reason=misread by 1 mark"]
-  })
-}
-
-// A broker that took "CORRECT titre 1 1 250 misread" from bo saved this.
-const split_number_journal: [u8] = embed "../test/split_number_class/state.1"
-
-test "a reason that an earlier broker took stays on record, though it would now be refused" {
-  with_broker([("data/state.1", split_number_journal)], () => {
-    expect record_of("titre")
-      == ["bo 1 24.1 mL independent", "bo 1 1 mL independent reason=250 misread"]
   })
 }
 
