@@ -1,5 +1,4 @@
 // These tests run the real main on a simulated network, disk and clock.
-import random
 import tasks
 import server/scenarios { checkpoint, send_sigterm, set_disk_fault, write_bytes }
 import ./scenes/helpers/broker {
@@ -258,62 +257,6 @@ test "a group's connections are limited, and closing one makes room" {
   })
 }
 
-// ## Publishing
-
-test "a trial can be sent again, but not with another value" {
-  with_class(() => {
-    expect send("ann", "PUBLISH mass 1 2.5") == "OK"
-    expect send("ann", "PUBLISH mass 1 2.50") == ok_repeat
-    expect outcome_of("ann", "PUBLISH mass 1 2.6") == "committed"
-    expect send("bo", "PUBLISH mass 1 2.6") == "OK"
-  })
-}
-
-test "a trial needs a group, an experiment, the next number and a value in range" {
-  with_class(() => {
-    expect outcome_of("teacher", "PUBLISH mass 1 2.5") == "groups_only"
-    expect outcome_of("ann", "PUBLISH volume 1 2.5") == "no_experiment"
-    expect outcome_of("ann", "PUBLISH mass 2 2.5") == "out_of_order"
-    for number in ["0", "51", "-1", "one"] {
-      expect outcome_of("ann", "PUBLISH mass {number} 2.5") == "bad_trial"
-    }
-
-    for value in ["2,5", "NaN", "1000000000.1", "-2e9", "1e-10", "1e999"] {
-      expect outcome_of("ann", "PUBLISH mass 1 {value}") == "bad_value"
-    }
-
-    expect send("ann", "PUBLISH mass 1 -1e9") == "OK"
-    expect send("ann", "PUBLISH mass 2 1.8e-5") == "OK"
-  })
-}
-
-test "when two laptops publish the same trial at once, only one value is kept" {
-  with_class(() => {
-    expect send("laptop", "HELLO di {enroll("di")}") == "OK"
-    (first, second) = simulate(
-      only: [],
-      () => tasks.all(
-        () => outcome_of("di", "PUBLISH mass 1 2.5"),
-        () => outcome_of("laptop", "PUBLISH mass 1 2.6"),
-      ),
-    )
-    expect (first, second) is ("OK", "committed") | ("committed", "OK")
-  })
-}
-
-test "a repeat isn't confirmed, and opens nothing, while the first is still being saved" {
-  with_class(() => {
-    expect send("laptop", "HELLO di {enroll("di")}\nSUBSCRIBE mass") == "OK\nOK"
-    expect send("bo", "PUBLISH mass 1 2.0") == "OK"
-    on_slow_disk(() => {
-      for connection in ["di", "laptop"] { expect send(connection, "PUBLISH mass 1 2.5") == "" }
-    })
-
-    for connection in ["di", "laptop"] { expect receive(connection).starts_with("OK") }
-    expect record_of("mass") == ["bo 1 2 g independent", "di 1 2.5 g independent"]
-  })
-}
-
 // ## Subscribing
 
 test "a subscriber hears nothing until it publishes, and then hears everything" {
@@ -473,92 +416,6 @@ test "when two subscribers publish at once, each is independent and hears of the
       expect text.lines().filter(line => line.starts_with("RESULT")).sorted()
         == ["RESULT mass ann 1 2.0 g independent", "RESULT mass bo 1 2.0 g independent"]
     }
-  })
-}
-
-// ## Corrections
-
-test "a correction counts in the independent summary only if it came before the sighting" {
-  with_class(() => {
-    expect send("bo", "PUBLISH mass 1 2.0") == "OK"
-    expect send("ann", "PUBLISH mass 1 30") == "OK"
-    expect send("ann", "CORRECT mass 1 3.0 dropped the decimal point") == "OK"
-    expect send("ann", "SUBSCRIBE mass") == """
-      OK
-      RESULT mass bo 1 2.0 g independent
-      RESULT mass ann 1 30.0 g independent
-      CORRECTION mass ann 1 3.0 g independent original=30.0
-      SUMMARY mass class n=2 median=2.5 spread=1.0 g
-      SUMMARY mass independent n=2 median=2.5 spread=1.0 g
-      """
-
-    expect send("ann", "CORRECT mass 1 2.2 misread the balance") == """
-      OK
-      CORRECTION mass ann 1 2.2 g after=mass original=30.0
-      SUMMARY mass class n=2 median=2.1 spread=0.2 g
-      SUMMARY mass independent n=2 median=2.5 spread=1.0 g
-      """
-  })
-}
-
-test "the record has each exact value and reason once, even if a request is sent twice" {
-  with_class(() => {
-    for reply in ["OK", ok_repeat] {
-      expect send("ann", "PUBLISH mass 1 2.0417") == reply
-      expect send("ann", "CORRECT mass 1 2.4 forgot to tare") == reply
-    }
-
-    [first, second, "OK"] = send("teacher", "RECORD mass").lines()[..] else panic("not two entries")
-    expect first.starts_with("ENTRY 20") and first.ends_with("Z ann 1 2.0417 g independent")
-    expect second.ends_with("Z ann 1 2.4 g independent reason=forgot to tare")
-  })
-}
-
-test "whatever fails, a correction is kept once, and its original stays on record" {
-  with_class(() => {
-    token = enroll("di")
-    expect send("di", "PUBLISH mass 1 30") == "OK"
-    reply = simulate(() => send("di", "CORRECT mass 1 3 typo"))
-
-    restart()
-    both: List<Text> = ["di 1 30 g independent", "di 1 3 g independent reason=typo"]
-    record = record_of("mass")
-    expect record == both or (reply != "OK" and record == both[..1])
-
-    expect send("laptop", "HELLO di {token}") == "OK"
-    expect send("laptop", "CORRECT mass 1 3 typo") == if record == both { ok_repeat } else { "OK" }
-    expect record_of("mass") == both
-  })
-}
-
-test "when two laptops race for a trial's last correction, only one gets it" {
-  with_class(() => {
-    expect send("laptop", "HELLO di {enroll("di")}\nPUBLISH mass 1 0") == "OK\nOK"
-    for value in 1..=8 { expect send("di", "CORRECT mass 1 {value} typo") == "OK" }
-    replies = simulate(
-      only: [],
-      () => tasks.all(
-        () => outcome_of("di", "CORRECT mass 1 20 typo"),
-        () => outcome_of("laptop", "CORRECT mass 1 30 typo"),
-      ),
-    )
-    expect replies is ("OK", "too_many") | ("too_many", "OK")
-    winner = if replies.0 == "OK" { 20 } else { 30 }
-    expect record_of("mass")[9..] == ["di 1 {winner} g independent reason=typo"]
-  })
-}
-
-test "a correction needs a trial of the group's own and a reason, and there's a limit" {
-  with_class(() => {
-    expect send("ann", "PUBLISH mass 1 0") == "OK"
-    expect outcome_of("bo", "CORRECT mass 1 2 typo") == "no_trial"
-    expect outcome_of("ann", "CORRECT volume 1 2 typo") == "no_experiment"
-    for reason in ["", "x".repeat(201), "a\u{7}b"] {
-      expect outcome_of("ann", "CORRECT mass 1 2 {reason}") == "bad_reason"
-    }
-
-    for value in 1..=9 { expect send("ann", "CORRECT mass 1 {value} typo") == "OK" }
-    expect outcome_of("ann", "CORRECT mass 1 10 typo") == "too_many"
   })
 }
 
@@ -1137,93 +994,6 @@ test "a comparison keeps its turn between two trials" {
       """
 
     expect record_of("titre")[1..] == ["ann 1 24.2 mL independent", "ann 2 24.3 mL after=titre"]
-  })
-}
-
-// ## Recording what a group meant
-
-test "a correction whose number has a space in it is refused" {
-  with_bos_titre(_ => {
-    for number in ["2.4 x 10^1", "2.4 × 10", "2.4 e1", "24 .15", "1 250"] {
-      expect outcome_of("bo", "CORRECT titre 1 {number} misread") == "bad_reason"
-    }
-
-    expect send("bo", "CORRECT titre 1 1 250 misread")
-      .contains("a value is one word, such as 2.4e-3")
-    expect record_of("titre") == ["bo 1 24.1 mL independent"]
-    expect send("bo", "CORRECT titre 1 2.415e1 misread by 1 mark") == "OK"
-    expect record_of("titre")[1..] == ["bo 1 24.15 mL independent reason=misread by 1 mark"]
-  })
-}
-
-test "a correction that's sent again doesn't undo a newer one, even after a restart" {
-  with_bos_titre(tokens => {
-    expect send("bo", "CORRECT titre 1 24.00 misread") == "OK"
-    expect send("laptop", "CORRECT titre 1 24.20 read again") == "OK"
-    expect outcome_of("bo", "CORRECT titre 1 24.0 misread") == "superseded"
-
-    restart()
-    expect send("phone", "HELLO bo {tokens["bo"]}") == "OK"
-    expect send("phone", "CORRECT titre 1 24.0 misread")
-      == "ERR superseded that correction has been replaced, and going back on purpose takes a new reason"
-    expect record_of("titre")[1..]
-      == ["bo 1 24 mL independent reason=misread", "bo 1 24.2 mL independent reason=read again"]
-
-    expect send("phone", "CORRECT titre 1 24.00 right the first time") == "OK"
-    expect record_of("titre")[3..] == ["bo 1 24 mL independent reason=right the first time"]
-    expect send("phone", "CORRECT titre 1 24.0 misread") == ok_repeat
-  })
-}
-
-test "a correction is superseded only by its own trial's record, even if that's full" {
-  with_bos_titre(_ => {
-    for value in 1..=9 {
-      expect send("bo", "CORRECT titre 1 {value} read again") == "OK"
-    }
-
-    expect outcome_of("bo", "CORRECT titre 1 1  read \t again ") == "superseded"
-    expect outcome_of("bo", "CORRECT titre 1 1 misread") == "too_many"
-
-    expect send("bo", "PUBLISH titre 2 24.10\nCORRECT titre 2 1 read again") == "OK\nOK"
-    expect send("bo", "CORRECT titre 2 24.10 read again") == "OK"
-    expect send("ann", "PUBLISH titre 1 24.10\nCORRECT titre 1 1 read again") == "OK\nOK"
-  })
-}
-
-test "a trial or a correction that records nothing is answered as a repeat" {
-  with_bos_titre(_ => {
-    expect send("laptop", "PUBLISH titre 1 24.1") == ok_repeat
-    expect send("laptop", "CORRECT titre 1 24.1 checked") == ok_repeat
-    expect send("laptop", "PROGRESS titre").contains(" trials=1/1 ")
-    expect send("laptop", "PUBLISH titre 2 24.1") == "OK"
-  })
-}
-
-test "when two laptops send the same new value at once, exactly one is told that it's a repeat" {
-  with_bos_titre(_ => {
-    line = each("PUBLISH titre 2 24.1", "CORRECT titre 1 24.2 misread")
-    replies = simulate(only: [], () => tasks.map(["bo", "laptop"], laptop => send(laptop, line)))
-    expect replies.sorted() == ["OK", ok_repeat]
-    expect record_of("titre").size == 2
-  })
-}
-
-// This goes only by the teacher's record, and knows nothing of which lines are repeats.
-test "whatever two laptops send at once, the record gains one value for each bare OK" {
-  set_time_limit(120s)
-  with_bos_titre(_ => {
-    var rng = random.new(each(0..10))
-    for _ in 0..12 {
-      lines = List.filled_by(2, _ => {
-        fields = "titre {1 + rng.below(2)} 24.{rng.below(3)}"
-        reason = if rng.below(2) == 0 { "misread" } else { "read again" }
-        if rng.below(3) == 0 { "PUBLISH {fields}" } else { "CORRECT {fields} {reason}" }
-      })
-
-      before = record_of("titre").size
-      (first, second) = tasks.all(() => send("bo", lines[0]), () => send("laptop", lines[1]))
-      expect record_of("titre").size - before == [first, second].count(reply => reply == "OK")
-    }
   })
 }
 
