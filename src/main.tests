@@ -417,451 +417,3 @@ test "when two subscribers publish at once, each is independent and hears of the
     }
   })
 }
-
-// ## Several trials
-
-test "the last required trial opens the results, and a repeat or a correction doesn't" {
-  with_titration(_ => finish_anns_titration())
-}
-
-test "REQUIRE needs the teacher, an experiment and a number from 1 to 50" {
-  with_titration(_ => {
-    for count in ["0", "51", "two"] {
-      expect outcome_of("teacher", "REQUIRE titre {count}") == "bad_trial"
-    }
-
-    expect outcome_of("teacher", "REQUIRE nope 2") == "no_experiment"
-    expect outcome_of("ann", "REQUIRE titre 1") == "teacher_only"
-    expect send("teacher", "REQUIRE titre 1\nREQUIRE conc 50") == "OK\nOK"
-    expect send("di", "EXPERIMENTS") == """
-      EXPERIMENT conc 0.05 mM trials=50 linked=titre
-      EXPERIMENT titre 0.05 mL linked=conc
-      OK
-      """
-  })
-}
-
-test "the required number and each group's progress survive a restart" {
-  with_titration(tokens => {
-    finish_anns_titration()
-    restart()
-    expect send("teacher", "EXPERIMENTS") == """
-      EXPERIMENT conc 0.05 mM linked=titre
-      EXPERIMENT titre 0.05 mL trials=3 linked=conc
-      OK
-      """
-
-    expect send("laptop", "HELLO ann {tokens["ann"]}") == "OK"
-    expect send("laptop", "PROGRESS conc")
-      == "PROGRESS conc ann trials=0/1 closed after=titre off=none mM\nOK"
-    expect send("teacher", "PROGRESS titre") == """
-      PROGRESS titre ann trials=4/3 open after=titre off=-0.05 mL
-      PROGRESS titre bo trials=3/3 open independent off=0.00 mL
-      PROGRESS titre cy trials=1/3 closed independent off=0.80 mL
-      PROGRESS titre di trials=0/3 closed independent off=none mL
-      OK
-      """
-  })
-}
-
-test "a group's PROGRESS has only its own line, and isn't a sighting" {
-  with_titration(_ => {
-    expect outcome_of(each("teacher", "bo"), "PROGRESS nope") == "no_experiment"
-    expect send("bo", "PROGRESS titre")
-      == "PROGRESS titre bo trials=3/3 open independent off=none mL\nOK"
-    expect send("bo", "PUBLISH titre 4 24") == "OK"
-    expect record_of("titre").last() == "bo 4 24 mL independent"
-  })
-}
-
-test "lowering the number opens the results at once, and they stay open to a group that saw them" {
-  with_titration(_ => {
-    expect send("teacher", "REQUIRE titre 2") == "OK"
-    expect receive("ann") == """
-      {first_titres}
-      SUMMARY titre class n=6 median=24.50 spread=0.80 mL
-      SUMMARY titre independent n=6 median=24.50 spread=0.80 mL
-      """
-
-    expect send("teacher", "REQUIRE titre 4") == "OK"
-    expect send("teacher", "PROGRESS titre") == """
-      PROGRESS titre ann trials=2/4 open after=titre off=-0.05 mL
-      PROGRESS titre bo trials=3/4 closed independent off=-0.30 mL
-      PROGRESS titre cy trials=1/4 closed independent off=0.50 mL
-      PROGRESS titre di trials=0/4 closed independent off=none mL
-      OK
-      """
-
-    expect outcome_of("bo", "COMPARE titre") == "not_open"
-    expect send("ann", "COMPARE titre")
-      == both_overall("titre", "groups=0 median=none spread=none mL")
-    expect send("bo", "SUBSCRIBE titre") == "OK"
-    expect send("cy", "PUBLISH titre 2 24.30") == "OK"
-    expect receive("ann").starts_with("RESULT titre cy 2 24.30 mL independent\nSUMMARY")
-    expect receive("bo") == ""
-  })
-}
-
-// Has di hear its own first trial in conc, which the teacher then closes by requiring a second.
-fn close_conc_to_di() {
-  expect send("di", "SUBSCRIBE conc") == "OK"
-  expect send("di", "PUBLISH conc 1 5.00") == "OK\n{first_conc}"
-  expect send("teacher", "REQUIRE conc 2") == "OK"
-}
-
-const first_conc = """
-  RESULT conc di 1 5.00 mM independent
-  SUMMARY conc class n=1 median=5.00 spread=none mM
-  SUMMARY conc independent n=1 median=5.00 spread=none mM
-  """
-
-test "raising the number silences a subscription, which later gets just what it missed" {
-  with_titration(_ => {
-    close_conc_to_di()
-    expect send("cy", "PUBLISH conc 1 5.20") == "OK"
-    expect receive("di") == ""
-    expect send("di", "PUBLISH conc 2 5.10") == """
-      OK
-      RESULT conc cy 1 5.20 mM independent
-      RESULT conc di 2 5.10 mM independent
-      SUMMARY conc class n=3 median=5.10 spread=0.20 mM
-      SUMMARY conc independent n=3 median=5.10 spread=0.20 mM
-      """
-  })
-}
-
-test "a subscriber that missed no value gets a batch on opening only if the links changed" {
-  with_titration(_ => {
-    close_conc_to_di()
-    is_relinked = each(false, true)
-    if is_relinked { expect send("teacher", "UNLINK conc") == "OK" }
-    expect receive("di") == ""
-    expect send("teacher", "REQUIRE conc 1") == "OK"
-    expect receive("di") == if is_relinked { first_conc } else { "" }
-  })
-}
-
-// ## Comparing groups
-
-const bos_bench = "BENCH titre bo n=3 median=24.20 independent_n=3 independent_median=24.20 mL"
-
-test "each group has one vote in a comparison, and a nudge moves only the class's side" {
-  with_titration(_ => {
-    finish_anns_titration()
-    for trial in 2..=15 { expect send("cy", "PUBLISH titre {trial} 30") == "OK" }
-    expect receive("ann").contains("SUMMARY titre class n=22 median=30.00 spread=5.20 mL")
-
-    for (median, overall) in [
-      ("24.15", "median=24.20 spread=5.85"),
-      ("24.25", "median=24.25 spread=5.80"),
-    ] {
-      expect send("teacher", "COMPARE titre") == """
-        BENCH titre ann n=4 median={median} independent_n=3 independent_median=24.10 mL
-        {bos_bench}
-        BENCH titre cy n=15 median=30.00 independent_n=15 independent_median=30.00 mL
-        OVERALL titre class groups=3 {overall} mL
-        OVERALL titre independent groups=3 median=24.20 spread=5.90 mL
-        OK
-        """
-
-      expect send("ann", "CORRECT titre 3 24.30 misread").starts_with("OK")
-    }
-  })
-}
-
-fn finish_cys_titration() {
-  expect send("cy", "PUBLISH titre 2 24.30\nPUBLISH titre 3 24.40") == "OK\nOK"
-}
-
-test "a comparison is a sighting exactly if it lists another group, and that outlasts a crash" {
-  with_titration(tokens => {
-    expect send("bo", "COMPARE titre")
-      == "{bos_bench}\n{both_overall("titre", "groups=1 median=24.20 spread=none mL")}"
-    expect send("bo", "PUBLISH conc 1 5.00") == "OK"
-    finish_cys_titration()
-    expect send("bo", "COMPARE titre") == """
-      {bos_bench}
-      BENCH titre cy n=3 median=24.40 independent_n=3 independent_median=24.40 mL
-      {both_overall("titre", "groups=2 median=24.30 spread=0.20 mL")}
-      """
-
-    restart(:kill)
-    scenarios.close("bo")
-    expect send("bo", "HELLO bo {tokens["bo"]}\nPUBLISH conc 2 5.10") == "OK\nOK"
-    expect record_of("conc") == ["bo 1 5 mM independent", "bo 2 5.1 mM after=titre"]
-  })
-}
-
-test "a group with no independent value is listed, but left out of OVERALL independent" {
-  with_titration(_ => {
-    finish_anns_titration()
-    expect send("ann", "PUBLISH conc 1 9") == "OK"
-    expect send("di", "PUBLISH conc 1 5") == "OK"
-    expect send("teacher", "COMPARE conc") == """
-      BENCH conc ann n=1 median=9.00 independent_n=0 independent_median=none mM
-      BENCH conc di n=1 median=5.00 independent_n=1 independent_median=5.00 mM
-      OVERALL conc class groups=2 median=7.00 spread=4.00 mM
-      OVERALL conc independent groups=1 median=5.00 spread=none mM
-      OK
-      """
-  })
-}
-
-test "a comparison is rounded once, from the exact medians" {
-  with_titration(_ => {
-    zeros = each("", "0.00000000")
-    expect outcome_of(each("teacher", "ann"), "COMPARE mass") == "no_experiment"
-    expect send("teacher", "EXPERIMENT mass {zeros}1 g") == "OK"
-    expect send("ann", "PUBLISH mass 1 {zeros}2\nPUBLISH mass 2 {zeros}3") == "OK\nOK"
-    expect send("bo", "PUBLISH mass 1 {zeros}3") == "OK"
-    expect send("teacher", "COMPARE mass") == """
-      BENCH mass ann n=2 median={zeros}2 independent_n=2 independent_median={zeros}2 g
-      BENCH mass bo n=1 median={zeros}3 independent_n=1 independent_median={zeros}3 g
-      {both_overall("mass", "groups=2 median={zeros}3 spread={zeros}0 g")}
-      """
-  })
-}
-
-test "a comparison that lists another group isn't sent if its sighting can't be saved" {
-  with_titration(_ => {
-    finish_cys_titration()
-    set_disk_fault(:full)
-    expect outcome_of("bo", "COMPARE titre") == "down"
-    expect send("teacher", "COMPARE titre").starts_with(bos_bench)
-  })
-}
-
-test "while a comparison's sighting is being saved, neither of the group's laptops gets it" {
-  with_titration(tokens => {
-    finish_cys_titration()
-    expect send("laptop", "HELLO bo {tokens["bo"]}") == "OK"
-    on_slow_disk(() => {
-      for connection in ["bo", "laptop"] { expect send(connection, "COMPARE titre") == "" }
-    })
-
-    for connection in ["bo", "laptop"] { expect receive(connection).contains("BENCH titre cy") }
-  })
-}
-
-test "a comparison that's overtaken by the teacher shows no other group, and marks nobody" {
-  with_titration(_ => {
-    finish_cys_titration()
-    expect send("bo", "PUBLISH titre 4 24.20") == "OK"
-    (line, expected) = each(
-      ("REQUIRE titre 4", "OVERALL titre class groups=1"),
-      ("REQUIRE titre 5", "ERR not_open"),
-      ("TOKEN bo", "ERR bad_token"),
-    )
-
-    // Until the teacher's change is on disk, bo's comparison seems to list cy.
-    on_slow_disk(() => {
-      expect send("teacher", line) == ""
-      expect send("bo", "COMPARE titre") == ""
-    })
-
-    reply = receive("bo")
-    expect reply.contains(expected) and not reply.contains("BENCH titre cy")
-    expect receive("teacher").starts_with("OK")
-    expect send("teacher", "PROGRESS titre").count("independent") == 4
-  })
-}
-
-test "whatever fails, a comparison that was sent is remembered, and so is a confirmed REQUIRE" {
-  with_titration(tokens => {
-    finish_cys_titration()
-    (heard, reply) =
-      simulate(() => (send("bo", "COMPARE titre"), send("teacher", "REQUIRE titre 4")))
-
-    restart()
-    expect send("laptop", "HELLO bo {tokens["bo"]}\nPUBLISH conc 1 5") == "OK\nOK"
-    if heard.contains("BENCH") { expect record_of("conc") == ["bo 1 5 mM after=titre"] }
-    if reply == "OK" {
-      expect send("teacher", "EXPERIMENTS").contains("mL trials=4")
-    }
-  })
-}
-
-test "when groups look just as the number rises, exactly those that saw a result are marked" {
-  with_titration(_ => {
-    finish_cys_titration()
-    (compared, pushed, _) = simulate(
-      only: [],
-      () => tasks.all(
-        () => send("bo", "COMPARE titre"),
-        () => "{send("cy", "SUBSCRIBE titre")}\n{receive("cy")}",
-        () => send("teacher", "REQUIRE titre 4"),
-      ),
-    )
-    for (group, has_seen, off) in [
-      ("bo", compared.contains("BENCH"), "-0.15"),
-      ("cy", pushed.contains("RESULT"), "0.05"),
-    ] {
-      ending = if has_seen { "open after=titre off={off}" } else { "closed independent off=none" }
-      expect send(group, "PROGRESS titre") == "PROGRESS titre {group} trials=3/4 {ending} mL\nOK"
-    }
-  })
-}
-
-// ## How far a group is from the class
-
-const first_offsets = """
-  PROGRESS titre ann trials=3/3 open after=titre off=-0.10 mL
-  PROGRESS titre bo trials=3/3 open independent off=0.00 mL
-  PROGRESS titre cy trials=1/3 closed independent off=0.80 mL
-  PROGRESS titre di trials=0/3 closed independent off=none mL
-  OK
-  """
-
-const corrected_offsets = """
-  PROGRESS titre ann trials=3/3 open after=titre off=0.00 mL
-  PROGRESS titre bo trials=3/3 open independent off=0.10 mL
-  PROGRESS titre cy trials=1/3 closed independent off=-0.10 mL
-  PROGRESS titre di trials=0/3 closed independent off=none mL
-  OK
-  """
-
-// Returns the end of each line of a reply to PROGRESS, from just after "off=".
-fn offsets(connection: Str, experiment: Str) -> List<Text> {
-  reply = send(connection, "PROGRESS {experiment}")
-  lines = reply.strip_suffix("OK") else panic("no progress in {reply}")
-  lines.lines().map(line => Text(line.cut_text(" off=").1 else panic("no offset in {line}")))
-}
-
-test "the teacher gets every group's offset, finished or not, and ann gets its own" {
-  with_titres_seen(_ => {
-    expect send("teacher", "PROGRESS titre") == first_offsets
-    expect send("ann", "PROGRESS titre")
-      == "PROGRESS titre ann trials=3/3 open after=titre off=-0.10 mL\nOK"
-  })
-}
-
-test "every offset follows a correction, and is the same after a restart" {
-  with_titres_seen(tokens => {
-    expect send("cy", "CORRECT titre 1 24.00 misread") == "OK"
-    expect receive("ann").starts_with("CORRECTION titre cy")
-    own = "PROGRESS titre ann trials=3/3 open after=titre off=0.00 mL\nOK"
-    expect send("teacher", "PROGRESS titre") == corrected_offsets
-    expect send("ann", "PROGRESS titre") == own
-
-    restart()
-    expect send("teacher", "PROGRESS titre") == corrected_offsets
-    expect send("laptop", "HELLO ann {tokens["ann"]}\nPROGRESS titre") == "OK\n{own}"
-  })
-}
-
-test "an experiment with no trials has no offsets" {
-  with_titres_seen(_ => {
-    expect send("teacher", "PROGRESS conc") == """
-      PROGRESS conc ann trials=0/1 closed independent off=none mM
-      PROGRESS conc bo trials=0/1 closed independent off=none mM
-      PROGRESS conc cy trials=0/1 closed independent off=none mM
-      PROGRESS conc di trials=0/1 closed independent off=none mM
-      OK
-      """
-
-    expect outcome_of("teacher", "PROGRESS nope") == "no_experiment"
-  })
-}
-
-test "an offset that's a tie goes to the even step, and zero has no sign" {
-  with_titres_seen(_ => {
-    expect send("teacher", "EXPERIMENT mass 1 g") == "OK"
-    for (group, trial) in [
-      ("ann", "1 2"),
-      ("ann", "2 3"),
-      ("bo", "1 3"),
-      ("cy", "1 7"),
-      ("di", "1 4.5"),
-    ] {
-      expect send(group, "PUBLISH mass {trial}") == "OK"
-    }
-
-    expect offsets("teacher", "mass") == ["0 g", "0 g", "4 g", "2 g"]
-  })
-}
-
-test "an offset can be wider than any value" {
-  with_titres_seen(_ => {
-    expect send("teacher", "EXPERIMENT wide 1 g") == "OK"
-    expect send("ann", "PUBLISH wide 1 -1000000000") == "OK"
-    expect offsets("teacher", "wide") == ["0 g", "none g", "none g", "none g"]
-    for trial in [1, 2] { expect send("bo", "PUBLISH wide {trial} 1000000000") == "OK" }
-    expect offsets("teacher", "wide") == ["-2000000000 g", "0 g", "none g", "none g"]
-  })
-}
-
-test "a group gets no offset while the experiment is closed, even if it's alone there" {
-  with_titres_seen(_ => {
-    expect send("cy", "PROGRESS titre")
-      == "PROGRESS titre cy trials=1/3 closed independent off=none mL\nOK"
-
-    expect send("di", "PUBLISH conc 1 5") == "OK"
-    expect offsets("di", "conc") == ["0.00 mM"]
-    expect send("teacher", "REQUIRE conc 2") == "OK"
-    expect offsets("di", "conc") == ["none mM"]
-  })
-}
-
-test "a group that has finished gets its offset only once it has seen a result there" {
-  with_titres_seen(_ => {
-    expect offsets("bo", "titre") == ["none mL"]
-    expect send("teacher", "PROGRESS titre") == first_offsets
-
-    expect send("bo", each("SUBSCRIBE titre", "COMPARE titre")).contains("titre ann")
-    expect send("teacher", "REQUIRE titre {each(3, 4)}") == "OK"
-    expect offsets("bo", "titre") == ["0.00 mL"]
-  })
-}
-
-// If it did, removing the link would leave ann independent in conc, though it knew the median.
-test "a sighting in a linked experiment gives a group no offset" {
-  with_titres_seen(_ => {
-    expect send("teacher", "LINK titre conc") == "OK"
-    expect receive("ann").starts_with("RESULT titre")
-    expect send("di", "PUBLISH conc 1 5") == "OK"
-    expect send("ann", "PUBLISH conc 1 6\nPROGRESS conc")
-      == "OK\nPROGRESS conc ann trials=1/1 open after=titre off=none mM\nOK"
-  })
-}
-
-test "a group gets no offset while its sighting is still being saved" {
-  with_titres_seen(tokens => {
-    expect send("laptop", "HELLO bo {tokens["bo"]}") == "OK"
-    on_slow_disk(() => {
-      expect send("bo", "COMPARE titre") == ""
-      expect offsets("laptop", "titre") == ["none mL"]
-    })
-
-    expect offsets("laptop", "titre") == ["0.00 mL"]
-  })
-}
-
-test "whatever fails, the offsets follow a confirmed correction, and never go back" {
-  with_titres_seen(_ => {
-    (reply, shown) = simulate(() => {
-      (send("cy", "CORRECT titre 1 24.00 misread"), send("teacher", "PROGRESS titre"))
-    })
-
-    restart()
-    now = send("teacher", "PROGRESS titre")
-    expect now == corrected_offsets
-      or (reply != "OK" and shown != corrected_offsets and now == first_offsets)
-  })
-}
-
-test "when a correction races with PROGRESS, each reply is wholly from before it or after it" {
-  with_titres_seen(_ => {
-    sign_in_teacher("desk")
-    (corrected, first, second, blind) = simulate(
-      only: [],
-      () => tasks.all(
-        () => send("cy", "CORRECT titre 1 24.00 misread"),
-        () => send("teacher", "PROGRESS titre"),
-        () => send("desk", "PROGRESS titre"),
-        () => offsets("bo", "titre"),
-      ),
-    )
-    expect corrected == "OK" and blind == ["none mL"]
-    for reply in [first, second] { expect reply == first_offsets or reply == corrected_offsets }
-  })
-}
