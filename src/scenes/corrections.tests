@@ -124,3 +124,15 @@ test "a correction is superseded only by its own trial's record, even if that's 
     expect send("ann", "PUBLISH titre 1 24.10\nCORRECT titre 1 1 read again") == "OK\nOK"
   })
 }
+
+test "a reason in another case is a new one, and only the original value repeats a trial" {
+  with_bos_titre(_ => {
+    for correction in ["24.00 misread", "24.20 read again", "24.00 Misread"] {
+      expect send("bo", "CORRECT titre 1 {correction}") == "OK"
+    }
+
+    expect outcome_of("bo", "PUBLISH titre 1 24.00") == "committed"
+    expect send("bo", "PUBLISH titre 1 24.10") == ok_repeat
+    expect record_of("titre")[3..] == ["bo 1 24 mL independent reason=Misread"]
+  })
+}

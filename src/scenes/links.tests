@@ -5,7 +5,8 @@ import ./helpers/broker {
   outcome_of, receive, record_of, restart, send, sign_in_teacher, teacher_view, token_in,
 }
 import ./helpers/classes {
-  independent_titre, mass_results, mistaken_links, titre_after_mass, with_class, with_mistaken_link,
+  independent_titre, mass_results, mistaken_links, titre_after_mass, with_bos_titre, with_class,
+  with_mistaken_link,
 }
 
 with scenarios
@@ -77,6 +78,20 @@ test "the list of experiments shows their links" {
       EXPERIMENT yield 1 %
       OK
       """
+  })
+}
+
+test "linking an experiment that has no results sends empty summaries to the teacher alone" {
+  with_bos_titre(_ => {
+    expect send("teacher", "EXPERIMENT mass 0.1 g") == "OK"
+    for connection in ["teacher", "ann"] { expect send(connection, "SUBSCRIBE mass") == "OK" }
+    expect send("teacher", "LINK mass titre") == """
+      OK
+      SUMMARY mass class n=0 median=none spread=none g
+      SUMMARY mass independent n=0 median=none spread=none g
+      """
+
+    expect receive("ann") == ""
   })
 }
 

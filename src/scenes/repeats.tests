@@ -78,3 +78,16 @@ test "whatever two laptops send at once, the record gains one value for each bar
     }
   })
 }
+
+test "a correction that was answered as a repeat counts as new after a newer one" {
+  with_bos_titre(_ => {
+    expect send("bo", "CORRECT titre 1 24.10 checked") == ok_repeat
+    expect send("bo", "CORRECT titre 1 24.20 misread") == "OK"
+    expect send("bo", "CORRECT titre 1 24.10 checked") == "OK"
+    expect record_of("titre") == [
+      "bo 1 24.1 mL independent",
+      "bo 1 24.2 mL independent reason=misread",
+      "bo 1 24.1 mL independent reason=checked",
+    ]
+  })
+}

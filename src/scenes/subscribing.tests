@@ -1,7 +1,7 @@
 // What a subscriber is sent, and when.
 import server/scenarios
 import ./helpers/broker { outcome_of, receive, send }
-import ./helpers/classes { with_class }
+import ./helpers/classes { with_bos_titre, with_class }
 
 with scenarios
 
@@ -51,5 +51,12 @@ test "the teacher sees results without publishing, until unsubscribing" {
     expect send("teacher", "UNSUBSCRIBE mass") == "OK"
     expect send("bo", "PUBLISH mass 1 2.5") == "OK"
     expect receive("teacher") == ""
+  })
+}
+
+test "unsubscribing needs an experiment, but no subscription" {
+  with_bos_titre(_ => {
+    expect send("ann", "UNSUBSCRIBE titre") == "OK"
+    expect outcome_of("ann", "UNSUBSCRIBE nope") == "no_experiment"
   })
 }
