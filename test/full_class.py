@@ -1,16 +1,14 @@
 #!/usr/bin/env python3
 # Runs the built broker with the largest class and the fullest experiment that it allows, and then
-# kills it. The test runner sets PROGRAM and PORT.
+# kills it.
 import os
-import socket
-import subprocess
 import time
-from concurrent.futures import ThreadPoolExecutor
 from itertools import combinations
 
+from broker import enroll, in_parallel, running_broker, sign_in_group, sign_in_teacher
+
 GROUPS, EXPERIMENTS, TRIALS, CORRECTIONS = 100, 100, 50, 9
-PORT = int(os.environ["PORT"])
-TEACHER_TOKEN = os.urandom(16).hex()
+MEMORY = "400M"
 
 # The longest names and unit, which make the longest lines.
 GROUP_NAMES = [f"g{index:031}" for index in range(GROUPS)]
@@ -19,52 +17,11 @@ FULL, LAST = EXPERIMENT_NAMES[0], EXPERIMENT_NAMES[-1]
 UNIT = "g" * 32
 
 
-def start_broker():
-    broker = subprocess.Popen(
-        [os.environ["PROGRAM"], "--listen", f"127.0.0.1:{PORT}"],
-        env={**os.environ, "TEACHER_TOKEN": TEACHER_TOKEN, "STET_MEMORY": "400M"},
-        stdout=subprocess.PIPE,
-    )
-    assert broker.stdout.readline().startswith(b"listening on")
-    return broker
-
-
-class Client:
-    def __init__(self, sign_in):
-        self.socket = socket.create_connection(("127.0.0.1", PORT), timeout=120)
-        self.input = self.socket.makefile()
-        self.run(sign_in)
-
-    def read(self):
-        line = self.input.readline()
-        assert line, "the broker closed the connection"
-        return line.rstrip("\n")
-
-    def ask(self, line):
-        self.socket.sendall(f"{line}\n".encode())
-        return self.read()
-
-    def run(self, line):
-        reply = self.ask(line)
-        assert reply == "OK", (line, reply)
-
-    def read_through(self, prefix):
-        lines = [self.read()]
-        while not lines[-1].startswith(prefix):
-            lines.append(self.read())
-        return lines
-
-
 def timed(what, work):
     began = time.monotonic()
     result = work()
     print(f"{what}: {time.monotonic() - began:.2f} s")
     return result
-
-
-def for_each_group(work):
-    with ThreadPoolExecutor(GROUPS) as pool:
-        return list(pool.map(work, range(GROUPS)))
 
 
 # Each of a group's trials ends at the group's number, so the values are 0 to 99, 50 times each.
@@ -88,13 +45,8 @@ def read_other_results(client):
 
 # As on a slow network, every group's results are on their way before any group has read them.
 def send_to_all():
-    for_each_group(lambda i: read_first_result(groups[i]))
-    return for_each_group(lambda i: read_other_results(groups[i]))
-
-
-def reply_lines(client, request):
-    client.socket.sendall(f"{request}\n".encode())
-    return client.read_through("OK")[:-1]
+    in_parallel(groups, read_first_result)
+    return in_parallel(groups, read_other_results)
 
 
 def compare(client):
@@ -106,14 +58,14 @@ def compare(client):
         f"OVERALL {FULL} {kind} groups=100 median=49.5 spread=50.0 {UNIT}"
         for kind in ["class", "independent"]
     ]
-    assert reply_lines(client, f"COMPARE {FULL}") == benches + overall
+    assert client.reply_lines(f"COMPARE {FULL}") == benches + overall
 
 
 # Every other group compares, so the rest get their first sight by subscribing.
 def compare_half(teacher):
-    timed("compare for half", lambda: for_each_group(lambda i: i % 2 and compare(groups[i])))
+    timed("compare for half", lambda: in_parallel(groups[1::2], compare))
     standings = ["independent", f"after={FULL}"]
-    assert timed("show progress", lambda: reply_lines(teacher, f"PROGRESS {FULL}")) == [
+    assert timed("show progress", lambda: teacher.reply_lines(f"PROGRESS {FULL}")) == [
         f"PROGRESS {FULL} {name} trials=50/50 open {standings[i % 2]} off={i - 49.5} {UNIT}"
         for i, name in enumerate(GROUP_NAMES)
     ]
@@ -121,11 +73,11 @@ def compare_half(teacher):
     # Only the groups that have seen a result are told how far off they are.
     def show_own(i):
         off = i - 49.5 if i % 2 else "none"
-        assert reply_lines(groups[i], f"PROGRESS {FULL}") == [
+        assert groups[i].reply_lines(f"PROGRESS {FULL}") == [
             f"PROGRESS {FULL} {GROUP_NAMES[i]} trials=50/50 open {standings[i % 2]} off={off} {UNIT}"
         ]
 
-    timed("show each group its own", lambda: for_each_group(show_own))
+    timed("show each group its own", lambda: in_parallel(range(GROUPS), show_own))
 
 
 def expect_families(teacher, *families):
@@ -134,7 +86,7 @@ def expect_families(teacher, *families):
         for name in family:
             others = ",".join(other for other in family if other != name)
             expected.append(f"EXPERIMENT {name} 0.1 {UNIT}" + (others and f" linked={others}"))
-    assert reply_lines(teacher, "EXPERIMENTS") == expected
+    assert teacher.reply_lines("EXPERIMENTS") == expected
 
 
 # Starts with every experiment linked to the first, and goes through the longest chain to the most
@@ -153,52 +105,51 @@ def relink(teacher):
     links = [f"LINK {first} {second}" for first, second in combinations(names, 2)]
     timed("link every pair", lambda: [teacher.run(link) for link in links])
     assert len(links) == 4950
-    assert timed("list them", lambda: reply_lines(teacher, "LINKS")) == links
+    assert timed("list them", lambda: teacher.reply_lines("LINKS")) == links
 
     timed("remove one", lambda: teacher.run(f"UNLINK {FULL} {LAST}"))
     expect_families(teacher, names)
     timed("remove an experiment's", lambda: teacher.run(f"UNLINK {LAST}"))
     expect_families(teacher, names[:-1], [LAST])
-    assert reply_lines(teacher, "LINKS") == [link for link in links if LAST not in link]
+    assert teacher.reply_lines("LINKS") == [link for link in links if LAST not in link]
 
 
 ENTRIES = GROUPS * TRIALS * (1 + CORRECTIONS)
 SUMMARY = f"SUMMARY {FULL} independent n=5000 median=49.5 spread=50.0 {UNIT}"
 
-broker = start_broker()
-try:
-    teacher = Client(f"TEACHER {TEACHER_TOKEN}")
+with running_broker(STET_MEMORY=MEMORY):
+    teacher = sign_in_teacher()
     for name in EXPERIMENT_NAMES:
         teacher.run(f"EXPERIMENT {name} 0.1 {UNIT}")
         teacher.run(f"LINK {FULL} {name}")
-    tokens = [teacher.ask(f"GROUP {name}").removeprefix("OK ") for name in GROUP_NAMES]
+    tokens = [enroll(teacher, name) for name in GROUP_NAMES]
     assert teacher.ask("EXPERIMENT extra 1 g").startswith("ERR full")
     assert teacher.ask("GROUP extra").startswith("ERR full")
-    groups = [Client(f"HELLO {name} {token}") for name, token in zip(GROUP_NAMES, tokens)]
+    groups = [sign_in_group(name, token) for name, token in zip(GROUP_NAMES, tokens)]
 
     teacher.run(f"REQUIRE {FULL} {TRIALS}")
-    timed("commit every value", lambda: for_each_group(fill))
+    timed("commit every value", lambda: in_parallel(range(GROUPS), fill))
     compare_half(teacher)
     heard = timed("send them to all", send_to_all)
     assert set(heard) == {(ENTRIES + 1, SUMMARY)}, set(heard)
-    timed("compare for all", lambda: for_each_group(lambda i: compare(groups[i])))
+    timed("compare for all", lambda: in_parallel(groups, compare))
 
     groups[0].run(f"CORRECT {FULL} {TRIALS} 1000 nudge")
-    heard = timed("push one more", lambda: for_each_group(lambda i: groups[i].read()))
+    heard = timed("push one more", lambda: in_parallel(groups, lambda group: group.read()))
     nudge = f"CORRECTION {FULL} {GROUP_NAMES[0]} {TRIALS} 1000.0 {UNIT} after={FULL} original=9.0"
     assert set(heard) == {nudge}, set(heard)
 
-    broker.kill()
-    broker.wait()
-    broker = timed("restart", start_broker)
-    teacher = Client(f"TEACHER {TEACHER_TOKEN}")
+killed_at = time.monotonic()
+with running_broker(STET_MEMORY=MEMORY) as broker:
+    print(f"restart: {time.monotonic() - killed_at:.2f} s")
+    teacher = sign_in_teacher()
     assert teacher.ask(f"RECORD {FULL}").startswith("ENTRY")
     assert len(timed("send the record", lambda: teacher.read_through("OK"))) == ENTRIES
     read_first_result(teacher)
     assert read_other_results(teacher) == (ENTRIES + 2, SUMMARY)
 
     # The sighting survived, and it reaches the far end of the links.
-    group = Client(f"HELLO {GROUP_NAMES[7]} {tokens[7]}")
+    group = sign_in_group(GROUP_NAMES[7], tokens[7])
     group.run(f"SUBSCRIBE {LAST}")
     group.run(f"PUBLISH {LAST} 1 7")
     assert group.read() == f"RESULT {LAST} {GROUP_NAMES[7]} 1 7.0 {UNIT} after={FULL}"
@@ -217,5 +168,3 @@ try:
 
     broker.terminate()
     assert broker.wait(timeout=20) == 0
-finally:
-    broker.kill()
