@@ -82,38 +82,3 @@ pub fn State.progress(self, caller: Caller, experiment: Name) -> List<GroupProgr
     offset: offsets[i],
   })
 }
-
-// Whether a group has a sighting on record in this very experiment, or no other has a trial there.
-spec fn State.has_nothing_unseen(self, group: Name, experiment: Name) -> Bool {
-  @sighting(group, experiment) is not none or every key: TrialKey {
-    if key.0 == experiment and @trials.row(key) is not none { key.1 == group }
-  }
-}
-
-fn State.trial_count(self, group: Name, experiment: Name) -> Int {
-  claim 0 <= result <= 50
-  claim (result > 0) == (@trials.row((experiment, group, 1)) is not none)
-  claim every number: TrialNumber {
-    if number <= result + 1 or @has_no_gaps() {
-      (@trials.row((experiment, group, number)) is not none) == (number <= result)
-    }
-  }
-
-  var count = 0
-  while TrialNumber.of(count + 1) is some(next) and @trials.has((experiment, group, next)) {
-    count = next
-  }
-
-  count
-}
-
-// **An experiment is open to a group exactly when it has at least the required number of trials
-// there, or has seen another group's result there.**
-pub proof fn opening_follows_the_count(state: State, group: Name, experiment: Name) {
-  require state.has_no_gaps()
-  claim if state.experiments.row(experiment) is some(it) {
-    state.has_earned_results(group, experiment)
-      == (state.trial_count(group, experiment) >= it.required_trials
-        or state.sighting(group, experiment) is not none)
-  }
-}

@@ -1,5 +1,5 @@
 // The stored data, and the rules that every change to it has to follow.
-part commits, experiments, families, progress
+part commits, experiments, families, opening, progress, sightings, standings, views
 
 import server/saved_state
 import server/store
@@ -91,6 +91,14 @@ pub State is saved_state.Stored {
   }
 }
 
+pub spec fn State.trial(self, key: TrialKey) -> Trial? { @trials.row(key) }
+
+// Whether this is one of the values that a trial has had.
+pub spec fn State.has_reading(self, key: TrialKey, reading: Reading) -> Bool {
+  @trials.row(key) is some(trial)
+    and (trial.original == reading or trial.corrections.any(it => it.reading == reading))
+}
+
 // Nothing on record is ahead of the clock. So the next tick is later than every value and sighting,
 // and isn't any family's number.
 pub spec fn State.is_valid(self) -> Bool {
@@ -162,265 +170,4 @@ fn only_adds(was: Trial?, now: Trial, start: Tick, end: Tick) -> Bool {
 fn State.next_tick(edit self) -> Tick {
   @clock += 1
   @clock
-}
-
-// ## Seeing results
-
-// Whether a group has committed the last of the trials that are required.
-spec fn State.has_finished(self, group: Name, experiment: Name) -> Bool {
-  @experiments.row(experiment) is some(it)
-    and @trials.row((experiment, group, it.required_trials)) is not none
-}
-
-spec fn State.has_earned_results(self, group: Name, experiment: Name) -> Bool {
-  @has_finished(group, experiment) or @sighting(group, experiment) is not none
-}
-
-pub spec fn State.sighting(self, group: Name, experiment: Name) -> Tick? {
-  @sightings.row((experiment, group))
-}
-
-pub spec fn State.trial(self, key: TrialKey) -> Trial? { @trials.row(key) }
-
-spec fn State.had_seen_answer(self, group: Name, experiment: Name, tick: Tick) -> Bool {
-  any source: Name {
-    @reveals(source, experiment) and @sightings.row((source, group)) is some(seen) and seen <= tick
-  }
-}
-
-// Whether a group has a sighting on record that gives away this experiment's answer.
-pub spec fn State.knows_answer(self, group: Name, experiment: Name) -> Bool {
-  any source: Name {
-    @reveals(source, experiment) and @sightings.row((source, group)) is not none
-  }
-}
-
-// Whether this is one of the values that a trial has had.
-pub spec fn State.has_reading(self, key: TrialKey, reading: Reading) -> Bool {
-  @trials.row(key) is some(trial)
-    and (trial.original == reading or trial.corrections.any(it => it.reading == reading))
-}
-
-pub spec fn State.is_independent(self, key: TrialKey, reading: Reading) -> Bool {
-  @has_reading(key, reading) and not @had_seen_answer(key.1, key.0, reading.tick)
-}
-
-// **A value is independent exactly if its group had by then seen no other group's result in that
-// experiment, or in one that a chain of the present links reaches.**
-pub proof fn independence_follows_chains(state: State, key: TrialKey, reading: Reading) {
-  require state.has_true_families(), state.experiments.row(key.0) is not none
-  require state.has_reading(key, reading)
-  claim state.is_independent(key, reading) == not any source: Name {
-    state.links.joins(key.0, source)
-      and state.sighting(key.1, source) is some(seen)
-      and seen <= reading.tick
-  }
-
-  prove every source: Name {
-    state.reveals(source, key.0) == state.links.joins(key.0, source)
-  } by {
-    families_are_chains(state, key.0, source)
-  }
-}
-
-spec fn State.has_just_these_trials(self, experiment: Name, scope: Scope, rows: [Row]) -> Bool {
-  (every i in 0..rows.size, j in 0..i {
-    rows[i].group != rows[j].group or rows[i].number != rows[j].number
-  })
-    and (every row in rows {
-      @trials.row((experiment, row.group, row.number)) == row.trial
-        and (scope is :all_groups or @has_finished(row.group, experiment))
-    })
-    and every group: Name, number: TrialNumber {
-      @trials.row((experiment, group, number)) is none
-        or (scope is :finished_groups and not @has_finished(group, experiment))
-        or rows.any(row => row.group == group and row.number == number)
-    }
-}
-
-// Trials are numbered without gaps, so there's no need to count them.
-fn State.has_enough_trials(self, group: Name, experiment: Name) -> Bool {
-  @experiments.get(experiment) is some(it) and @trials.has((experiment, group, it.required_trials))
-}
-
-fn State.is_open_to_group(self, group: Name, experiment: Name) -> Bool {
-  @sightings.has((experiment, group)) or @has_enough_trials(group, experiment)
-}
-
-fn State.is_open_to(self, caller: Caller, experiment: Name) -> Bool {
-  @groups.accepts(caller) and match caller {
-    :teacher => true
-    :group(badge) => @is_open_to_group(badge.name, experiment)
-  }
-}
-
-pub fn State.has_news(self, caller: Caller, name: Name, since: Tick) -> Bool {
-  // A group isn't even woken while an experiment is closed to it, and otherwise it misses no
-  // change.
-  claim if caller is :group(badge) {
-    result
-      == (@groups.accepts(caller)
-        and @has_earned_results(badge.name, name)
-        and @experiments.row(name) is some(row)
-        and since < row.changed_at)
-  }
-
-  @is_open_to(caller, name)
-    and @experiments.get(name) is some(experiment)
-    and experiment.changed_at > since
-}
-
-// Whose results a caller asks for. A comparison has just the groups with the required trials.
-pub type Scope = all_groups | finished_groups
-
-fn State.is_in_scope(self, group: Name, experiment: Name, scope: Scope) -> Bool {
-  match scope {
-    :all_groups => true
-    :finished_groups => @has_enough_trials(group, experiment)
-  }
-}
-
-// What a caller may be sent. `unrecorded` means that the results are open to its group, but only
-// once `record_sighting` has been saved.
-pub type View = closed | unrecorded | open(Board)
-
-// This is the only way for another module to read a result.
-pub fn State.view(self, caller: Caller, experiment: Name, scope: Scope) -> View {
-  // **Share before you see.** The results are open to a group exactly when it has earned them.
-  claim if caller is :group(badge) {
-    (result is not :closed)
-      == (@groups.accepts(caller) and @has_earned_results(badge.name, experiment))
-  }
-
-  // Whatever number the teacher has set, a group that has committed nothing gets nothing.
-  claim if caller is :group(badge) and @has_no_gaps() and result is not :closed {
-    @trials.row((experiment, badge.name, 1)) is not none
-  }
-
-  claim if caller is :teacher { result is :open(_) }
-  claim if caller is :group(badge) and result is :unrecorded {
-    not @has_nothing_unseen(badge.name, experiment)
-  }
-
-  // **Nobody sees unnoticed.** A group gets another's result only once that's on record.
-  claim if caller is :group(badge) and result is :open(board) {
-    @sightings.row((experiment, badge.name)) is not none
-      or board.rows.all(row => row.group == badge.name)
-  }
-
-  // **The board is true.** It has each of the experiment's trials once, and it knows just when each
-  // group had seen a revealing result.
-  claim if result is :open(board) { @has_just_these_trials(experiment, scope, board.rows) }
-  claim if result is :open(board) { board.rows.strictly_sorted((a, b) => a.is_before(b)) }
-  claim if result is :open(board) {
-    every group: Name, tick: Tick {
-      (board.revealed_by(group, tick) is not none) == @had_seen_answer(group, experiment, tick)
-    }
-  }
-
-  if not @is_open_to(caller, experiment) { return :closed }
-  if caller is :group(badge) and @is_first_sighting(badge.name, experiment, scope) {
-    return :unrecorded
-  }
-
-  :open(Board { rows: @rows(experiment, scope), exposures: @exposures(experiment) })
-}
-
-// Records that the caller's group is about to see another's result, if it's for the first time.
-pub fn State.record_sighting(edit self, caller: Caller, experiment: Name, scope: Scope) {
-  // A group isn't marked as having seen anything unless there's another's result open to it.
-  claim every name: Name, group: Name {
-    if @sightings.row((name, group)) != (old @sightings).row((name, group)) {
-      caller is :group(badge)
-        and group == badge.name
-        and name == experiment
-        and @has_finished(group, experiment)
-        and any key: TrialKey {
-          key.0 == experiment
-            and key.1 != group
-            and @trials.row(key) is not none
-            and (scope is :all_groups or @has_finished(key.1, experiment))
-        }
-    }
-  }
-
-  // **The results do open.** Only a closed view stays shut once this has run.
-  claim if (old self).view(caller, experiment, scope) is :closed {
-    identical(self, old self)
-  } else {
-    @view(caller, experiment, scope) is :open(_)
-  }
-
-  claim identical(self, State { ..old self, sightings: @sightings, clock: @clock })
-
-  :group(badge) = caller else return
-  if not @is_open_to(caller, experiment) or not @is_first_sighting(badge.name, experiment, scope) {
-    return
-  }
-
-  tick = @next_tick()
-  @sightings.insert((experiment, badge.name), tick)
-}
-
-// A group's own results tell it nothing, so they aren't a sighting.
-fn State.is_first_sighting(self, group: Name, experiment: Name, scope: Scope) -> Bool {
-  if @sightings.has((experiment, group)) { return false }
-  keys = @trials.all().under(experiment).keys()
-  keys.any(key => key.1 != group and @is_in_scope(key.1, experiment, scope))
-}
-
-fn State.rows(self, experiment: Name, scope: Scope) -> List<Row> {
-  claim @has_just_these_trials(experiment, scope, result)
-  claim result.strictly_sorted((a, b) => a.is_before(b))
-
-  stored = @trials.all().under(experiment).to_list()
-  var rows = stored.map((((_, group, number), trial)) => Row { group, number, trial })
-  prove every i in 0..stored.size { stored[i].0 == (experiment, rows[i].group, rows[i].number) }
-  prove every key: TrialKey {
-    if key.0 == experiment and @trials.row(key) is not none { stored.any(it => it.0 == key) }
-  }
-
-  rows.retain(row => @is_in_scope(row.group, experiment, scope))
-  rows
-}
-
-// These are worked out afresh each time, so a link also applies to what was seen before it.
-fn State.exposures(self, experiment: Name) -> Map<Name, Exposure> {
-  claim every group, exposure in result {
-    @reveals(exposure.source, experiment)
-      and @sightings.row((exposure.source, group)) == exposure.tick
-  }
-
-  claim every source: Name, group: Name {
-    if @reveals(source, experiment) and @sightings.row((source, group)) is some(seen) {
-      result.get(group) is some(exposure) and exposure.tick <= seen
-    }
-  }
-
-  var earliest = Map<Name, Exposure>()
-  family = @family_of(experiment)
-  for done, source in family {
-    invariant every earlier in family[..done], group: Name {
-      if @sightings.row((earlier, group)) is some(seen) {
-        earliest.get(group) is some(known) and known.tick <= seen
-      }
-    }
-
-    sightings = @sightings.all().under(source).to_list()
-    spec before = earliest
-    for at, ((_, group), tick) in sightings {
-      invariant every name, was in before {
-        earliest.get(name) is some(now) and now.tick <= was.tick
-      }
-
-      invariant every (key, seen) in sightings[..at] {
-        earliest.get(key.1) is some(now) and now.tick <= seen
-      }
-
-      if earliest.get(group) is some(known) and known.tick <= tick { continue }
-      earliest[group] = Exposure { source, tick }
-    }
-  }
-
-  earliest
 }
