@@ -8,7 +8,8 @@ import ./trials { Reading, Tick, Trial, TrialNumber }
 
 pub data Row { group: Name, number: TrialNumber, trial: Trial }
 
-// The first time that a group saw a revealing result, and the experiment that it came from.
+// A group's earliest sighting that gives this experiment's answer away. `source` is where it was,
+// which is this experiment or a linked one.
 pub data Exposure { source: Name, tick: Tick }
 
 // A group that has seen no revealing result isn't in `exposures`.
@@ -100,7 +101,7 @@ pub fn Board.revealed_by(self, group: Name, tick: Tick) -> Name? {
 // This follows every correction.
 pub fn Board.class_summary(self, step: Step) -> Summary {
   // It's of each trial's latest value, just as that was committed.
-  claim result == summary.summarize(@rows.map(row => row.last_value()), step)
+  claim result == summary.summarize(@rows.map(row => row.latest_value_spec()), step)
 
   summary.summarize(@rows.map(row => row.trial.latest_value()), step)
 }
@@ -108,8 +109,8 @@ pub fn Board.class_summary(self, step: Step) -> Summary {
 // No later correction can nudge this one.
 pub fn Board.independent_summary(self, step: Step) -> Summary {
   // **The independent summary.** It's of one value from each trial that was published before its
-  // group saw a revealing result. That's the last one from before then, just as it was committed.
-  claim result == summary.summarize(@rows.filter_map(row => @last_blind_value(row)), step)
+  // group saw a revealing result. That's the latest one from before then, just as it was committed.
+  claim result == summary.summarize(@rows.filter_map(row => @independent_value_spec(row)), step)
 
   summary.summarize(@rows.filter_map(row => @independent_value(row)), step)
 }
@@ -128,22 +129,28 @@ pub fn Board.offsets(self, groups: [Name], step: Step) -> List<Number?> {
 
 // Whether this is the median of the group's latest values less that of every trial's, rounded once.
 pub spec fn Board.has_offset(self, group: Name, offset: Number?, step: Step) -> Bool {
-  summary.is_offset(offset, @last_values_of(group), @rows.map(row => row.last_value()), step)
+  summary.is_offset(
+    offset,
+    @latest_values_spec(group),
+    @rows.map(row => row.latest_value_spec()),
+    step,
+  )
 }
 
-spec fn Row.last_value(self) -> Value {
+// This specifies `Trial.latest_value`.
+spec fn Row.latest_value_spec(self) -> Value {
   values = [@trial.original.value] + @trial.corrections.map(it => it.reading.value)
   values[values.size - 1]
 }
 
-spec fn Board.last_blind_value(self, row: Row) -> Value? {
+spec fn Board.independent_value_spec(self, row: Row) -> Value? {
   if @revealed_by(row.group, row.trial.original.tick) is not none { return none }
-  blind = row.trial.corrections.last_where(it => @revealed_by(row.group, it.reading.tick) is none)
-  blind?.reading.value else row.trial.original.value
+  latest = row.trial.corrections.last_where(it => @revealed_by(row.group, it.reading.tick) is none)
+  latest?.reading.value else row.trial.original.value
 }
 
 fn Board.independent_value(self, row: Row) -> Value? {
-  claim result == @last_blind_value(row)
+  claim result == @independent_value_spec(row)
 
   exposure = @exposures.get(row.group) else return row.trial.latest_value()
   row.trial.value_before(exposure.tick)
@@ -158,5 +165,7 @@ pub proof fn same_standings_make_same_summaries(one: Board, other: Board, step: 
   claim one.class_summary(step) == other.class_summary(step)
   claim one.independent_summary(step) == other.independent_summary(step)
 
-  prove every row in one.rows { one.last_blind_value(row) == other.last_blind_value(row) }
+  prove every row in one.rows {
+    one.independent_value_spec(row) == other.independent_value_spec(row)
+  }
 }

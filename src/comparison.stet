@@ -16,14 +16,14 @@ pub fn Board.compare(self, step: Step) -> Comparison {
 
   // One side has each trial's latest value, and the other has only independent ones.
   claim every bench in result.benches {
-    bench.class == summary.summarize(@last_values_of(bench.group), step)
-      and bench.independent == summary.summarize(@blind_values_of(bench.group), step)
+    bench.class == summary.summarize(@latest_values_spec(bench.group), step)
+      and bench.independent == summary.summarize(@independent_values_spec(bench.group), step)
   }
 
   claim result.class
-    == summary.summarize_medians(result.benches.map(it => @last_values_of(it.group)), step)
+    == summary.summarize_medians(result.benches.map(it => @latest_values_spec(it.group)), step)
   claim result.independent
-    == summary.summarize_medians(result.benches.map(it => @blind_values_of(it.group)), step)
+    == summary.summarize_medians(result.benches.map(it => @independent_values_spec(it.group)), step)
 
   groups = @values_by_group()
   benches = groups.map(it => Bench {
@@ -34,8 +34,8 @@ pub fn Board.compare(self, step: Step) -> Comparison {
 
   latest = groups.map(it => it.latest)
   independent = groups.map(it => it.independent)
-  prove identical(latest, benches.map(it => @last_values_of(it.group)))
-  prove identical(independent, benches.map(it => @blind_values_of(it.group)))
+  prove identical(latest, benches.map(it => @latest_values_spec(it.group)))
+  prove identical(independent, benches.map(it => @independent_values_spec(it.group)))
 
   Comparison {
     benches,
@@ -51,8 +51,8 @@ fn Board.values_by_group(self) -> List<GroupValues> {
   claim every row in @rows { result.any(it => it.group == row.group) }
   claim every it in result { @rows.any(row => row.group == it.group) }
   claim every it in result {
-    identical(it.latest, @last_values_of(it.group))
-      and identical(it.independent, @blind_values_of(it.group))
+    identical(it.latest, @latest_values_spec(it.group))
+      and identical(it.independent, @independent_values_spec(it.group))
   }
 
   var groups = @rows.map(row => row.group)
@@ -65,8 +65,8 @@ fn Board.values_by_group(self) -> List<GroupValues> {
 
 fn Board.values_of(self, group: Name) -> GroupValues {
   claim result.group == group
-  claim identical(result.latest, @last_values_of(group))
-  claim identical(result.independent, @blind_values_of(group))
+  claim identical(result.latest, @latest_values_spec(group))
+  claim identical(result.independent, @independent_values_spec(group))
 
   own = @rows.filter(row => row.group == group)
   GroupValues {
@@ -76,10 +76,11 @@ fn Board.values_of(self, group: Name) -> GroupValues {
   }
 }
 
-spec fn Board.last_values_of(self, group: Name) -> List<Value> {
-  @rows.filter(row => row.group == group).map(row => row.last_value())
+// This and `independent_values_spec` specify the two lists that `values_of` returns.
+spec fn Board.latest_values_spec(self, group: Name) -> List<Value> {
+  @rows.filter(row => row.group == group).map(row => row.latest_value_spec())
 }
 
-spec fn Board.blind_values_of(self, group: Name) -> List<Value> {
-  @rows.filter(row => row.group == group).filter_map(row => @last_blind_value(row))
+spec fn Board.independent_values_spec(self, group: Name) -> List<Value> {
+  @rows.filter(row => row.group == group).filter_map(row => @independent_value_spec(row))
 }

@@ -1,23 +1,28 @@
 // When an experiment's results are open to a caller.
 part of state
 
-// Whether a group has committed the last of the trials that are required.
-spec fn State.has_finished(self, group: Name, experiment: Name) -> Bool {
+// A group has finished once it has committed the last of the trials that are required.
+spec fn State.has_finished_spec(self, group: Name, experiment: Name) -> Bool {
   @experiments.row(experiment) is some(it)
     and @trials.row((experiment, group, it.required_trials)) is not none
 }
 
 // Trials are numbered without gaps, so there's no need to count them.
-fn State.has_enough_trials(self, group: Name, experiment: Name) -> Bool {
+fn State.has_finished(self, group: Name, experiment: Name) -> Bool {
+  claim result == @has_finished_spec(group, experiment)
+
   @experiments.get(experiment) is some(it) and @trials.has((experiment, group, it.required_trials))
 }
 
-spec fn State.has_earned_results(self, group: Name, experiment: Name) -> Bool {
-  @has_finished(group, experiment) or @sighting(group, experiment) is not none
+// A sighting keeps an experiment open, even if the teacher then requires more trials.
+spec fn State.is_open_to_group_spec(self, group: Name, experiment: Name) -> Bool {
+  @has_finished_spec(group, experiment) or @sighting(group, experiment) is not none
 }
 
 fn State.is_open_to_group(self, group: Name, experiment: Name) -> Bool {
-  @sightings.has((experiment, group)) or @has_enough_trials(group, experiment)
+  claim result == @is_open_to_group_spec(group, experiment)
+
+  @sightings.has((experiment, group)) or @has_finished(group, experiment)
 }
 
 fn State.is_open_to(self, caller: Caller, experiment: Name) -> Bool {
@@ -49,7 +54,7 @@ fn State.trial_count(self, group: Name, experiment: Name) -> Int {
 pub proof fn opening_follows_the_count(state: State, group: Name, experiment: Name) {
   require state.has_no_gaps()
   claim if state.experiments.row(experiment) is some(it) {
-    state.has_earned_results(group, experiment)
+    state.is_open_to_group_spec(group, experiment)
       == (state.trial_count(group, experiment) >= it.required_trials
         or state.sighting(group, experiment) is not none)
   }

@@ -27,8 +27,8 @@ pub fn State.progress(self, caller: Caller, experiment: Name) -> List<GroupProgr
     every it in result {
       it.trials == @trial_count(it.group, experiment)
         and @experiments.row(experiment)?.required_trials == it.required_trials
-        and it.is_open == @has_earned_results(it.group, experiment)
-        and (it.after is not none) == @knows_answer(it.group, experiment)
+        and it.is_open == @is_open_to_group_spec(it.group, experiment)
+        and (it.after is not none) == @has_seen_answer(it.group, experiment)
     }
   }
 
@@ -45,7 +45,7 @@ pub fn State.progress(self, caller: Caller, experiment: Name) -> List<GroupProgr
   // **No peeking by PROGRESS.** A group gets an offset only in an experiment that's open to it, and
   // only if its sighting there is on record or every trial there is its own.
   claim if succeeds and caller is :group(badge) and result[0].offset is not none {
-    @has_earned_results(badge.name, experiment) and @has_nothing_unseen(badge.name, experiment)
+    @is_open_to_group_spec(badge.name, experiment) and @has_nothing_unseen(badge.name, experiment)
   }
 
   // Nobody else goes without.

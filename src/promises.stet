@@ -1,4 +1,5 @@
-// Proofs that compare the class before and after someone does something. Nothing calls this code.
+// Proofs that compare the class before and after someone does something: nothing leaks, the record
+// is what a group was told, nudging doesn't work, and a link can be taken back. Nothing calls them.
 import ./board { same_standings_make_same_summaries }
 import ./commands
 import ./groups { Badge, Caller }
@@ -35,7 +36,7 @@ fn act(edit state: State, badge: Badge, deed: Deed) -> Answer {
 // These cover each way that a group's connection reads the stored data. Add one for any new way.
 
 // Whatever another group does, a request gets the same OK, OK repeat or refusal.
-pub fn others_change_no_refusal(
+pub fn others_change_no_answer(
   edit state: State,
   asker: Badge,
   request: Deed,
@@ -114,7 +115,7 @@ pub fn others_change_no_progress(
   _ = act(edit state, other, deed)
   after = state.progress(:group(asker), experiment) catch _ { [] }
 
-  prove state.knows_answer(asker.name, experiment) == was.knows_answer(asker.name, experiment)
+  prove state.has_seen_answer(asker.name, experiment) == was.has_seen_answer(asker.name, experiment)
   first = before.first() else return after.is_empty()
   second = after.first() else return false
   prove second.trials == first.trials
@@ -182,7 +183,7 @@ pub fn a_bare_ok_adds_one_value(
 
 // ## Nudging doesn't work
 
-// A new value is independent exactly if its group didn't know the answer when it committed it. And
+// A new value is independent exactly if its group hadn't seen the answer when it committed it. And
 // nothing that a group does later changes that, so it can't withdraw a bad value by looking.
 pub fn standing_is_settled_at_commit(
   edit state: State,
@@ -195,13 +196,13 @@ pub fn standing_is_settled_at_commit(
 
   spec before = state
   _ = act(edit state, badge, deed)
-  spec is_earned = if before.has_reading(key, reading) {
+  spec should_be_independent = if before.has_reading(key, reading) {
     before.is_independent(key, reading)
   } else {
-    state.has_reading(key, reading) and not before.knows_answer(key.1, key.0)
+    state.has_reading(key, reading) and not before.has_seen_answer(key.1, key.0)
   }
 
-  proof_only(not before.is_valid() or state.is_independent(key, reading) == is_earned)
+  proof_only(not before.is_valid() or state.is_independent(key, reading) == should_be_independent)
 }
 
 // No REQUIRE changes which values are independent, or either summary.

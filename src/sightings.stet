@@ -13,12 +13,12 @@ pub fn State.record_sighting(edit self, caller: Caller, experiment: Name, scope:
       caller is :group(badge)
         and group == badge.name
         and name == experiment
-        and @has_finished(group, experiment)
+        and @has_finished_spec(group, experiment)
         and any key: TrialKey {
           key.0 == experiment
             and key.1 != group
             and @trials.row(key) is not none
-            and (scope is :all_groups or @has_finished(key.1, experiment))
+            and (scope is :all_groups or @has_finished_spec(key.1, experiment))
         }
     }
   }
@@ -49,6 +49,7 @@ fn State.is_first_sighting(self, group: Name, experiment: Name, scope: Scope) ->
 }
 
 // Whether a group has a sighting on record in this very experiment, or no other has a trial there.
+// It's what claims say for `not is_first_sighting`, with all groups in scope.
 spec fn State.has_nothing_unseen(self, group: Name, experiment: Name) -> Bool {
   @sighting(group, experiment) is not none or every key: TrialKey {
     if key.0 == experiment and @trials.row(key) is not none { key.1 == group }

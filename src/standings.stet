@@ -1,21 +1,21 @@
 // A value's standing is whether it's independent, which follows from its group's sightings.
 part of state
 
-spec fn State.had_seen_answer(self, group: Name, experiment: Name, tick: Tick) -> Bool {
+spec fn State.had_seen_answer_by(self, group: Name, experiment: Name, tick: Tick) -> Bool {
   any source: Name {
     @reveals(source, experiment) and @sightings.row((source, group)) is some(seen) and seen <= tick
   }
 }
 
 // Whether a group has a sighting on record that gives away this experiment's answer.
-pub spec fn State.knows_answer(self, group: Name, experiment: Name) -> Bool {
+pub spec fn State.has_seen_answer(self, group: Name, experiment: Name) -> Bool {
   any source: Name {
     @reveals(source, experiment) and @sightings.row((source, group)) is not none
   }
 }
 
 pub spec fn State.is_independent(self, key: TrialKey, reading: Reading) -> Bool {
-  @has_reading(key, reading) and not @had_seen_answer(key.1, key.0, reading.tick)
+  @has_reading(key, reading) and not @had_seen_answer_by(key.1, key.0, reading.tick)
 }
 
 // **A value is independent exactly if its group had by then seen no other group's result in that

@@ -22,6 +22,8 @@ pub data Experiment {
   step: Step,
   unit: Unit,
   family: Family,
+  // Trials are numbered without gaps, so this count is also the number of the trial that finishes
+  // a group's work. That's why it has a trial's type and limits, and why REQUIRE can be bad_trial.
   required_trials: TrialNumber = 1,
   changed_at: Tick = 0,   // When it last had something new for its subscribers.
   relinked_at: Tick = 0,  // When its family last changed, which can change any result's standing.
@@ -66,10 +68,10 @@ pub State is saved_state.Stored {
     proved require kept_sightings
 
     shared_first = after.sightings.all_changes(before.sightings, (key, _, _) => {
-      after.has_enough_trials(key.1, key.0)
+      after.has_finished(key.1, key.0)
     })
 
-    kept_sharing = tx.keeps_rule("only a group with enough trials gets a sighting", shared_first)
+    kept_sharing = tx.keeps_rule("only a group that has finished gets a sighting", shared_first)
     proved require kept_sharing
 
     experiments_stay = after.experiments.all_changes(before.experiments, (_, was, now) => {

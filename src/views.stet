@@ -1,13 +1,13 @@
 // What a caller may read of an experiment's results, and whether any are new to it.
 part of state
 
-// Whose results a caller asks for. A comparison has just the groups with the required trials.
+// Whose results a caller asks for. A comparison has just the groups that have finished.
 pub type Scope = all_groups | finished_groups
 
 fn State.is_in_scope(self, group: Name, experiment: Name, scope: Scope) -> Bool {
   match scope {
     :all_groups => true
-    :finished_groups => @has_enough_trials(group, experiment)
+    :finished_groups => @has_finished(group, experiment)
   }
 }
 
@@ -17,10 +17,10 @@ pub type View = closed | unrecorded | open(Board)
 
 // This is the only way for another module to read a result.
 pub fn State.view(self, caller: Caller, experiment: Name, scope: Scope) -> View {
-  // **Share before you see.** The results are open to a group exactly when it has earned them.
+  // **Share before you see.** A group gets results exactly when the experiment is open to it.
   claim if caller is :group(badge) {
     (result is not :closed)
-      == (@groups.accepts(caller) and @has_earned_results(badge.name, experiment))
+      == (@groups.accepts(caller) and @is_open_to_group_spec(badge.name, experiment))
   }
 
   // Whatever number the teacher has set, a group that has committed nothing gets nothing.
@@ -45,7 +45,7 @@ pub fn State.view(self, caller: Caller, experiment: Name, scope: Scope) -> View 
   claim if result is :open(board) { board.rows.strictly_sorted((a, b) => a.is_before(b)) }
   claim if result is :open(board) {
     every group: Name, tick: Tick {
-      (board.revealed_by(group, tick) is not none) == @had_seen_answer(group, experiment, tick)
+      (board.revealed_by(group, tick) is not none) == @had_seen_answer_by(group, experiment, tick)
     }
   }
 
@@ -63,7 +63,7 @@ pub fn State.has_news(self, caller: Caller, name: Name, since: Tick) -> Bool {
   claim if caller is :group(badge) {
     result
       == (@groups.accepts(caller)
-        and @has_earned_results(badge.name, name)
+        and @is_open_to_group_spec(badge.name, name)
         and @experiments.row(name) is some(row)
         and since < row.changed_at)
   }
@@ -79,11 +79,11 @@ spec fn State.has_just_these_trials(self, experiment: Name, scope: Scope, rows: 
   })
     and (every row in rows {
       @trials.row((experiment, row.group, row.number)) == row.trial
-        and (scope is :all_groups or @has_finished(row.group, experiment))
+        and (scope is :all_groups or @has_finished_spec(row.group, experiment))
     })
     and every group: Name, number: TrialNumber {
       @trials.row((experiment, group, number)) is none
-        or (scope is :finished_groups and not @has_finished(group, experiment))
+        or (scope is :finished_groups and not @has_finished_spec(group, experiment))
         or rows.any(row => row.group == group and row.number == number)
     }
 }

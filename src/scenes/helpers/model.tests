@@ -291,10 +291,10 @@ pub fn Model.comparison(self, name: Str) -> Text {
     class.push(twice)
     lines.add("BENCH {name} {group} n={trials.size} median={experiment.shown(2 * twice)}")
 
-    blind = @independent_values(trials).sorted()
-    if not blind.is_empty() { independent.push(twice_median(blind)) }
-    median = if blind.is_empty() { "none" } else { experiment.shown(2 * twice_median(blind)) }
-    lines.add(" independent_n={blind.size} independent_median={median} {experiment.unit}\n")
+    own = @independent_values(trials).sorted()
+    if not own.is_empty() { independent.push(twice_median(own)) }
+    median = if own.is_empty() { "none" } else { experiment.shown(2 * twice_median(own)) }
+    lines.add(" independent_n={own.size} independent_median={median} {experiment.unit}\n")
   }
 
   lines.add("OVERALL {name} class groups={experiment.statistics(class)}\n")
