@@ -1,4 +1,4 @@
-// Parses a line into a request. README.md lists the commands.
+// Parses a line into a sign-in or a request. README.md lists the commands.
 import ./names { Name, Reason, Unit }
 import ./quantity { Number, Step, Value }
 import ./rejection { Rejection }
@@ -42,23 +42,17 @@ pub fn parse_sign_in(line: [u8]) -> SignIn {
 }
 
 pub fn parse_request(line: [u8]) -> Request {
+  // The feed goes by `is_commit` to let a value pass a batch, so no other line may commit one.
+  claim if succeeds { (result is :group(_)) == is_commit(line) }
+
   words = parse_words(line)
+  if is_commit(line) { return :group(parse_commit(words)) }
   match words[..] {
     ["EXPERIMENTS"] => :list_experiments
     ["SUBSCRIBE", experiment] => :subscribe(parse_name(experiment))
     ["UNSUBSCRIBE", experiment] => :unsubscribe(parse_name(experiment))
     ["PROGRESS", experiment] => :show_progress(parse_name(experiment))
     ["COMPARE", experiment] => :compare(parse_name(experiment))
-    ["PUBLISH", experiment, trial, value] =>
-      :group(:publish(parse_name(experiment), parse_trial(trial), parse_value(value)))
-    ["CORRECT", experiment, trial, value, ..] => :group(
-      :correct(
-        parse_name(experiment),
-        parse_trial(trial),
-        parse_value(value),
-        parse_reason(words[4..]),
-      )
-    )
     ["EXPERIMENT", name, step, unit] =>
       :teacher(:add_experiment(parse_name(name), parse_step(step), parse_unit(unit)))
     ["REQUIRE", experiment, count] =>
@@ -78,6 +72,20 @@ pub fn parse_request(line: [u8]) -> Request {
 pub fn is_commit(line: [u8]) -> Bool {
   command = line.words().first() else return false
   command.equals_no_case_ascii("PUBLISH") or command.equals_no_case_ascii("CORRECT")
+}
+
+fn parse_commit(words: [Text]) -> GroupCommand {
+  match words {
+    ["PUBLISH", experiment, trial, value] =>
+      :publish(parse_name(experiment), parse_trial(trial), parse_value(value))
+    ["CORRECT", experiment, trial, value, ..] => :correct(
+      parse_name(experiment),
+      parse_trial(trial),
+      parse_value(value),
+      parse_reason(words[4..]),
+    )
+    else => fail Rejection.unknown
+  }
 }
 
 // People type these lines, so the command may be in either case.
