@@ -5,8 +5,8 @@ import server/rules
 import server/slots
 import server/store
 import ./groups { Caller }
+import ./input
 import ./names { Name }
-import ./protocol { max_line_size }
 import ./report
 import ./state { database, State }
 import ./trials { Tick }
@@ -70,9 +70,11 @@ fn Feed.take_page(
     if not state.has_news(@caller, name, progress.sent_through) { return none }
 
     // A page can wait seconds for its turn. A trial shouldn't wait too, and one may come meanwhile.
-    if gives_way and is_commit_next(edit connection) { return none }
+    if gives_way { input.read_ahead(edit connection) }
+    if gives_way and input.is_commit_next(connection) { return none }
     built = build_page(state, @caller, name, progress)
-    if gives_way and is_commit_next(edit connection) { return none }
+    if gives_way { input.read_ahead(edit connection) }
+    if gives_way and input.is_commit_next(connection) { return none }
 
     if built is some(page) {
       @subscriptions[name] = page.progress
@@ -84,28 +86,6 @@ fn Feed.take_page(
       draft.record_sighting(@caller, name, :all_groups)
       not draft.has_news(@caller, name, progress.sent_through)
     })
-  }
-}
-
-// Whether the next request is a PUBLISH or a CORRECT that can be answered without waiting for the
-// client. Blank lines ahead of it are dropped.
-fn is_commit_next(edit connection: listener.Connection) -> Bool {
-  loop {
-    (line, rest) = connection.buffered().cut('\n')
-
-    // A line that's too long is refused without waiting for its end.
-    if (line.strip_suffix("\r") else line).size > max_line_size { return protocol.is_commit(line) }
-
-    if rest is none {
-      if Net.peek(connection.socket) is not :has_input { return false }
-
-      // A client that has finished sending is still owed its batch.
-      connection.fill_buffer() catch :closed { return false }
-    } else if line.trim().is_empty() {
-      connection.skip(line.size + 1)
-    } else {
-      return protocol.is_commit(line)
-    }
   }
 }
 

@@ -9,6 +9,7 @@ import server/listener
 import ./commands
 import ./feed { Feed }
 import ./groups { Badge, Caller, Groups }
+import ./input
 import ./protocol { max_line_size }
 import ./rejection { Rejection }
 import ./report
@@ -63,11 +64,10 @@ fn converse(edit connection: listener.Connection, teacher_token: config.Tokens) 
     feed.send_news(edit connection)
     news = database.watch(state => feed.has_news(state) or not state.groups.accepts(caller))
     connection.mark_idle()
-    input = connection.read_line_or(max_line_size, news.key, () => news.is_due())
+    request = input.read_request(edit connection, news.key, () => news.is_due())
     database.state().groups.check(caller)
 
-    line = input else continue
-    if line.trim().is_empty() { continue }
+    line = request else continue
     reply = commands.run(caller, edit feed, protocol.parse_request(line)) catch Rejection(reason) {
       report.rejection(reason)
     }
