@@ -1,4 +1,5 @@
-// One connection's subscriptions. A feed has no queue. It remembers how far it has got in each
+// One connection's subscriptions, and the batches that they're sent. A batch is an experiment's new
+// values, and then its two summaries. A feed has no queue. It remembers how far it has got in each
 // experiment, and reads the rest from the store, so a slow client holds up nobody else.
 import server/listener
 import server/rules
@@ -20,18 +21,18 @@ const max_page_entries = 2_500
 type Unsent = Text where it.size <= 512 << 10
 
 // How far a subscriber has got, and the change of links from which its standings date.
-data Progress { sent_through: Tick = 0, relinked_at: Tick = 0 }
+data Bookmark { sent_through: Tick = 0, relinked_at: Tick = 0 }
 
-data Page { lines: Frozen<Unsent>, progress: Progress, ends_batch: Bool }
+data Page { lines: Frozen<Unsent>, bookmark: Bookmark, ends_batch: Bool }
 
-pub type Feed { caller: Caller, subscriptions: Map<Name, Progress> = Map() }
+pub type Feed { caller: Caller, subscriptions: Map<Name, Bookmark> = Map() }
 
 pub fn Feed.new(caller: Caller) -> Feed { Feed { caller } }
 
 // Subscribing again starts over from the first result.
 pub fn Feed.subscribe(edit self, name: Name) {
   _ = database.state().experiment(name)
-  @subscriptions[name] = Progress {}
+  @subscriptions[name] = Bookmark {}
 }
 
 pub fn Feed.unsubscribe(edit self, name: Name) {
@@ -40,65 +41,89 @@ pub fn Feed.unsubscribe(edit self, name: Name) {
 }
 
 pub fn Feed.has_news(self, state: State) -> Bool {
-  @subscriptions.any((name, progress) => state.has_news(@caller, name, progress.sent_through))
+  @subscriptions.any((name, bookmark) => state.has_news(@caller, name, bookmark.sent_through))
 }
 
-// A batch doesn't begin while a trial or a correction is next in turn, since it could make that
-// value late. It stays due, so call this again after each reply.
+fn Feed.is_due(self, state: State, name: Name) -> Bool {
+  state.has_news(@caller, name, @subscriptions[name].sent_through)
+}
+
+// Sends a batch for each subscription that has news. One that gives way to a trial or a correction
+// stays due, so call this again after each reply.
 pub fn Feed.send_news(edit self, edit connection: listener.Connection) {
   for name in @subscriptions.keys() {
-    var has_begun = false
-    while @take_page(edit connection, name, has_begun) is some(page) {
-      has_begun = true
-      for piece in page.lines.bytes.chunks(max_write_size) { connection.send(piece) }
-      if page.ends_batch { break }
+    first = @begin_batch(edit connection, name) else continue
+    var has_ended = @send_page(edit connection, name, first)
+    while not has_ended and @continue_batch(name) is some(page) {
+      has_ended = @send_page(edit connection, name, page)
     }
   }
 }
 
-fn Feed.take_page(
-  edit self,
-  edit connection: listener.Connection,
-  name: Name,
-  has_begun: Bool,
-) -> Page? {
-  progress = @subscriptions[name]
-  var gives_way = not has_begun
+// Returns a batch's first page, or none if there's no news or the batch has to give way. It gives
+// way to a trial or a correction that's next in turn, since it could make that value late.
+fn Feed.begin_batch(self, edit connection: listener.Connection, name: Name) -> Page? {
   loop {
     // This is the state that's on disk, so no crash can lose a sighting after its results are sent.
     state = database.state()
-    if not state.has_news(@caller, name, progress.sent_through) { return none }
+    if not @is_due(state, name) { return none }
 
     // A page can wait seconds for its turn. A trial shouldn't wait too, and one may come meanwhile.
-    if gives_way { input.read_ahead(edit connection) }
-    if gives_way and input.is_commit_next(connection) { return none }
-    built = build_page(state, @caller, name, progress)
-    if gives_way { input.read_ahead(edit connection) }
-    if gives_way and input.is_commit_next(connection) { return none }
+    input.read_ahead(edit connection)
+    if input.is_commit_next(connection) { return none }
+    built = @build_page(state, name)
+    input.read_ahead(edit connection)
+    if input.is_commit_next(connection) { return none }
 
-    if built is some(page) {
-      @subscriptions[name] = page.progress
-      return page
-    }
+    // **The batch begins here,** and no longer gives way.
+    if built is some(page) { return page }
+    if @save_sighting(name) { return @continue_batch(name) }
 
-    // The batch begins with its sighting, unless a REQUIRE has just closed the experiment.
-    gives_way = database.change(rules.no_caller(), (draft, _) => {
-      draft.record_sighting(@caller, name, :all_groups)
-      not draft.has_news(@caller, name, progress.sent_through)
-    })
+    // The teacher got in first, with a REQUIRE or a new token. Nothing was saved, so start over.
   }
+}
+
+// Returns false if the experiment has just closed to the caller, who then has no sighting to save.
+fn Feed.save_sighting(self, name: Name) -> Bool {
+  database.change(rules.no_caller(), (draft, _) => {
+    draft.record_sighting(@caller, name, :all_groups)
+    @is_due(draft, name)
+  })
+}
+
+// Returns the next page of a batch that has begun, or none if the caller's token has been replaced.
+fn Feed.continue_batch(self, name: Name) -> Page? {
+  state = database.state()
+  if not @is_due(state, name) { return none }
+
+  // A batch that needs no sighting has only one group's values, and those fit on its first page.
+  @build_page(state, name) else panic("a batch's sighting is saved as it begins")
+}
+
+// Returns whether that was the end of the batch. It takes the page, so that a subscriber doesn't
+// hold one while it waits for its next.
+fn Feed.send_page(
+  edit self,
+  edit connection: listener.Connection,
+  name: Name,
+  take page: Page,
+) -> Bool {
+  @subscriptions[name] = page.bookmark
+  for piece in page.lines.bytes.chunks(max_write_size) { connection.send(piece) }
+  page.ends_batch
 }
 
 // The fullest board takes megabytes to work through, and one result wakes every subscriber. So
 // they take turns, each in a task whose memory is freed afterward.
-fn build_page(state: Frozen<State>, caller: Caller, name: Name, progress: Progress) -> Page? {
+fn Feed.build_page(self, state: Frozen<State>, name: Name) -> Page? {
+  bookmark = @subscriptions[name]
   slots.run_when_free("news", () => 1, forever, () => {
-    store.read_state(state, saved => next_page(saved, caller, name, progress))
+    store.read_state(state, saved => page_after(saved, @caller, name, bookmark))
   }) else fail listener.EndReason.aborted
 }
 
 // Returns none if a sighting has to be recorded first.
-fn next_page(state: State, caller: Caller, name: Name, progress: Progress) -> Page? {
+fn page_after(state: State, caller: Caller, name: Name, bookmark: Bookmark) -> Page? {
   experiment = state.experiment(name)
   board = match state.view(caller, name, :all_groups) {
     :closed => panic("there's only news for a caller that the results are open to")
@@ -107,7 +132,7 @@ fn next_page(state: State, caller: Caller, name: Name, progress: Progress) -> Pa
   }
 
   // After a change of links, every result is sent again with its present standing.
-  since = if progress.relinked_at == experiment.relinked_at { progress.sent_through } else { 0 }
+  since = if bookmark.relinked_at == experiment.relinked_at { bookmark.sent_through } else { 0 }
   through = board.ticks_after(since).get(max_page_entries - 1) else experiment.changed_at
   ends_batch = through == experiment.changed_at
 
@@ -116,7 +141,7 @@ fn next_page(state: State, caller: Caller, name: Name, progress: Progress) -> Pa
 
   Page {
     lines: Frozen.of(Unsent(lines)),
-    progress: Progress { sent_through: through, relinked_at: experiment.relinked_at },
+    bookmark: Bookmark { sent_through: through, relinked_at: experiment.relinked_at },
     ends_batch,
   }
 }

@@ -1,6 +1,7 @@
+// What feed.stet takes for granted about a page. Batches are tested in scenes/.
 import ./board { Board, Entry, Row }
 import ./state { Experiment }
-import ./trials { Reading, Trial }
+import ./trials { max_group_values, Reading, Trial }
 
 test "a page of the longest lines fits, with its summaries" {
   name = Name("n".repeat(32))
@@ -20,3 +21,5 @@ test "a page of the longest lines fits, with its summaries" {
   results = report.results(name, experiment, List.filled(max_page_entries, entry))
   expect Unsent.of(results + report.summaries(name, experiment, fullest)) is not none
 }
+
+test "a batch of one group's values fits on one page" { expect max_group_values < max_page_entries }

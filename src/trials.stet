@@ -7,6 +7,9 @@ import ./rejection { Rejection }
 const max_trials = 50      // For each group in each experiment.
 const max_corrections = 9  // For each trial.
 
+// The most values that one group can commit in one experiment.
+pub const max_group_values = max_trials * (1 + max_corrections)
+
 // A group numbers its own trials, so that a request that's sent twice doesn't count twice.
 pub type TrialNumber = Int where 1 <= it <= max_trials
 
