@@ -82,6 +82,21 @@ test "while one laptop's sighting is being saved, the group's other laptop is se
   })
 }
 
+test "whatever fails as two laptops subscribe at once, a result that either is sent is remembered" {
+  with_class(() => {
+    expect send("laptop", "HELLO di {enroll("di")}") == "OK"
+    for group in ["bo", "di"] { expect send(group, "PUBLISH mass 1 2.0") == "OK" }
+    heard = simulate(() => {
+      tasks.map(["di", "laptop"], laptop => "{send(laptop, "SUBSCRIBE mass")}\n{receive(laptop)}")
+    })
+
+    restart()
+    if heard.any(text => text.contains("RESULT")) {
+      expect send("teacher", "PROGRESS mass").contains("di trials=1/1 open after=mass")
+    }
+  })
+}
+
 // This runs many times, with a crash, a power loss or a bad disk at each step in turn.
 test "whatever fails, a confirmed trial is kept, and what was seen is remembered" {
   with_class(() => {
