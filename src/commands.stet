@@ -18,14 +18,14 @@ pub fn run(caller: Caller, edit feed: Feed, request: Request) -> Text {
   claim before run_for_group(badge, _) { caller == :group(badge) }
 
   match request {
-    :list_experiments => "{report.experiments(database.state().listings())}OK\n"
+    :list_experiments => report.experiments(database.state().listings())
     :subscribe(name) => {
       feed.subscribe(name)
-      "OK\n"
+      report.ok
     }
     :unsubscribe(name) => {
       feed.unsubscribe(name)
-      "OK\n"
+      report.ok
     }
     :show_progress(name) => show_progress(caller, name)
     :compare(name) => compare(caller, name)
@@ -45,7 +45,7 @@ fn show_progress(caller: Caller, name: Name) -> Text {
   slots.run_when_free("progress", () => 1, forever, () => {
     store.read_state(database.state(), saved => {
       shown = saved.progress(caller, name)
-      "{report.progress(name, saved.experiment(name), shown)}OK\n"
+      report.progress(name, saved.experiment(name), shown)
     })
   }) else fail listener.EndReason.aborted
 }
@@ -71,7 +71,7 @@ fn comparison_reply(state: State, caller: Caller, name: Name) -> Text? {
   match state.view(caller, name, :finished_groups) {
     :closed => fail Rejection.not_open
     :unrecorded => none
-    :open(board) => "{report.comparison(name, experiment, board)}OK\n"
+    :open(board) => report.comparison(name, experiment, board)
   }
 }
 
@@ -94,41 +94,41 @@ fn run_for_teacher(command: TeacherCommand) -> Text {
   match command {
     :add_experiment(name, step, unit) => {
       database.change(rules.no_caller(), (state, _) => state.add_experiment(name, step, unit))
-      "OK\n"
+      report.ok
     }
     :require_trials(name, count) => {
       database.change(rules.no_caller(), (state, _) => state.require_trials(name, count))
-      "OK\n"
+      report.ok
     }
     :link(first, second) => {
       database.change(rules.no_caller(), (state, _) => state.link(first, second))
-      "OK\n"
+      report.ok
     }
     :unlink(first, second) => {
       database.change(rules.no_caller(), (state, _) => state.unlink(first, second))
-      "OK\n"
+      report.ok
     }
     :unlink_all(name) => {
       database.change(rules.no_caller(), (state, _) => state.unlink_all(name))
-      "OK\n"
+      report.ok
     }
-    :list_links => "{report.link_lines(database.state().links.list())}OK\n"
+    :list_links => report.link_lines(database.state().links.list())
     :show_record(name) => {
       state = database.state()
       experiment = state.experiment(name)
       :open(board) =
         state.view(:teacher, name, :all_groups) else panic("all results are open to the teacher")
-      "{report.record(experiment, board)}OK\n"
+      report.record(experiment, board)
     }
     :add_group(name) => {
       token = groups.new_token()
       database.change(rules.no_caller(), (state, _) => state.groups.add(name, token))
-      "OK {token}\n"
+      report.new_token(token)
     }
     :replace_token(name) => {
       token = groups.new_token()
       database.change(rules.no_caller(), (state, _) => state.groups.replace_token(name, token))
-      "OK {token}\n"
+      report.new_token(token)
     }
   }
 }

@@ -30,7 +30,7 @@ pub fn handle_connection(edit connection: listener.Connection, teacher_token: co
       Rejection(reason) => connection.send(report.rejection(reason))
       error.Error(failure) => {
         Log.line("the store failed: {failure}")
-        connection.send("ERR down the broker can't save, so reconnect and send that again\n")
+        connection.send(report.store_down())
       }
       listener.EndReason(reason) => fail reason
     }
@@ -55,7 +55,7 @@ fn converse(edit connection: listener.Connection, teacher_token: config.Tokens) 
   connection.mark_idle()
   caller = sign_in(edit connection, teacher_token)
   _seat = if caller is :group(badge) { some(seats.claim_for(badge)) } else { none }
-  connection.send("OK\n")
+  connection.send(report.ok)
 
   // Lab work takes a while, even in the middle of a line. TCP keepalive drops a dead client.
   connection.idle_timeout = forever
@@ -110,8 +110,8 @@ pub fn can_carry_teacher_token(token: Str) -> Bool {
 
 pub fn send_goodbye(socket: net.Conn, reason: listener.EndReason) {
   match reason {
-    :full => _ = Net.write(socket, "ERR busy the broker has too many connections\n")
-    :too_long => _ = Net.write(socket, "ERR too_long a line is at most {max_line_size} bytes\n")
+    :full => _ = Net.write(socket, report.busy())
+    :too_long => _ = Net.write(socket, report.too_long())
     :draining | :idle | :stopped(_) | :closed | :aborted => {}
   }
 }
