@@ -1,8 +1,5 @@
 // Carries out the requests of a client that has signed in. Each function returns the reply.
-import server/listener
 import server/rules
-import server/slots
-import server/store
 import ./feed { Feed }
 import ./groups { Badge, Caller }
 import ./names { Name }
@@ -11,6 +8,7 @@ import ./rejection { Rejection }
 import ./report
 import ./state { database, State }
 import ./trials { Outcome }
+import ./turns
 
 pub fn run(caller: Caller, edit feed: Feed, request: Request) -> Text {
   // **Who may do what.** A group runs none of the teacher's commands, and commits only as itself.
@@ -40,21 +38,15 @@ pub fn run(caller: Caller, edit feed: Feed, request: Request) -> Text {
   }
 }
 
-// This reads the whole board, so callers take turns, as they do for a comparison.
 fn show_progress(caller: Caller, name: Name) -> Text {
-  slots.run_when_free("progress", () => 1, forever, () => {
-    store.read_state(database.state(), saved => {
-      shown = saved.progress(caller, name)
-      report.progress(name, saved.experiment(name), shown)
-    })
-  }) else fail listener.EndReason.aborted
+  turns.read(:progress, saved => {
+    shown = saved.progress(caller, name)
+    report.progress(name, saved.experiment(name), shown)
+  })
 }
 
 fn compare(caller: Caller, name: Name) -> Text {
-  // The fullest board takes megabytes, so callers take turns, as subscribers do.
-  ready = slots.run_when_free("comparisons", () => 1, forever, () => {
-    store.read_state(database.state(), saved => comparison_reply(saved, caller, name))
-  }) else fail listener.EndReason.aborted
+  ready = turns.read(:comparisons, saved => comparison_reply(saved, caller, name))
 
   // The reply comes from the change that records the sighting. If it were read afterward, a REQUIRE
   // in between could leave a group marked for a reply that lists no other.
@@ -113,13 +105,7 @@ fn run_for_teacher(command: TeacherCommand) -> Text {
       report.ok
     }
     :list_links => report.link_lines(database.state().links.list())
-    :show_record(name) => {
-      state = database.state()
-      experiment = state.experiment(name)
-      :open(board) =
-        state.view(:teacher, name, :all_groups) else panic("all results are open to the teacher")
-      report.record(experiment, board)
-    }
+    :show_record(name) => show_record(name)
     :add_group(name) => {
       token = groups.new_token()
       database.change(rules.no_caller(), (state, _) => state.groups.add(name, token))
@@ -131,4 +117,14 @@ fn run_for_teacher(command: TeacherCommand) -> Text {
       report.new_token(token)
     }
   }
+}
+
+// This reads a whole board too, but takes no turn. Turns keep a whole class from reading at once,
+// and only the teacher can ask for this.
+fn show_record(name: Name) -> Text {
+  state = database.state()
+  experiment = state.experiment(name)
+  :open(board) =
+    state.view(:teacher, name, :all_groups) else panic("all results are open to the teacher")
+  report.record(experiment, board)
 }

@@ -3,14 +3,13 @@
 // experiment, and reads the rest from the store, so a slow client holds up nobody else.
 import server/listener
 import server/rules
-import server/slots
-import server/store
 import ./groups { Caller }
 import ./input
 import ./names { Name }
 import ./report
 import ./state { database, State }
 import ./trials { Tick }
+import ./turns
 
 const max_write_size = 64 << 10
 
@@ -113,16 +112,12 @@ fn Feed.send_page(
   page.ends_batch
 }
 
-// The fullest board takes megabytes to work through, and one result wakes every subscriber. So
-// they take turns, each in a task whose memory is freed afterward.
+// Returns none if a sighting has to be recorded first.
 fn Feed.build_page(self, state: Frozen<State>, name: Name) -> Page? {
   bookmark = @subscriptions[name]
-  slots.run_when_free("news", () => 1, forever, () => {
-    store.read_state(state, saved => page_after(saved, @caller, name, bookmark))
-  }) else fail listener.EndReason.aborted
+  turns.read(:news, as_of: state, saved => page_after(saved, @caller, name, bookmark))
 }
 
-// Returns none if a sighting has to be recorded first.
 fn page_after(state: State, caller: Caller, name: Name, bookmark: Bookmark) -> Page? {
   experiment = state.experiment(name)
   board = match state.view(caller, name, :all_groups) {
