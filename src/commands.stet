@@ -84,39 +84,27 @@ pub fn apply(edit state: State, badge: Badge, command: GroupCommand, time: Momen
 
 fn run_for_teacher(command: TeacherCommand) -> Text {
   match command {
-    :add_experiment(name, step, unit) => {
-      database.change(rules.no_caller(), (state, _) => state.add_experiment(name, step, unit))
-      report.ok
-    }
-    :require_trials(name, count) => {
-      database.change(rules.no_caller(), (state, _) => state.require_trials(name, count))
-      report.ok
-    }
-    :link(first, second) => {
-      database.change(rules.no_caller(), (state, _) => state.link(first, second))
-      report.ok
-    }
-    :unlink(first, second) => {
-      database.change(rules.no_caller(), (state, _) => state.unlink(first, second))
-      report.ok
-    }
-    :unlink_all(name) => {
-      database.change(rules.no_caller(), (state, _) => state.unlink_all(name))
-      report.ok
-    }
+    :add_experiment(name, step, unit) => save(state => state.add_experiment(name, step, unit))
+    :require_trials(name, count) => save(state => state.require_trials(name, count))
+    :link(first, second) => save(state => state.link(first, second))
+    :unlink(first, second) => save(state => state.unlink(first, second))
+    :unlink_all(name) => save(state => state.unlink_all(name))
     :list_links => report.link_lines(database.state().links.list())
     :show_record(name) => show_record(name)
-    :add_group(name) => {
-      token = groups.new_token()
-      database.change(rules.no_caller(), (state, _) => state.groups.add(name, token))
-      report.new_token(token)
-    }
-    :replace_token(name) => {
-      token = groups.new_token()
-      database.change(rules.no_caller(), (state, _) => state.groups.replace_token(name, token))
-      report.new_token(token)
-    }
+    :add_group(name) => issue_token((state, token) => state.groups.add(name, token))
+    :replace_token(name) => issue_token((state, token) => state.groups.replace_token(name, token))
   }
+}
+
+fn save(change: pure fn(edit State) fails Rejection) -> Text {
+  database.change(rules.no_caller(), (state, _) => change(edit state))
+  report.ok
+}
+
+fn issue_token(change: pure fn(edit State, Str) fails Rejection) -> Text {
+  token = groups.new_token()
+  _ = save(state => change(edit state, token))
+  report.new_token(token)
 }
 
 // This reads a whole board too, but takes no turn. Turns keep a whole class from reading at once,
