@@ -1,5 +1,5 @@
 // The stored data, and the rules that every change to it has to follow.
-part commits, experiments, families, opening, progress, sightings, standings, views
+part commits, experiments, families, opening, progress, sightings, standings, upgrade, views
 
 import server/saved_state
 import server/store
