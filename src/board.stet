@@ -1,4 +1,5 @@
-// An experiment's results at one moment, and which of them are independent.
+// A board is an experiment's results at one moment. It gives each value's standing, the two
+// summaries, and each group's offset from the class.
 part comparison
 
 import ./names { Name, Reason }

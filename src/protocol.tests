@@ -1,3 +1,5 @@
+// Where a correction's value ends and its reason begins.
+
 // Returns the value that a CORRECT would commit, or none if the line is refused.
 fn corrected_value(line: Str) -> Value? {
   request = parse_request(line) catch _ { return none }

@@ -1,3 +1,5 @@
+// Rounding a value to a step, and writing it.
+
 fn shown(value: Value, step: Step) -> Text { text_at(round(value, step), step) }
 
 test "a value is shown to the nearest step, with the step's places" {

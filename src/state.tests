@@ -1,4 +1,5 @@
-// These tests break each rule in `State.rules` on purpose, which the commands never do.
+// These tests break each rule in `State.rules` on purpose, which the commands never do. The last
+// one upgrades an earlier broker's families.
 
 const first_trial: TrialKey = ("mass", "ann", 1)
 

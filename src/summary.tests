@@ -1,3 +1,5 @@
+// Medians, spreads and offsets, including ties and the widest values.
+
 test "no values have no median, and one has no spread" {
   expect summarize([], 0.1) == Summary { count: 0, median: none, spread: none }
   expect summarize([2.54], 0.1) == Summary { count: 1, median: 2.5, spread: none }

@@ -1,5 +1,5 @@
-// Handles one connection. A write gets its reply only once it's safely on disk, and a read sees
-// only what's on disk.
+// Handles one connection: signs it in, and then alternates between its batches and its requests. A
+// write gets its reply only once it's safely on disk, and a read sees only what's on disk.
 import error
 import net
 import tasks
